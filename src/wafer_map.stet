@@ -36,7 +36,89 @@ fn WaferMap.add(edit self, product: Product, reading: Reading) {
 
 // The readings may come in any order. Those of one pass are applied in the order given.
 pub fn merge(product: Product, readings: [Reading]) -> WaferMap {
+  spec history = readings.sorted_by(each => each.pass)
+
+  // The map and the two reports are exactly what the rule gives, in pass order.
+  claim every die: Die { result.dies.get(die) == standing(product, history, die) }
+  claim result.refused.map(each => (each.retest, each.kept)) == ignored_retests(product, history)
+  claim result.outside_grid == history.filter(each => not is_on_grid(product, each.die))
+
+  // Nothing is on the map that's outside the grid, or that no pass reported.
+  claim every die, shown in result.dies {
+    is_on_grid(product, die) and shown.die == die and readings.has(shown)
+  }
+
+  // No tested die is missing from the map.
+  claim every each in readings {
+    if is_on_grid(product, each.die) { result.dies.has(each.die) }
+  }
+
+  // No final result vanishes: it's on the map, or it's reported as a refused retest.
+  claim every each in readings {
+    if is_on_grid(product, each.die) and not is_marked_retestable(product, each.bin) {
+      result.dies.get(each.die) == each or result.refused.any(refusal => refusal.retest == each)
+    }
+  }
+
   var map = WaferMap {}
-  for reading in readings.sorted_by(each => each.pass) { map.add(product, reading) }
+  in_order = readings.sorted_by(each => each.pass)
+  for at, reading in in_order {
+    invariant every die: Die { map.dies.get(die) == standing(product, in_order[..at], die) }
+    invariant map.refused.map(each => (each.retest, each.kept))
+      == ignored_retests(product, in_order[..at])
+    invariant map.outside_grid == in_order[..at].filter(each => not is_on_grid(product, each.die))
+    invariant every die, shown in map.dies {
+      is_on_grid(product, die) and shown.die == die and readings.has(shown)
+    }
+
+    invariant every each in in_order[..at] {
+      if is_on_grid(product, each.die) { map.dies.has(each.die) }
+    }
+
+    invariant every each in in_order[..at] {
+      if is_on_grid(product, each.die) and not is_marked_retestable(product, each.bin) {
+        map.dies.get(each.die) == each or map.refused.any(refusal => refusal.retest == each)
+      }
+    }
+
+    map.add(product, reading)
+  }
+
   map
+}
+
+// ## The rule, in the spec's words
+// These share no function with the code above, so that one slip can't change both.
+
+spec fn is_on_grid(product: Product, die: Die) -> Bool {
+  grid = product.grid
+  grid.min_x <= die.x and die.x <= grid.max_x and grid.min_y <= die.y and die.y <= grid.max_y
+}
+
+spec fn is_marked_retestable(product: Product, bin: Int) -> Bool {
+  any row in product.bins { row.retestable and row.bin == bin }
+}
+
+spec fn may_replace(product: Product, kept: Reading, retest: Reading) -> Bool {
+  retest.pass > kept.pass and is_marked_retestable(product, kept.bin)
+}
+
+// The reading that stands for `die` after all of `history`.
+spec fn standing(product: Product, history: [Reading], die: Die) -> Reading? {
+  latest = history.last() else return none
+  before = standing(product, history[..history.size - 1], die)
+  if latest.die != die or not is_on_grid(product, die) { return before }
+  if before is some(kept) and not may_replace(product, kept, latest) { kept } else { latest }
+}
+
+// Each overwrite that the rule forbids, with the reading that it would have replaced.
+spec fn ignored_retests(product: Product, history: [Reading]) -> [(Reading, Reading)] {
+  latest = history.last() else return []
+  earlier = history[..history.size - 1]
+  if standing(product, earlier, latest.die) is some(kept)
+      and not may_replace(product, kept, latest) {
+    ignored_retests(product, earlier) + [(latest, kept)]
+  } else {
+    ignored_retests(product, earlier)
+  }
 }
