@@ -1,0 +1,131 @@
+// These tests script several hosts on a simulated network, and look at when each is asked.
+import client
+import fake_net
+import test_peers { Step, with_peers }
+
+with fake_net, Http = client.new_pool(quiet: true)
+
+// A host that holds passes 1 to `passes` of one wafer, whose number is the host's position.
+// `replies` replaces its replies to some requests, which it counts from 0.
+data Script {
+  limit: Limit = Limit { requests: 100, period: 1s },
+  passes: Int = 1,
+  replies: Map<Int, List<Step>> = Map(),
+  dials: List<fake_net.ConnectOutcome> = [],
+}
+
+// `arrivals` has the times in ms at which each host got its requests.
+data Run { passes: List<HeldPass>, problem: Text, arrivals: List<List<Int>> }
+
+const first_port = 8000
+
+// Unlike `test_peers.response_steps`, this leaves the connection open, so that a client could reuse
+// it.
+fn reply(status: Int, body: Str = "", headers: Str = "") -> List<Step> {
+  head = "HTTP/1.1 {status} X\r\ncontent-length: {body.size}\r\n{headers}"
+  [test_peers.send(5, "{head}\r\n{body}")]
+}
+
+fn pass_json(lot_id: Str, wafer: Int, pass: Int) -> Text {
+  json.encode(PassReply { lot: lot_id, wafer, pass, dies: [DieBin { x: 0, y: 0, bin: pass }] })
+}
+
+fn usual_reply(wafer: Int, script: Script, request: Str) -> List<Step> {
+  path = request.words().get(1) else panic("a request has a path")
+  if path == "/lots/L1/passes" {
+    passes = List.filled_by(script.passes, i => PassId { wafer, pass: i + 1 })
+    return reply(200, json.encode(PassList { passes }))
+  }
+
+  pass = path.strip_prefix("/lots/L1/wafers/{wafer}/passes/")?.to_int() else return reply(404)
+  reply(200, pass_json("L1", wafer, pass))
+}
+
+fn run(scripts: [Script]) -> Run {
+  urls: List<Url> = ["http://t0:8000", "http://t1:8001", "http://t2:8002"]
+  var testers = List<Tester>(), servers = List<test_peers.Server>()
+  for i, script in scripts {
+    testers.push(Tester { name: "t{i}", site: web.site(urls[i]), limit: script.limit })
+    servers.push(test_peers.Server { port: first_port + i, dials: script.dials })
+  }
+
+  var arrivals = List.filled(scripts.size, List<Int>())
+  outcome = with_peers(
+    100h,
+    servers,
+    [],
+    (event, received) => {
+      request = test_peers.read_http_message(edit received) else return []
+      host = event.port - first_port
+      count = arrivals[host].size
+      arrivals[host].push(event.at_ms)
+      scripts[host].replies.get(count) else usual_reply(host, scripts[host], request)
+    },
+    () => (fetch_lot(testers, "L1"), Text()) catch e { (List<HeldPass>(), "{e}") },
+  )
+
+  (passes, problem) = outcome.result else panic("the fetch didn't end")
+  for i, script in scripts { expect_under_limit(script.limit, arrivals[i]) }
+  Run { passes, problem, arrivals }
+}
+
+fn expect_under_limit(limit: Limit, arrivals: [Int]) {
+  for start in arrivals {
+    expect arrivals.count(at => start <= at <= start + limit.period.ms()) <= limit.requests
+  }
+}
+
+fn in_seconds(times_ms: [Int]) -> List<Int> { times_ms.map(ms => ms / 1000) }
+
+// A host whose first replies are these, after which it answers as usual.
+fn answering(replies: [List<Step>]) -> Script {
+  var script = Script {}
+  for i, steps in replies { script.replies[i] = steps }
+  script
+}
+
+test "every pass is fetched from every host" {
+  outcome = run([Script { passes: 2 }, Script { passes: 0 }, Script {}])
+  expect outcome.passes.map(held => (held.host, held.id.wafer, held.id.pass, held.dies[0].bin))
+    == [("t0", 0, 1, 1), ("t0", 0, 2, 2), ("t2", 2, 1, 1)]
+}
+
+test "each host is asked as fast as its own limit allows, whatever the others' are" {
+  outcome = run([
+    Script { limit: Limit { requests: 1, period: 20s }, passes: 3 },
+    Script { limit: Limit { requests: 2, period: 3s }, passes: 5 },
+    Script { passes: 3 },
+  ])
+  expect outcome.arrivals.map(times => in_seconds(times))
+    == [[0, 20, 40, 60], [0, 0, 3, 3, 6, 6], [0, 0, 0, 0]]
+}
+
+test "a request that's slow to connect doesn't arrive too close to the next" {
+  limit = Limit { requests: 1, period: 5s }
+  outcome = run([Script { limit, dials: [:delay(4000), :delay(0)] }])
+  expect in_seconds(outcome.arrivals[0]) == [4, 9]
+}
+
+test "a pass that a host lists twice is fetched once" {
+  listed = reply(200, `{"passes": [{"wafer": 0, "pass": 1}, {"wafer": 0, "pass": 1}]}`)
+  outcome = run([answering([listed])])
+  expect outcome.passes.size == 1 and outcome.arrivals[0].size == 2
+}
+
+test "a host that doesn't know the address fails the fetch, and the others stop" {
+  slow = Script { limit: Limit { requests: 1, period: 1h } }
+  outcome = run([slow, answering([reply(404)])])
+  expect outcome.problem == "host t1: can't get the list of passes: it answered 404"
+  expect outcome.arrivals.map(times => times.size) == [1, 1]
+}
+
+test "a reply for another lot, wafer or pass is refused" {
+  body = each(pass_json("L2", 0, 1), pass_json("L1", 1, 1), pass_json("L1", 0, 2))
+  outcome = run([Script { replies: Map.of_pairs([(1, reply(200, body))]) }])
+  expect outcome.problem.starts_with("host t0: can't get pass 1 of wafer 0: it sent pass ")
+}
+
+test "a reply that isn't a list of passes is refused" {
+  body = each("<html>", `{}`, `{"passes": [{"wafer": 1, "pass": 0}]}`)
+  expect run([answering([reply(200, body)])]).problem.contains("its reply is invalid")
+}
