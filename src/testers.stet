@@ -1,12 +1,21 @@
 // Fetches a lot's passes from the tester hosts. README.md describes their API.
+import backoff
 import json { Json }
 import system { unquoted_line }
 import tasks
+import time
 import web
 import ./lot { DieBin, HeldPass, PassId }
 import ./pacer { Limit, Pacer }
 
 const request_timeout = 2m
+const first_retry_delay = 1s
+const max_retry_delay = 1m
+
+// These are counted for each request. A host that asks us to back off is working, so it gets more
+// tries than one that fails.
+const max_failures = 4
+const max_back_offs = 20
 
 // That's some 8 million dies in a pass. It only stops a broken host from filling our memory.
 const max_reply_bytes = 256 << 20
@@ -59,11 +68,51 @@ fn Session.fetch_pass(edit self, lot_id: Str, id: PassId) -> HeldPass {
 }
 
 fn Session.get<T: Json + Owned>(edit self, path: Url, subject: Str) -> T {
-  request = web.Request { timeout: request_timeout, max_body: max_reply_bytes }
-  sent = @pacer.in_turn(() => @api.send(path, request))
-  :response(response) = sent else fail @failure(subject, sent.describe())
-  if response.status != 200 { fail @failure(subject, "it answered {response.status}") }
+  response = @get_with_retries(path, subject)
+  if response.truncated {
+    fail @failure(subject, "its reply is over {max_reply_bytes >> 20} MiB")
+  }
+
   json.decode<T>(response.body) catch e { fail @failure(subject, "its reply is invalid: {e}") }
+}
+
+fn Session.get_with_retries(edit self, path: Url, subject: Str) -> web.Response {
+  // With `truncate_body`, we still see the Retry-After of a reply whose body broke off.
+  request = web.Request { timeout: request_timeout, max_body: max_reply_bytes, truncate_body: true }
+  var failures = 0, back_offs = 0
+  loop {
+    sent = @pacer.in_turn(() => @api.send(path, request))
+    if sent is :response(response) and requested_pause(response) is some(pause) {
+      Log.line("host {@name} asks us to wait {pause}")
+      @pacer.pause(pause)
+    }
+
+    cause = describe(sent)
+    match web.verdict(request, sent) {
+      :done(response) => return response
+      :give_up(_, _) => fail @failure(subject, cause)
+      :busy(_) => back_offs += 1
+      :retry(_) | :outcome_unknown(_) => failures += 1
+    }
+
+    tries = failures + back_offs
+    if failures == max_failures or back_offs == max_back_offs {
+      fail @failure(subject, "{cause} (tried {tries} times)")
+    }
+
+    @pacer.pause(backoff.delay_after(tries, first_retry_delay, max_retry_delay))
+  }
+}
+
+// A Retry-After that's a date is measured by the host's own clock, in case ours differs.
+fn requested_pause(response: web.Response) -> Duration? {
+  now = Clock.now()
+  host_now = time.parse_http(response.header("date") else "", now) else now
+  response.retry_after(host_now, limit: forever)
+}
+
+fn describe(sent: web.SendResult) -> Text {
+  if sent is :response(response) { "it answered {response.status}" } else { sent.describe() }
 }
 
 fn Session.failure(self, subject: Str, cause: Str) -> FetchFailed {

@@ -129,3 +129,100 @@ test "a reply that isn't a list of passes is refused" {
   body = each("<html>", `{}`, `{"passes": [{"wafer": 1, "pass": 0}]}`)
   expect run([answering([reply(200, body)])]).problem.contains("its reply is invalid")
 }
+
+// ## Backing off, and trying again
+
+fn retry_after(value: Str) -> Text { "retry-after: {value}\r\n" }
+
+test "a host that asks us to back off is left alone, and the others aren't held up" {
+  busy = reply(each(429, 503, 500), headers: retry_after("30"))
+  steady = Script { limit: Limit { requests: 1, period: 2s }, passes: 2 }
+  outcome = run([answering([busy]), steady])
+  expect outcome.arrivals.map(times => in_seconds(times)) == [[0, 30, 30], [0, 2, 4]]
+  expect outcome.passes.size == 3
+}
+
+test "a back-off is honored when it comes with a good reply" {
+  listed = reply(200, `{"passes": [{"wafer": 0, "pass": 1}]}`, retry_after("30"))
+  expect in_seconds(run([answering([listed])]).arrivals[0]) == [0, 30]
+}
+
+test "a back-off is honored when its reply breaks off" {
+  head = "HTTP/1.1 429 X\r\ncontent-length: 50\r\n{retry_after("30")}\r\n"
+  broken: List<Step> = [test_peers.send(5, head), Step { action: :close }]
+  expect in_seconds(run([answering([broken])]).arrivals[0]) == [0, 30, 30]
+}
+
+test "a back-off until a date goes by the host's clock" {
+  headers = "date: Sun, 06 Nov 1994 08:00:00 GMT\r\n" + retry_after("Sun, 06 Nov 1994 08:02:00 GMT")
+  expect in_seconds(run([answering([reply(429, headers: headers)])]).arrivals[0]) == [0, 120, 120]
+}
+
+test "a back-off of days isn't cut short" {
+  busy = reply(429, headers: retry_after("200000"))
+  expect in_seconds(run([answering([busy])]).arrivals[0]) == [0, 200_000, 200_000]
+}
+
+test "without a usable Retry-After, each wait is twice the last" {
+  busy = reply(429, headers: each("", retry_after("soon"), retry_after("0")))
+  expect in_seconds(run([answering([busy, busy, busy])]).arrivals[0]) == [0, 1, 3, 7, 7]
+}
+
+test "a host that never stops asking us to back off fails the fetch" {
+  outcome = run([answering(List.filled(25, reply(429)))])
+  expect outcome.problem
+    == "host t0: can't get the list of passes: it answered 429 (tried 20 times)"
+  expect outcome.arrivals[0].size == 20
+}
+
+test "a host that keeps failing is tried four times" {
+  outcome = run([answering(List.filled(9, reply(500)))])
+  expect outcome.problem == "host t0: can't get the list of passes: it answered 500 (tried 4 times)"
+  expect in_seconds(outcome.arrivals[0]) == [0, 1, 3, 7]
+}
+
+test "a request whose connection is dropped counts against the limit" {
+  dropped: List<Step> = [Step { action: each(test_peers.Action.close, test_peers.Action.reset) }]
+  limit = Limit { requests: 1, period: 10s }
+  outcome = run([Script { limit, replies: Map.of_pairs([(1, dropped)]) }])
+  expect in_seconds(outcome.arrivals[0]) == [0, 10, 20] and outcome.passes.size == 1
+}
+
+type Trouble = busy | broken | dropped | silent | cut_off
+type RequestNumber = Int where 0 <= it <= 7
+type Small = Int where 1 <= it <= 4
+type Troubles = List<(RequestNumber, Trouble)> where it.size <= 3
+data Plan { requests: Small, seconds: Small, passes: Small, troubles: Troubles }
+
+fn Trouble.steps(self) -> List<Step> {
+  match self {
+    :busy => reply(429, headers: retry_after("9"))
+    :broken => reply(500)
+    :dropped => [Step { action: :reset }]
+    :silent => []
+    :cut_off => [
+      test_peers.send(5, "HTTP/1.1 200 X\r\ncontent-length: 9\r\n\r\n"),
+      Step { action: :close },
+    ]
+  }
+}
+
+fn Plan.script(self) -> Script {
+  Script {
+    limit: Limit { requests: @requests, period: 1s * @seconds },
+    passes: @passes,
+    replies: Map.of(@troubles, ((at, trouble)) => (Int(at), trouble.steps())),
+  }
+}
+
+// `run` checks each host's limit.
+test "through any few troubles, every pass comes and every host is respected" (plans: [Plan; 3]) {
+  outcome = run(plans.map(plan => plan.script()))
+  expect outcome.problem == "" and outcome.passes.size == plans.sum(plan => plan.passes)
+  for host, plan in plans {
+    times = outcome.arrivals[host]
+    for at, trouble in Map.of_pairs(plan.troubles) {
+      if trouble is :busy and at < times.size { expect times[at + 1] - times[at] >= 9000 }
+    }
+  }
+}
