@@ -1,0 +1,97 @@
+// Writes a lot's result, as tables for people or as JSON.
+import json { Json }
+import unicode
+import ./lot { Source, Wafer }
+import ./wafer_map { Reading, Reason }
+
+data DieRow is Json { x: Int, y: Int, bin: Int, pass: Int }
+
+data RefusalRow is Json {
+  x: Int,
+  y: Int,
+  bin: Int,
+  pass: Int,
+  kept_bin: Int,
+  kept_pass: Int,
+  reason: Reason,
+}
+
+data WaferReport is Json {
+  wafer: Int,
+  passes: List<Source>,
+  dies: List<DieRow>,
+  refused: List<RefusalRow>,
+  outside_grid: List<DieRow>,
+}
+
+pub type Report { lot: Text, wafers: List<WaferReport> }
+pub Report is Json
+
+pub fn Report.new(lot_id: Str, wafers: [Wafer]) -> Report {
+  Report { lot: lot_id, wafers: wafers.map(wafer => WaferReport(wafer)) }
+}
+
+// Each list goes row by row across the wafer, and by pass within a die.
+fn WaferReport.new(wafer: Wafer) -> WaferReport {
+  refused = wafer.map.refused.map(refusal => {
+    DieRow { x, y, bin, pass } = DieRow(refusal.retest)
+    (kept_bin, kept_pass) = (refusal.kept.bin, refusal.kept.pass)
+    RefusalRow { x, y, bin, pass, kept_bin, kept_pass, reason: refusal.reason }
+  })
+
+  WaferReport {
+    wafer: wafer.number,
+    passes: wafer.sources,
+    dies: die_rows(wafer.map.dies.values()),
+    refused: refused.sorted_by(row => (row.y, row.x)),
+    outside_grid: die_rows(wafer.map.outside_grid),
+  }
+}
+
+fn DieRow.new(reading: Reading) -> DieRow {
+  DieRow { x: reading.die.x, y: reading.die.y, bin: reading.bin, pass: reading.pass }
+}
+
+fn die_rows(readings: [Reading]) -> List<DieRow> {
+  readings.map(reading => DieRow(reading)).sorted_by(row => (row.y, row.x))
+}
+
+pub fn Report.to_json(self) -> Text { "{json.encode(self)}\n" }
+
+pub fn Report.to_tables(self) -> Text {
+  var text = "Lot {@lot}\n"
+  for wafer in @wafers { text.add(wafer.to_tables()) }
+  text
+}
+
+const die_columns: List<Text> = ["x", "y", "bin", "pass"]
+const refusal_columns: List<Text> = ["x", "y", "bin", "pass", "kept bin", "kept pass", "reason"]
+
+fn WaferReport.to_tables(self) -> Text {
+  passes = @passes.map(source => "pass {source.pass} from {source.hosts.join(" and ")}")
+  "\nWafer {@wafer}: {passes.join(", ")}\n"
+    + section("Final bins", die_columns, @dies.map(row => row.cells()))
+    + section("Refused retests", refusal_columns, @refused.map(row => row.cells()))
+    + section("Outside the grid", die_columns, @outside_grid.map(row => row.cells()))
+}
+
+fn section(title: Str, columns: List<Text>, take rows: List<List<Text>>) -> Text {
+  heading = "\n{title}: {rows.size}\n"
+  if rows.is_empty() { return heading }
+
+  rows.insert(0, columns)
+  alignments = columns.map(name => if name == "reason" { unicode.Align.left } else { :right })
+  heading + unicode.format_table(rows, alignments)
+}
+
+fn DieRow.cells(self) -> List<Text> { [@x, @y, @bin, @pass].map(number => "{number}") }
+
+fn RefusalRow.cells(self) -> List<Text> {
+  [@x, @y, @bin, @pass, @kept_bin, @kept_pass].map(number => "{number}") + [explain(@reason)]
+}
+
+table explain(reason: Reason) -> Text {
+  :final_bin    => "the kept bin is final"
+  :unlisted_bin => "the kept bin isn't in the bin table"
+  :same_pass    => "the pass had already tested this die"
+}
