@@ -1,0 +1,58 @@
+// Checks the operator's list of tester hosts.
+import json { Json }
+import settings
+import system { Setting, unquoted_line }
+import web
+import ./pacer { Limit }
+import ./testers { Tester }
+
+pub type HostName = Text where is_printable(it), "must be one line, and can't be blank"
+pub data HostEntry is Json { name: HostName, url: Setting, limit: Limit }
+pub data HostsFile is Json { hosts: List<HostEntry> }
+
+pub type InvalidHosts = no_hosts | bad_url(Text) | same_name(Text) | same_address(Text, Text)
+
+pub InvalidHosts is Shown {
+  fn text(self) -> LogLine {
+    unquoted_line(match self {
+      :no_hosts => "the hosts file lists no hosts"
+      :bad_url(name) => "host {name} needs a plain http:// or https:// URL"
+      :same_name(name) => "two hosts are named {name}"
+      :same_address(one, other) => "hosts {one} and {other} have the same address and port"
+    })
+  }
+}
+
+fn is_printable(name: Str) -> Bool {
+  not name.is_blank() and not name.chars.any(char => char.is_unsafe_to_print())
+}
+
+pub fn HostsFile.testers(self) -> List<Tester> {
+  if @hosts.is_empty() { fail InvalidHosts.no_hosts }
+
+  var testers = List<Tester>(), names_by_address = Map<Text, Text>()
+  for host in @hosts {
+    if testers.any(other => other.name == host.name) { fail InvalidHosts.same_name(host.name) }
+    url = settings.parse_url(host.url) else fail InvalidHosts.bad_url(host.name)
+    site = web.site(url) catch _ { fail InvalidHosts.bad_url(host.name) }
+
+    // A host that was listed twice would get twice its limit.
+    address = address_of(host.url) else fail InvalidHosts.bad_url(host.name)
+    if names_by_address.get(address) is some(other) {
+      fail InvalidHosts.same_address(other, host.name)
+    }
+
+    names_by_address[address] = host.name
+    testers.push(Tester { name: host.name, site, limit: host.limit })
+  }
+
+  testers
+}
+
+// Returns a URL's host and port, in one spelling.
+fn address_of(url: Str) -> Text? {
+  parts = try Url.raw_parts(url)
+  host = (try parts.host).trim_suffix(".").lower_ascii()
+  default_port = if (try parts.scheme).equals_no_case_ascii("https") { 443 } else { 80 }
+  "{host}:{parts.port else default_port}"
+}
