@@ -18,14 +18,14 @@ table Host | requests: Int {
 }
 
 // Every pass belongs to lot L1.
-shared type Floor { passes: List<HeldPass> = [], arrivals: List<(Text, Moment)> = [] }
+shared type Floor { passes: List<HeldPass> = [], arrivals: List<(Text, MonotonicTime)> = [] }
 
 Floor is Peers {
   fn respond(edit self, request: PeerRequest) -> FakeResponse {
     host = Host.from_name(request.peer) else panic("only these hosts have addresses")
-    @arrivals.push((request.peer, request.at))
-    expect @arrivals.count(((name, at)) => name == host.name and request.at - at <= 5s)
-      <= host.requests
+    now = Clock.monotonic()  // A simulation may set the date back.
+    @arrivals.push((request.peer, now))
+    expect @arrivals.count(((name, at)) => name == host.name and now - at <= 5s) <= host.requests
 
     held = @passes.filter(pass => pass.host == host.name)
     match request.route {
@@ -187,5 +187,98 @@ test "output that's lost is a failure" {
     process = start_command("L1 {files}")
     process.close_output()
     expect process.wait_for_exit(1m) == 3
+  })
+}
+
+// ## Faults
+
+// The fake hosts check their limits at each request.
+test "whatever fails, the map is the right one or there's none" {
+  hold_sample_lot()
+  with_tool(() => {
+    outcome = simulate(() => run_command("L1 {files}"))
+    expect outcome.stdout == if outcome.exit_code == 0 { sample_tables } else { "" }
+  })
+}
+
+// ## A model
+
+type Coordinate = Int where 0 <= it <= 2  // 2 is outside the grid.
+type WaferNumber = Int where 1 <= it <= 2
+type Number = Int where 1 <= it <= 3
+
+table Bin | number: Int {
+  good    | 1
+  short   | 2
+  contact | 7
+  strange | 9
+}
+
+data Touch { wafer: WaferNumber, pass: Number, x: Coordinate, y: Coordinate, bin: Bin }
+type Touches = List<Touch> where 1 <= it.size <= 60
+
+fn Touch.fields(self) -> Text {
+  "\"x\":{@x},\"y\":{@y},\"bin\":{@bin.number},\"pass\":{@pass}"
+}
+
+// Follows each die through its passes, as the spec describes, and returns the wafer's three lists.
+fn model_lists(touches: [Touch]) -> Text {
+  var dies = List<Text>(), refused = List<Text>(), outside = List<Text>()
+  for y in 0..=2 {
+    for x in 0..=2 {
+      var kept: Touch? = none
+      for pass in 1..=3 {
+        for touch in touches.filter(each => (each.x, each.y, each.pass) == (x, y, pass)) {
+          if x == 2 or y == 2 {
+            outside.push("\{{touch.fields()}\}")
+          } else if kept is some(earlier)
+              and not (earlier.bin is :contact and earlier.pass < pass) {
+            reason = match earlier.bin {
+              :good | :short => "final_bin"
+              :contact => "same_pass"
+              :strange => "unlisted_bin"
+            }
+
+            standing = "\"kept_bin\":{earlier.bin.number},\"kept_pass\":{earlier.pass}"
+            refused.push("\{{touch.fields()},{standing},\"reason\":\"{reason}\"\}")
+          } else {
+            kept = touch
+          }
+        }
+      }
+
+      if kept is some(last) { dies.push("\{{last.fields()}\}") }
+    }
+  }
+
+  "[{dies.join(",")}] [{refused.join(",")}] [{outside.join(",")}]"
+}
+
+test "the result matches a simple model" (touches: Touches, holders: [Host; 6], is_copied: Bool) {
+  for (wafer, pass), of_pass in touches.group_by(touch => (touch.wafer, touch.pass)) {
+    dies = of_pass.map(touch => (Int(touch.x), Int(touch.y), touch.bin.number))
+    holder = holders[(wafer - 1) * 3 + pass - 1]
+    hold(holder, wafer, pass, dies)
+    if is_copied and holder is not :fast { hold(:fast, wafer, pass, dies) }
+  }
+
+  var expected = List<Text>()
+  for wafer in 1..=2 {
+    of_wafer = touches.filter(touch => touch.wafer == wafer)
+    if not of_wafer.is_empty() { expected.push("{wafer}: {model_lists(of_wafer)}") }
+  }
+
+  with_tool(() => {
+    outcome = run_command("L1 {files} --json")
+    expect outcome.exit_code == 0
+
+    printed = json.parse(outcome.stdout)
+    var actual = List<Text>()
+    for wafer in printed.at("wafers").items() {
+      lists = ["dies", "refused", "outside_grid"].map(name => "{wafer.at(name).json()}")
+      actual.push("{wafer.at("wafer").int()}: {lists.join(" ")}")
+    }
+
+    expect actual == expected
   })
 }
