@@ -1,0 +1,96 @@
+#!/usr/bin/env python3
+# Runs the built program, $PROGRAM, on a full lot that three hosts serve over real sockets.
+# An argument sets the side of the grid, for trying a larger lot by hand.
+import http.server
+import json
+import os
+import subprocess
+import sys
+import threading
+import time
+
+SIDE = int(sys.argv[1]) if len(sys.argv) > 1 else 150
+WAFERS = range(1, 26)
+GOOD, CONTACT = 1, 7
+PERIOD = 0.5
+BACK_OFF = 2
+
+grid = [(x, y) for y in range(SIDE) for x in range(SIDE)]
+
+# Pass 1 fails every tenth column, pass 2 recovers it, and pass 3 tries to fail the first row.
+dies_by_pass = {
+    1: [{"x": x, "y": y, "bin": CONTACT if x % 10 == 0 else GOOD} for x, y in grid],
+    2: [{"x": x, "y": y, "bin": GOOD} for x, y in grid if x % 10 == 0],
+    3: [{"x": x, "y": 0, "bin": CONTACT} for x in range(SIDE + 1)],
+}
+
+
+class Handler(http.server.BaseHTTPRequestHandler):
+    def do_GET(self):
+        host = self.server
+        host.arrivals.append(time.monotonic())
+        if host.backs_off and len(host.arrivals) == 3:
+            return self.reply(429, {}, {"Retry-After": str(BACK_OFF)})
+        if self.path == "/lots/L1/passes":
+            return self.reply(200, {"passes": [{"wafer": w, "pass": p} for w, p in host.passes]})
+
+        _, _, lot, _, wafer, _, number = self.path.split("/")
+        dies = dies_by_pass[int(number)]
+        self.reply(200, {"lot": lot, "wafer": int(wafer), "pass": int(number), "dies": dies})
+
+    def reply(self, status, value, headers={}):
+        body = json.dumps(value).encode()
+        self.send_response(status)
+        for name, text in {"Content-Length": str(len(body)), **headers}.items():
+            self.send_header(name, text)
+        self.end_headers()
+        self.wfile.write(body)
+
+    def log_message(self, *_):
+        pass
+
+
+def start_host(index, requests):
+    host = http.server.ThreadingHTTPServer(("127.0.0.1", 0), Handler)
+    host.requests, host.backs_off, host.arrivals = requests, index == 2, []
+    host.passes = [(w, p) for w in WAFERS for p in dies_by_pass if (w + p) % 3 == index]
+    threading.Thread(target=host.serve_forever, daemon=True).start()
+    return host
+
+
+def save(name, value):
+    with open(name, "w") as file:
+        json.dump(value, file)
+
+
+hosts = [start_host(index, requests) for index, requests in enumerate([3, 8, 100])]
+save("hosts.json", {"hosts": [
+    {
+        "name": f"t{index}",
+        "url": f"http://127.0.0.1:{host.server_port}",
+        "limit": {"requests": host.requests, "per_seconds": PERIOD},
+    }
+    for index, host in enumerate(hosts)
+]})
+save("product.json", {
+    "grid": {"min_x": 0, "max_x": SIDE - 1, "min_y": 0, "max_y": SIDE - 1},
+    "bins": [{"bin": GOOD, "retestable": False}, {"bin": CONTACT, "retestable": True}],
+})
+
+command = [os.environ["PROGRAM"], "L1", "--hosts", "hosts.json", "--product", "product.json"]
+run = subprocess.run([*command, "--json"], capture_output=True, text=True, timeout=300)
+assert (run.returncode, run.stderr) == (0, "host t2 asks us to wait 2s\n"), run.stderr
+
+wafers = json.loads(run.stdout)["wafers"]
+assert [wafer["wafer"] for wafer in wafers] == list(WAFERS)
+final = [{"x": x, "y": y, "bin": GOOD, "pass": 2 if x % 10 == 0 else 1} for x, y in grid]
+for wafer in wafers:
+    assert wafer["dies"] == final
+    assert [(row["x"], row["pass"]) for row in wafer["refused"]] == [(x, 3) for x in range(SIDE)]
+    assert wafer["outside_grid"] == [{"x": SIDE, "y": 0, "bin": CONTACT, "pass": 3}]
+
+for host in hosts:
+    times = host.arrivals
+    assert len(times) == 1 + len(host.passes) + host.backs_off
+    assert all(later - earlier > PERIOD for earlier, later in zip(times, times[host.requests:]))
+    assert not host.backs_off or times[3] - times[2] >= BACK_OFF
