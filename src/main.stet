@@ -22,7 +22,12 @@ data Options {
 
 Options is cli.Cli { lot as "LOT" }
 
-type LotId = Text where not it.is_blank(), "can't be blank"
+type LotId = Text where fits_in_url(it), "can't be empty, or have . or .. as a whole part"
+
+fn fits_in_url(lot_id: Str) -> Bool {
+  path: Url = "/lots/{lot_id}/passes"
+  path.is_valid()
+}
 
 // The ways that a run can fail. Each one holds the message for the user.
 type Failure = no_map(LogLine) | bad_input(LogLine) | output_lost(LogLine)

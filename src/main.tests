@@ -181,6 +181,13 @@ test "the command line" {
   })
 }
 
+test "a lot id that would name another address is a mistake on the command line" {
+  with_tool(() => {
+    expect run_command("{each("..", "a/../b")} {files}").exit_code == 2
+    expect run_command("'A1.2 #?/b' {files}").stderr.contains("no host holds a pass")
+  })
+}
+
 test "output that's lost is a failure" {
   hold_sample_lot()
   with_tool(() => {
