@@ -5,6 +5,7 @@
 - **Who declares a wafer's grid?** Here the product file does, beside the bin table, and it holds for every wafer of the lot. A host can't widen it.
 - **What if one pass lists a die twice?** The second reading isn't from a later pass, so it's refused and reported, and the first stands. If that first bin is retestable, a later pass may replace it, even if the refused reading was final.
 - **Does a die outside the grid spoil its pass?** Here only that die is rejected, and the rest of the pass is accepted.
+- **May a lot with a gap in its passes have a map?** A wafer with passes 1 and 3 but no 2 gets one, with a warning. If the hosts file left out the host that holds pass 2, that map may be wrong.
 
 ## Rules that must always hold
 1. A final bin is never overwritten. Only a later pass replaces a die's bin, and only if that bin is retestable.
@@ -13,3 +14,15 @@
 4. Every die on the grid that any pass tested has exactly one bin, shown with the pass that set it.
 5. No host gets more requests than its own limit, or any request while it has asked us to back off, whatever the other hosts do.
 6. I never get a map that lacks a pass because a host failed.
+
+## Other rules
+- A bin that the bin table doesn't list is final. A table that lists a bin twice is refused.
+- A retest of a final bin is reported even if it gives the same bin.
+- A pass that several hosts hold is merged once. The copies may list their dies in different orders.
+- A 404 is a host's failure and doesn't mean "no passes", since a wrong URL gives one too. Redirects aren't followed.
+- A host gets one request at a time. Each one, retries included, counts against the limit from when it ends, for 1% longer than the limit's period, which is at most a day.
+- The limit is kept within one run. Runs that overlap or follow closely don't know of each other's requests.
+- Two hosts can't have the same name, or the same host name and port. Two host names for one machine aren't noticed.
+- A `Retry-After` is obeyed in full, however long it is, and is announced on standard error.
+- A retry waits at least 1 s, and that doubles each time, up to a minute. A request is given up at its 4th failure or its 20th back-off, which stops the whole run.
+- A request times out after 2 minutes, and a reply may be up to 256 MiB.
