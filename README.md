@@ -57,7 +57,7 @@ x  y  bin  pass
 | Request | Reply |
 |-|-|
 | `GET /lots/L1/passes` | `{"passes": [{"wafer": 1, "pass": 2}]}`. The list is empty if it holds none |
-| `GET /lots/L1/wafers/1/passes/2` | `{"lot": "L1", "wafer": 1, "pass": 2, "dies": [{"x": 0, "y": 0, "bin": 7}]}` |
+| `GET /lots/L1/wafers/1/passes/2` | `{"lot": "L1", "wafer": 1, "pass": 2, "dies": [{"x": 0, "y": 0, "bin": 7}, {"x": 1, "y": 0, "bin": 1}]}` |
 
 Each wafer's passes are numbered from 1, across all hosts. A host asks the collector to back off with a 429, or with a `Retry-After` header.
 
@@ -68,4 +68,4 @@ These are proved of the merge of one wafer's readings, for every grid, bin table
 - Every tested die on the grid has exactly one bin, which comes with the pass that reported it.
 - No final bin on the grid vanishes: it's on the map, or it's listed as refused.
 
-The rest is only tested: fetching, the request limits and back-offs, sorting passes into wafers, the reason that's given for a refusal, and printing. The tests script hosts that have different limits, delay and break their replies, and compare the whole command with a simple model. test/run.py runs the built program on 25 wafers over real sockets.
+The rest is only tested: fetching, the request limits and back-offs, sorting passes into wafers, the reason that's given for a refusal, and printing. The tests script hosts that have different limits, delay and break their replies, and compare the whole command with a simple model. test/run.py runs the built program on 25 wafers over real sockets, and test/readme.py runs the example above.

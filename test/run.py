@@ -1,13 +1,13 @@
 #!/usr/bin/env python3
 # Runs the built program, $PROGRAM, on a full lot that three hosts serve over real sockets.
 # An argument sets the side of the grid, for trying a larger lot by hand.
-import http.server
 import json
 import os
 import subprocess
 import sys
-import threading
 import time
+
+import support
 
 SIDE = int(sys.argv[1]) if len(sys.argv) > 1 else 150
 WAFERS = range(1, 26)
@@ -25,7 +25,7 @@ dies_by_pass = {
 }
 
 
-class Handler(http.server.BaseHTTPRequestHandler):
+class Handler(support.Handler):
     def do_GET(self):
         host = self.server
         host.arrivals.append(time.monotonic())
@@ -39,32 +39,18 @@ class Handler(http.server.BaseHTTPRequestHandler):
         self.reply(200, {"lot": lot, "wafer": int(wafer), "pass": int(number), "dies": dies})
 
     def reply(self, status, value, headers={}):
-        body = json.dumps(value).encode()
-        self.send_response(status)
-        for name, text in {"Content-Length": str(len(body)), **headers}.items():
-            self.send_header(name, text)
-        self.end_headers()
-        self.wfile.write(body)
-
-    def log_message(self, *_):
-        pass
+        super().reply(status, json.dumps(value).encode(), headers)
 
 
 def start_host(index, requests):
-    host = http.server.ThreadingHTTPServer(("127.0.0.1", 0), Handler)
+    host = support.serve(Handler)
     host.requests, host.backs_off, host.arrivals = requests, index == 2, []
     host.passes = [(w, p) for w in WAFERS for p in dies_by_pass if (w + p) % 3 == index]
-    threading.Thread(target=host.serve_forever, daemon=True).start()
     return host
 
 
-def save(name, value):
-    with open(name, "w") as file:
-        json.dump(value, file)
-
-
 hosts = [start_host(index, requests) for index, requests in enumerate([3, 8, 100])]
-save("hosts.json", {"hosts": [
+support.save("hosts.json", {"hosts": [
     {
         "name": f"t{index}",
         "url": f"http://127.0.0.1:{host.server_port}",
@@ -72,7 +58,7 @@ save("hosts.json", {"hosts": [
     }
     for index, host in enumerate(hosts)
 ]})
-save("product.json", {
+support.save("product.json", {
     "grid": {"min_x": 0, "max_x": SIDE - 1, "min_y": 0, "max_y": SIDE - 1},
     "bins": [{"bin": GOOD, "retestable": False}, {"bin": CONTACT, "retestable": True}],
 })

@@ -1,0 +1,43 @@
+#!/usr/bin/env python3
+# Runs README.md's example on the built program, $PROGRAM. The command, both files, host t2's
+# replies and the output are all read from README.md. Only the hosts' ports are changed.
+import json
+import os
+import pathlib
+import re
+import subprocess
+
+import support
+
+readme = (pathlib.Path(__file__).parent.parent / "README.md").read_text()
+[arguments] = re.findall(r"^    tmp/main (.*)$", readme, re.M)
+[hosts_json, product_json] = re.findall(r"^```json\n(.*?)^```", readme, re.M | re.S)
+[output] = re.findall(r"^```text\n(.*?)^```", readme, re.M | re.S)
+
+first_pass = [{"x": 0, "y": 0, "bin": 1}, {"x": 1, "y": 0, "bin": 7}, {"x": 2, "y": 0, "bin": 1}]
+replies_by_port = {
+    8001: {
+        "/lots/L1/passes": json.dumps({"passes": [{"wafer": 1, "pass": 1}]}),
+        "/lots/L1/wafers/1/passes/1":
+            json.dumps({"lot": "L1", "wafer": 1, "pass": 1, "dies": first_pass}),
+    },
+    8002: dict(re.findall(r"^\| `GET (\S+)` \| `(.*?)`", readme, re.M)),
+}
+
+
+class Handler(support.Handler):
+    def do_GET(self):
+        self.reply(200, self.server.replies[self.path].encode())
+
+
+for port, replies in replies_by_port.items():
+    host = support.serve(Handler)
+    host.replies = replies
+    hosts_json = hosts_json.replace(f':{port}"', f':{host.server_port}"')
+
+pathlib.Path("hosts.json").write_text(hosts_json)
+pathlib.Path("product.json").write_text(product_json)
+
+command = [os.environ["PROGRAM"], *arguments.split()]
+run = subprocess.run(command, capture_output=True, text=True, timeout=60)
+assert (run.returncode, run.stderr, run.stdout) == (0, "", output), run
