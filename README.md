@@ -68,4 +68,4 @@ These are proved of the merge of one wafer's readings, for every grid, bin table
 - Every tested die on the grid has exactly one bin, which comes with the pass that reported it.
 - No final bin on the grid vanishes: it's on the map, or it's listed as refused.
 
-The rest is only tested: fetching, the request limits and back-offs, sorting passes into wafers, the reason that's given for a refusal, and printing. The tests script hosts that have different limits, delay and break their replies, and compare the whole command with a simple model. test/run.py runs the built program on 25 wafers over real sockets, and test/readme.py runs the example above.
+The rest is only tested: fetching, the request limits and back-offs, sorting passes into wafers, the reason that's given for a refusal, and printing. The tests script hosts that have different limits, delay and break their replies, and compare the whole command with a simple model. test/run.py runs the built program on 25 wafers over real sockets, test/reply_size.py tries replies at and over the size limit, and test/readme.py runs the example above.
