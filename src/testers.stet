@@ -20,6 +20,13 @@ const max_back_offs = 20
 // That's some 8 million dies in a pass. It only stops a broken host from filling our memory.
 const max_reply_bytes = 256 << 20
 
+// With `truncate_body`, we still see the Retry-After of an error whose body broke off.
+const request = web.Request {
+  timeout: request_timeout,
+  max_body: max_reply_bytes,
+  truncate_body: true,
+}
+
 pub data Tester { name: Text, site: web.Site, limit: Limit }
 
 pub data FetchFailed { host: Text, problem: Text }
@@ -69,22 +76,17 @@ fn Session.fetch_pass(edit self, lot_id: Str, id: PassId) -> HeldPass {
 
 fn Session.get<T: Json + Owned>(edit self, path: Url, subject: Str) -> T {
   response = @get_with_retries(path, subject)
-  if response.truncated {
-    fail @failure(subject, "its reply is over {max_reply_bytes >> 20} MiB")
-  }
-
   json.decode<T>(response.body) catch e { fail @failure(subject, "its reply is invalid: {e}") }
 }
 
 fn Session.get_with_retries(edit self, path: Url, subject: Str) -> web.Response {
-  // With `truncate_body`, we still see the Retry-After of a reply whose body broke off.
-  request = web.Request { timeout: request_timeout, max_body: max_reply_bytes, truncate_body: true }
   var failures = 0, back_offs = 0
   loop {
-    sent = @pacer.in_turn(() => @api.send(path, request))
-    if sent is :response(response) and requested_pause(response) is some(pause) {
-      Log.line("host {@name} asks us to wait {pause}")
-      @pacer.pause(pause)
+    sent = @ask(path)
+
+    // The verdict would retry a redirect that broke off, whose Retry-After we don't get to see.
+    if sent.status() is some(status) and 300 <= status <= 399 {
+      fail @failure(subject, "it answered {status}")
     }
 
     cause = describe(sent)
@@ -104,15 +106,50 @@ fn Session.get_with_retries(edit self, path: Url, subject: Str) -> web.Response 
   }
 }
 
-// A Retry-After that's a date is measured by the host's own clock, in case ours differs.
-fn requested_pause(response: web.Response) -> Duration? {
-  now = Clock.now()
-  host_now = time.parse_http(response.header("date") else "", now) else now
-  response.retry_after(host_now, limit: forever)
+// Makes one request, when the host's limit allows it, and notes any back-off that comes with it.
+fn Session.ask(edit self, path: Url) -> web.SendResult {
+  (sent, headers) = @pacer.in_turn(() => exchange(@api, path))
+  if requested_pause(headers, Clock.now()) is some(pause) {
+    Log.line("host {@name} asks us to wait {pause}")
+    @pacer.pause(pause)
+  }
+
+  sent
+}
+
+// Returns a request's result, and its reply's headers. It reads the body itself, since `send` drops
+// the headers of a 2xx whose body breaks off, and any Retry-After with them.
+fn exchange(api: web.Client, path: Url) -> (web.SendResult, web.Headers) {
+  var call = api.open(path, request, time_limit: request_timeout) catch sent {
+    return (sent, if sent is :response(response) { response.headers } else { web.Headers {} })
+  }
+
+  var body = List<u8>(), piece = List<u8>()
+  while call.next(edit piece) catch sent { return (sent, call.response.headers) } {
+    body.extend(piece)
+  }
+
+  (:response(web.Response { ..call.response, body }), call.response.headers)
+}
+
+// Returns the longest wait that a Retry-After asks for. One that's a date is measured by the host's
+// own clock, in case ours differs.
+fn requested_pause(headers: web.Headers, now: Moment) -> Duration? {
+  host_now = time.parse_http(headers.get("date") else "", now) else now
+  pauses = headers.all("retry-after").filter_map(value => {
+    alone = web.Response { status: 429, headers: web.Headers.of([("retry-after", value)]) }
+    alone.retry_after(host_now, limit: forever)
+  })
+
+  pauses.max()
 }
 
 fn describe(sent: web.SendResult) -> Text {
-  if sent is :response(response) { "it answered {response.status}" } else { sent.describe() }
+  match sent {
+    :response(response) => "it answered {response.status}"
+    :too_large(_, :body) => "its reply is over {max_reply_bytes >> 20} MiB"
+    else => sent.describe()
+  }
 }
 
 fn Session.failure(self, subject: Str, cause: Str) -> FetchFailed {

@@ -147,10 +147,39 @@ test "a back-off is honored when it comes with a good reply" {
   expect in_seconds(run([answering([listed])]).arrivals[0]) == [0, 30]
 }
 
+// The head of a reply, whose body never comes.
+fn head_alone(status: Int, headers: Str) -> Step {
+  test_peers.send(5, "HTTP/1.1 {status} X\r\ncontent-length: 50\r\n{headers}\r\n")
+}
+
 test "a back-off is honored when its reply breaks off" {
-  head = "HTTP/1.1 429 X\r\ncontent-length: 50\r\n{retry_after("30")}\r\n"
-  broken: List<Step> = [test_peers.send(5, head), Step { action: :close }]
+  head = head_alone(each(200, 429, 500, 503), retry_after("30"))
+  broken: List<Step> = [head, Step { action: :close }]
   expect in_seconds(run([answering([broken])]).arrivals[0]) == [0, 30, 30]
+}
+
+test "a back-off is honored when its reply stalls until the request times out" {
+  stalled: List<Step> = [head_alone(each(200, 429), retry_after("300"))]
+  expect in_seconds(run([answering([stalled])]).arrivals[0]) == [0, 420, 420]
+}
+
+// The client doesn't show us such a reply's headers, so a retry could ignore its Retry-After.
+test "a redirect isn't tried again, even if it breaks off" {
+  broken: List<Step> = [head_alone(302, retry_after("30")), Step { action: :close }]
+  outcome = run([answering([broken])])
+  expect outcome.problem == "host t0: can't get the list of passes: it answered 302"
+  expect outcome.arrivals[0].size == 1
+}
+
+test "of two Retry-After headers, the longer is honored" {
+  (first, second) = each(("3", "30"), ("30", "3"), ("soon", "30"))
+  busy = reply(429, headers: retry_after(first) + retry_after(second))
+  expect in_seconds(run([answering([busy])]).arrivals[0]) == [0, 30, 30]
+}
+
+test "a reply that trickles in is given up after two minutes" {
+  trickle = [head_alone(200, "")] + List.filled(40, test_peers.send(7000, " "))
+  expect in_seconds(run([answering([trickle])]).arrivals[0]) == [0, 121, 121]
 }
 
 test "a back-off until a date goes by the host's clock" {
