@@ -63,9 +63,9 @@ Each wafer's passes are numbered from 1, across all hosts. A host asks the colle
 
 ## What's proved, and what's tested
 These are proved of the merge of one wafer's readings, for every grid, bin table and list of readings (src/wafer_map.stet):
-- Taken in pass order, a reading replaces a die's bin exactly when it's from a later pass and that bin is retestable. Every other attempt is listed as refused, with the reading that was kept.
+- Taken in pass order, a reading replaces a die's bin exactly when it's from a later pass and that bin is retestable. Every other attempt is listed as refused, with the reading that was kept and a reason that's true.
 - The readings outside the grid are all listed as rejected, and none is on the map.
 - Every tested die on the grid has exactly one bin, which comes with the pass that reported it.
 - No final bin on the grid vanishes: it's on the map, or it's listed as refused.
 
-The rest is only tested: fetching, the request limits and back-offs, sorting passes into wafers, the reason that's given for a refusal, and printing. The tests script hosts that have different limits, delay and break their replies, and compare the whole command with a simple model. test/run.py runs the built program on 25 wafers over real sockets, test/reply_size.py tries replies at and over the size limit, and test/readme.py runs the example above.
+The rest is only tested: fetching, the request limits and back-offs, sorting passes into wafers, and printing. The tests script hosts that have different limits, delay and break their replies, and compare the whole command with a simple model. test/run.py runs the built program on 25 wafers over real sockets, test/reply_size.py tries replies at and over the size limit, and test/readme.py runs the example above.

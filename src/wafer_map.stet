@@ -43,6 +43,9 @@ pub fn merge(product: Product, readings: [Reading]) -> WaferMap {
   claim result.refused.map(each => (each.retest, each.kept)) == ignored_retests(product, history)
   claim result.outside_grid == history.filter(each => not is_on_grid(product, each.die))
 
+  // The reason that's given for each refusal is true.
+  claim every refusal in result.refused { has_true_reason(product, refusal) }
+
   // Nothing is on the map that's outside the grid, or that no pass reported.
   claim every die, shown in result.dies {
     is_on_grid(product, die) and shown.die == die and readings.has(shown)
@@ -67,6 +70,11 @@ pub fn merge(product: Product, readings: [Reading]) -> WaferMap {
     invariant map.refused.map(each => (each.retest, each.kept))
       == ignored_retests(product, in_order[..at])
     invariant map.outside_grid == in_order[..at].filter(each => not is_on_grid(product, each.die))
+    invariant every refusal in map.refused { has_true_reason(product, refusal) }
+    invariant every _, shown in map.dies {
+      every later in in_order[at..] { shown.pass <= later.pass }
+    }
+
     invariant every die, shown in map.dies {
       is_on_grid(product, die) and shown.die == die and readings.has(shown)
     }
@@ -101,6 +109,17 @@ spec fn is_marked_retestable(product: Product, bin: Int) -> Bool {
 
 spec fn may_replace(product: Product, kept: Reading, retest: Reading) -> Bool {
   retest.pass > kept.pass and is_marked_retestable(product, kept.bin)
+}
+
+// At most one reason is true of a refusal, so this settles which is given.
+spec fn has_true_reason(product: Product, refusal: Refusal) -> Bool {
+  Refusal { retest, kept, reason } = refusal
+  is_listed = any row in product.bins { row.bin == kept.bin }
+  match reason {
+    :unlisted_bin => not is_listed
+    :final_bin => is_listed and not is_marked_retestable(product, kept.bin)
+    :same_pass => is_marked_retestable(product, kept.bin) and retest.pass == kept.pass
+  }
 }
 
 // The reading that stands for `die` after all of `history`.
