@@ -1,4 +1,6 @@
 // Sorts the passes from all hosts into wafers, and merges each wafer.
+part proofs/lot
+
 import json { Json }
 import system { unquoted_line }
 import ./product { Die, Product }
@@ -30,13 +32,33 @@ pub Conflict is Shown {
 
 // Returns the wafers in order of their numbers.
 pub fn assemble(product: Product, take passes: List<HeldPass>) -> List<Wafer> {
+  // Every pass reaches its own wafer's merge exactly once.
+  claim if succeeds { is_lot_of(result, product, old passes) }
+
+  // It only fails if the two hosts that it names hold different copies of that pass.
+  claim if fails Conflict(conflict) { conflict.is_among(old passes) }
+
   passes.sort_by(held => (held.id.wafer, held.id.pass))
-  passes.chunks_by(held => held.id.wafer).map(of_wafer => assemble_wafer(product, of_wafer))
+  by_wafer = passes.chunks_by(held => held.id.wafer)
+  proof runs_are_wafers(passes)
+  wafers = by_wafer.map(of_wafer => assemble_wafer(product, of_wafer))
+  proof wafers_make_lot(wafers, product, passes, old passes)
+  wafers
 }
 
 fn assemble_wafer(product: Product, passes: [HeldPass]) -> Wafer {
+  proved require is_one_wafer_in_order(passes)
+  claim if succeeds {
+    result.number == passes[0].id.wafer and result.is_made_from(product, passes)
+  }
+
+  claim if fails Conflict(conflict) { conflict.is_among(passes) }
+
   var sources = List<Source>(), readings = List<Reading>()
-  for copies in passes.chunks_by(held => held.id.pass) {
+  by_pass = passes.chunks_by(held => Int(held.id.pass))
+  for at, copies in by_pass {
+    invariant readings == by_pass[..at].flat_map(each => first_readings(each))
+
     first = copies[0]
     if copies[1..].first_where(other => not first.agrees_with(other)) is some(other) {
       fail Conflict { id: first.id, host: first.host, other_host: other.host }
@@ -44,18 +66,35 @@ fn assemble_wafer(product: Product, passes: [HeldPass]) -> Wafer {
 
     pass = first.id.pass
     sources.push(Source { pass, hosts: copies.map(held => held.host) })
-    for tested in first.dies {
+    spec earlier = readings
+    for done, tested in first.dies {
+      invariant readings == earlier + first.readings()[..done]
+
       readings.push(Reading { die: Die { x: tested.x, y: tested.y }, pass, bin: tested.bin })
     }
   }
 
-  Wafer { number: passes[0].id.wafer, sources, map: wafer_map.merge(product, readings) }
+  proof runs_are_passes(passes)
+  proof readings_are_in_order(by_pass)
+  wafer = Wafer { number: passes[0].id.wafer, sources, map: wafer_map.merge(product, readings) }
+  proof passes_make_wafer(wafer, product, passes, by_pass)
+  wafer
 }
 
 // Hosts may list the dies in different orders. The sort is stable, so the order of one die's
 // readings still counts, as it does in the merge.
 fn HeldPass.agrees_with(self, other: HeldPass) -> Bool {
-  @dies.sorted_by(die => (die.x, die.y)) == other.dies.sorted_by(die => (die.x, die.y))
+  claim if result { @has_same_results(other) }
+  claim if @dies == other.dies { result }
+
+  by_position(@dies) == by_position(other.dies)
+}
+
+fn by_position(dies: [DieBin]) -> List<DieBin> {
+  claim is_permutation(result, dies)
+  claim every die: Die { first_at(result, die) == first_at(dies, die) }
+
+  dies.sorted_by(die => (die.x, die.y))
 }
 
 // Returns the passes whose previous pass no host holds.
@@ -67,4 +106,79 @@ pub fn Wafer.passes_after_gaps(self) -> List<PassNumber> {
   }
 
   passes
+}
+
+// ## What the wafers have to be
+
+// There's one wafer for each number that a pass has, in order, and no other.
+pub spec fn is_lot_of(wafers: [Wafer], product: Product, passes: [HeldPass]) -> Bool {
+  wafers.strictly_sorted((a, b) => a.number < b.number)
+    and (every held in passes {
+      any wafer in wafers { wafer.number == held.id.wafer }
+    })
+    and every wafer in wafers { wafer.is_made_from(product, passes) }
+}
+
+// The wafer's sources list each of its passes once, in order, with the hosts that hold it. Its map
+// is the merge of one whole copy of each, and of nothing else. The other copies have the same
+// results.
+spec fn Wafer.is_made_from(self, product: Product, passes: [HeldPass]) -> Bool {
+  opaque
+  not @sources.is_empty()
+    and @sources.strictly_sorted((a, b) => a.pass < b.pass)
+    and (every held in passes {
+      if held.id.wafer == @number {
+        any source in @sources { source.pass == held.id.pass and source.hosts.has(held.host) }
+      }
+    })
+    and (every source in @sources {
+      not source.hosts.is_empty() and every host in source.hosts {
+        any held in passes { held.is_pass(@number, source.pass) and held.host == host }
+      }
+    })
+    and (every held in passes {
+      if held.id.wafer == @number {
+        first_copy(passes, @number, held.id.pass) is some(merged) and merged.has_same_results(held)
+      }
+    })
+    and @map.follows_rule(product, history(passes, @number, @sources))
+}
+
+spec fn history(passes: [HeldPass], wafer: Int, sources: [Source]) -> [Reading] {
+  sources.flat_map(source => readings_in(passes, wafer, source.pass))
+}
+
+spec fn readings_in(passes: [HeldPass], wafer: Int, pass: Int) -> [Reading] {
+  if first_copy(passes, wafer, pass) is some(held) { held.readings() } else { [] }
+}
+
+spec fn first_copy(passes: [HeldPass], wafer: Int, pass: Int) -> HeldPass? {
+  passes.first_where(held => held.is_pass(wafer, pass))
+}
+
+spec fn HeldPass.is_pass(self, wafer: Int, pass: Int) -> Bool {
+  @id.wafer == wafer and @id.pass == pass
+}
+
+spec fn HeldPass.readings(self) -> [Reading] {
+  @dies.map(each => Reading { die: Die { x: each.x, y: each.y }, pass: @id.pass, bin: each.bin })
+}
+
+// They have the same readings, and if they list a die twice, the same one comes first.
+spec fn HeldPass.has_same_results(self, other: HeldPass) -> Bool {
+  opaque
+  is_permutation(@dies, other.dies)
+    and every die: Die { first_at(@dies, die) == first_at(other.dies, die) }
+}
+
+spec fn first_at(dies: [DieBin], die: Die) -> DieBin? {
+  dies.first_where(each => each.x == die.x and each.y == die.y)
+}
+
+spec fn Conflict.is_among(self, passes: [HeldPass]) -> Bool {
+  any one in passes {
+    one.id == @id and one.host == @host and any other in passes {
+      other.id == @id and other.host == @other_host and other.dies != one.dies
+    }
+  }
 }

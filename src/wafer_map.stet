@@ -39,12 +39,7 @@ pub fn merge(product: Product, readings: [Reading]) -> WaferMap {
   spec history = readings.sorted_by(each => each.pass)
 
   // The map and the two reports are exactly what the rule gives, in pass order.
-  claim every die: Die { result.dies.get(die) == standing(product, history, die) }
-  claim result.refused.map(each => (each.retest, each.kept)) == ignored_retests(product, history)
-  claim result.outside_grid == history.filter(each => not is_on_grid(product, each.die))
-
-  // The reason that's given for each refusal is true.
-  claim every refusal in result.refused { has_true_reason(product, refusal) }
+  claim result.follows_rule(product, history)
 
   // Nothing is on the map that's outside the grid, or that no pass reported.
   claim every die, shown in result.dies {
@@ -97,6 +92,15 @@ pub fn merge(product: Product, readings: [Reading]) -> WaferMap {
 
 // ## The rule, in the spec's words
 // These share no function with the code above, so that one slip can't change both.
+
+// Whether this is what the rule makes of these readings, taken in the order given.
+pub spec fn WaferMap.follows_rule(self, product: Product, history: [Reading]) -> Bool {
+  opaque
+  (every die: Die { @dies.get(die) == standing(product, history, die) })
+    and @refused.map(each => (each.retest, each.kept)) == ignored_retests(product, history)
+    and (every refusal in @refused { has_true_reason(product, refusal) })
+    and @outside_grid == history.filter(each => not is_on_grid(product, each.die))
+}
 
 spec fn is_on_grid(product: Product, die: Die) -> Bool {
   grid = product.grid
