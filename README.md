@@ -72,4 +72,8 @@ These are proved of sorting the fetched passes into wafers (src/lot.stet):
 - Each wafer that has a pass appears once. Its map is the merge of one whole copy of each of its passes, in pass order, and of nothing else. The hosts that are named for a pass are those that hold it.
 - A copy that's left out has the same readings as the one that's merged. A conflict is only reported if the two hosts that it names hold different lists of dies for that pass.
 
-The rest is only tested: fetching, the request limits and back-offs, and printing. The tests script hosts that have different limits, delay and break their replies, and compare the whole command with a simple model. test/run.py runs the built program on 25 wafers over real sockets, test/reply_size.py tries replies at and over the size limit, and test/readme.py runs the example above.
+These are proved of the output (src/report.stet and src/main.stet):
+- A run prints at most one result, and only once the fetch has succeeded. It's the report of all the passes that were fetched.
+- The report has one row for each die on a map, each refusal and each rejected die, with none lost, doubled or changed. The JSON reads back as that report.
+
+The rest is only tested: fetching, the request limits and back-offs, and writing the tables. The tests script hosts that have different limits, delay and break their replies, and compare the whole command with a simple model. test/run.py runs the built program on 25 wafers over real sockets, test/reply_size.py tries replies at and over the size limit, and test/readme.py runs the example above.

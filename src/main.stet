@@ -4,6 +4,7 @@
 import cli
 import client
 import io
+import json
 import settings
 import system { unquoted_line }
 import ./hosts_file { HostsFile }
@@ -52,6 +53,22 @@ fn warn_of_gaps(wafers: [Wafer]) {
 }
 
 fn run(options: Options) {
+  // All that's printed is the report of every pass that was fetched, and only if no host failed.
+  claim never uses Stdout except [io.write_stdout]
+  claim io.write_stdout.calls.size <= 1
+  claim if succeeds { io.write_stdout returned _ }
+  claim before io.write_stdout(text) {
+    any testers.fetch_lot(_, lot_id) returned passes {
+      lot_id == options.lot and any settings.json_file<Product>(_) returned product {
+        any Report.new(_, wafers) returned made {
+          lot.is_lot_of(wafers, product, passes)
+            and made.shows(lot_id, wafers)
+            and if options.json { json.means(text, made) } else { text == made.to_tables() }
+        }
+      }
+    }
+  }
+
   hosts = load_testers() catch e { fail Failure.bad_input("{e}") }
   product = settings.json_file<Product>(options.product.path()) catch e {
     fail Failure.bad_input("{e}")

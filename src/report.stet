@@ -2,7 +2,7 @@
 import json { Json }
 import unicode
 import ./lot { Source, Wafer }
-import ./wafer_map { Reading, Reason }
+import ./wafer_map { Reading, Reason, Refusal }
 
 data DieRow is Json { x: Int, y: Int, bin: Int, pass: Int }
 
@@ -28,11 +28,16 @@ pub type Report { lot: Text, wafers: List<WaferReport> }
 pub Report is Json
 
 pub fn Report.new(lot_id: Str, wafers: [Wafer]) -> Report {
+  // No row is lost, doubled or changed.
+  claim result.shows(lot_id, wafers)
+
   Report { lot: lot_id, wafers: wafers.map(wafer => WaferReport(wafer)) }
 }
 
 // Each list goes row by row across the wafer, and by pass within a die.
 fn WaferReport.new(wafer: Wafer) -> WaferReport {
+  claim result.shows(wafer)
+
   refused = wafer.map.refused.map(refusal => {
     DieRow { x, y, bin, pass } = DieRow(refusal.retest)
     (kept_bin, kept_pass) = (refusal.kept.bin, refusal.kept.pass)
@@ -56,7 +61,11 @@ fn die_rows(readings: [Reading]) -> List<DieRow> {
   readings.map(reading => DieRow(reading)).sorted_by(row => (row.y, row.x))
 }
 
-pub fn Report.to_json(self) -> Text { "{json.encode(self)}\n" }
+pub fn Report.to_json(self) -> Text {
+  claim json.means(result, self)
+
+  "{json.encode(self)}\n"
+}
 
 pub fn Report.to_tables(self) -> Text {
   var text = "Lot {@lot}\n"
@@ -94,4 +103,40 @@ table explain(reason: Reason) -> Text {
   :final_bin    => "the kept bin is final"
   :unlisted_bin => "the kept bin isn't in the bin table"
   :same_pass    => "the pass had already tested this die"
+}
+
+// ## What a report has to show
+// These share no function with the code above, so that one slip can't change both.
+
+pub spec fn Report.shows(self, lot_id: Str, wafers: [Wafer]) -> Bool {
+  @lot == lot_id
+    and @wafers.size == wafers.size
+    and every i, wafer in wafers { @wafers[i].shows(wafer) }
+}
+
+spec fn WaferReport.shows(self, wafer: Wafer) -> Bool {
+  opaque
+  @wafer == wafer.number
+    and @passes == wafer.sources
+    and is_permutation(@dies, wafer.map.dies.entry_list().map(entry => row_of(entry.value)))
+    and is_permutation(@refused, wafer.map.refused.map(refusal => row_of_refusal(refusal)))
+    and is_permutation(@outside_grid, wafer.map.outside_grid.map(reading => row_of(reading)))
+}
+
+spec fn row_of(reading: Reading) -> DieRow {
+  Reading { die, pass, bin } = reading
+  DieRow { x: die.x, y: die.y, bin, pass }
+}
+
+spec fn row_of_refusal(refusal: Refusal) -> RefusalRow {
+  Refusal { retest, kept, reason } = refusal
+  RefusalRow {
+    x: retest.die.x,
+    y: retest.die.y,
+    bin: retest.bin,
+    pass: retest.pass,
+    kept_bin: kept.bin,
+    kept_pass: kept.pass,
+    reason,
+  }
 }
