@@ -74,6 +74,6 @@ These are proved of sorting the fetched passes into wafers (src/lot.stet):
 
 These are proved of the output (src/report.stet and src/main.stet):
 - A run prints at most one result, and only once the fetch has succeeded. It's the report of all the passes that were fetched.
-- The report has one row for each die on a map, each refusal and each rejected die, with none lost, doubled or changed. The JSON reads back as that report.
+- The report has one row for each die on a map, each refusal and each rejected die, with none lost, doubled or changed. The JSON reads back as that report. In the tables, each row's cells go to the table formatter unchanged, under the right heading.
 
-The rest is only tested: fetching, the request limits and back-offs, and writing the tables. The tests script hosts that have different limits, delay and break their replies, and compare the whole command with a simple model. test/run.py runs the built program on 25 wafers over real sockets, test/reply_size.py tries replies at and over the size limit, and test/readme.py runs the example above.
+The rest is only tested: fetching, the request limits and back-offs, and how the formatter lays the tables out. The tests script hosts that have different limits, delay and break their replies, and compare the whole command with a simple model. test/run.py runs the built program on 25 wafers over real sockets, test/reply_size.py tries replies at and over the size limit, and test/readme.py runs the example above.

@@ -68,6 +68,8 @@ pub fn Report.to_json(self) -> Text {
 }
 
 pub fn Report.to_tables(self) -> Text {
+  claim result == "Lot {@lot}\n" + @wafers.flat_map(wafer => wafer.to_tables().bytes)
+
   var text = "Lot {@lot}\n"
   for wafer in @wafers { text.add(wafer.to_tables()) }
   text
@@ -77,6 +79,21 @@ const die_columns: List<Text> = ["x", "y", "bin", "pass"]
 const refusal_columns: List<Text> = ["x", "y", "bin", "pass", "kept bin", "kept pass", "reason"]
 
 fn WaferReport.to_tables(self) -> Text {
+  // The text ends with three sections, each of which has the cells of its own list's rows.
+  claim any section(title, _, rows) returned dies {
+    title == "Final bins"
+      and are_die_cells(rows, @dies)
+      and any section(second_title, _, second_rows) returned refused {
+        second_title == "Refused retests"
+          and are_refusal_cells(second_rows, @refused)
+          and any section(third_title, _, third_rows) returned outside {
+            third_title == "Outside the grid"
+              and are_die_cells(third_rows, @outside_grid)
+              and result.ends_with(dies + refused + outside)
+          }
+      }
+  }
+
   passes = @passes.map(source => "pass {source.pass} from {source.hosts.join(" and ")}")
   "\nWafer {@wafer}: {passes.join(", ")}\n"
     + section("Final bins", die_columns, @dies.map(row => row.cells()))
@@ -85,6 +102,14 @@ fn WaferReport.to_tables(self) -> Text {
 }
 
 fn section(title: Str, columns: List<Text>, take rows: List<List<Text>>) -> Text {
+  claim if old rows.is_empty() {
+    result == "\n{title}: 0\n"
+  } else {
+    any unicode.format_table(cells, _) returned lines {
+      cells == [columns] + old rows and result == "\n{title}: {old rows.size}\n{lines}"
+    }
+  }
+
   heading = "\n{title}: {rows.size}\n"
   if rows.is_empty() { return heading }
 
@@ -139,4 +164,29 @@ spec fn row_of_refusal(refusal: Refusal) -> RefusalRow {
     kept_pass: kept.pass,
     reason,
   }
+}
+
+spec fn are_die_cells(cells: [List<Text>], rows: [DieRow]) -> Bool {
+  cells.size == rows.size and every i, row in rows {
+    cells[i].size == 4 and begins_with_numbers(cells[i], [row.x, row.y, row.bin, row.pass])
+  }
+}
+
+spec fn are_refusal_cells(cells: [List<Text>], rows: [RefusalRow]) -> Bool {
+  cells.size == rows.size and every i, row in rows {
+    cells[i].size == 7
+      and begins_with_numbers(cells[i], [
+        row.x,
+        row.y,
+        row.bin,
+        row.pass,
+        row.kept_bin,
+        row.kept_pass,
+      ])
+      and cells[i][6] == explain(row.reason)
+  }
+}
+
+spec fn begins_with_numbers(cells: [Text], numbers: [Int]) -> Bool {
+  numbers.size <= cells.size and every i, number in numbers { cells[i] == signed_decimal(number) }
 }

@@ -55,3 +55,37 @@ test "the JSON" {
   ]
   expect sample().to_json() == "{parts.join("")}\n"
 }
+
+test explain {
+  :final_bin    => "the kept bin is final"
+  :unlisted_bin => "the kept bin isn't in the bin table"
+  :same_pass    => "the pass had already tested this die"
+}
+
+// Returns a section as it would be printed with one space between its columns.
+fn plain_section(title: Str, header: Str, rows: List<Text>) -> List<Text> {
+  heading: List<Text> = ["", "{title}: {rows.size}"]
+  if rows.is_empty() { heading } else { heading + ["{header}"] + rows }
+}
+
+fn plain_dies(title: Str, rows: [DieRow]) -> List<Text> {
+  plain_section(title, "x y bin pass", rows.map(row => "{row.x} {row.y} {row.bin} {row.pass}"))
+}
+
+test "whatever the numbers, each row is one line, with its cells apart and in order" (
+  dies: List<DieRow>,
+  refused: List<RefusalRow>,
+  outside_grid: List<DieRow>,
+) {
+  refusals = refused.map(row => {
+    RefusalRow { x, y, bin, pass, kept_bin, kept_pass, reason } = row
+    "{x} {y} {bin} {pass} {kept_bin} {kept_pass} {explain(reason)}"
+  })
+
+  passes: List<Source> = [Source { pass: 1, hosts: ["a"] }]
+  lines = WaferReport { wafer: 1, passes, dies, refused, outside_grid }.to_tables().lines()
+  expect lines[2..].map(line => line.words().list().join(" "))
+    == plain_dies("Final bins", dies)
+      + plain_section("Refused retests", "x y bin pass kept bin kept pass reason", refusals)
+      + plain_dies("Outside the grid", outside_grid)
+}
