@@ -76,4 +76,8 @@ These are proved of the output (src/report.stet and src/main.stet):
 - A run prints at most one result, and only once the fetch has succeeded. It's the report of all the passes that were fetched.
 - The report has one row for each die on a map, each refusal and each rejected die, with none lost, doubled or changed. The JSON reads back as that report. In the tables, each row's cells go to the table formatter unchanged, under the right heading.
 
-The rest is only tested: fetching, the request limits and back-offs, and how the formatter lays the tables out. The tests script hosts that have different limits, delay and break their replies, and compare the whole command with a simple model. test/run.py runs the built program on 25 wafers over real sockets, test/reply_size.py tries replies at and over the size limit, and test/readme.py runs the example above.
+These are proved of each request to a host (src/pacer.stet and src/testers.stet), if the monotonic clock never goes back:
+- It's only sent while fewer than the host's limit of requests ended in the last period, plus 1%. It follows that the host sees no more than its limit in any period, as long as each request reaches it before we see that request end.
+- It's never sent while a `Retry-After` that we've read from that host is still running.
+
+The rest is only tested: fetching, reading a `Retry-After`, the waits between retries, and how the formatter lays the tables out. The tests script hosts that have different limits, delay and break their replies, and compare the whole command with a simple model. test/run.py runs the built program on 25 wafers over real sockets, test/reply_size.py tries replies at and over the size limit, and test/readme.py runs the example above.

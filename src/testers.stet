@@ -108,6 +108,27 @@ fn Session.get_with_retries(edit self, path: Url, subject: Str) -> web.Response 
 
 // Makes one request, when the host's limit allows it, and notes any back-off that comes with it.
 fn Session.ask(edit self, path: Url) -> web.SendResult {
+  // There's one request at most, and it's sent at a time that the pacer allows.
+  claim exchange.calls.size <= 1
+  claim before exchange(_, _) {
+    last pacer.read_clock returned now and (old @pacer).allows_request(now)
+  }
+
+  // It's counted from a time after it ended.
+  claim after exchange(_, _) returned _ {
+    any pacer.read_clock returned end { @pacer.ends == old @pacer.ends + [end] }
+  }
+
+  // A Retry-After in its reply pauses the host for that long, from a time after the reply came.
+  claim after exchange(_, _) returned (_, headers) {
+    any requested_pause(seen, _) returned wanted {
+      seen == headers
+        and if wanted is some(pause) {
+          any pacer.read_clock returned now { @pacer.paused_until >= now + pause }
+        }
+    }
+  }
+
   (sent, headers) = @pacer.in_turn(() => exchange(@api, path))
   if requested_pause(headers, Clock.now()) is some(pause) {
     Log.line("host {@name} asks us to wait {pause}")
