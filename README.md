@@ -79,5 +79,6 @@ These are proved of the output (src/report.stet and src/main.stet):
 These are proved of each request to a host (src/pacer.stet and src/testers.stet), if the monotonic clock never goes back:
 - It's only sent while fewer than the host's limit of requests ended in the last period, plus 1%. It follows that the host sees no more than its limit in any period, as long as each request reaches it before we see that request end.
 - It's never sent while a `Retry-After` that we've read from that host is still running.
+- There's no other way to the network, and each entry in the hosts file has one count for the whole run, with its own limit.
 
 The rest is only tested: fetching, reading a `Retry-After`, the waits between retries, and how the formatter lays the tables out. The tests script hosts that have different limits, delay and break their replies, and compare the whole command with a simple model. test/run.py runs the built program on 25 wafers over real sockets, test/reply_size.py tries replies at and over the size limit, and test/readme.py runs the example above.

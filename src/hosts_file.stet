@@ -28,6 +28,13 @@ fn is_printable(name: Str) -> Bool {
 }
 
 pub fn HostsFile.testers(self) -> List<Tester> {
+  // No host is left out, or is given another's limit.
+  claim if succeeds {
+    result.size == @hosts.size and every i, host in @hosts {
+      result[i].name == host.name and result[i].limit == host.limit
+    }
+  }
+
   if @hosts.is_empty() { fail InvalidHosts.no_hosts }
 
   var testers = List<Tester>(), names_by_address = Map<Text, Text>()

@@ -9,9 +9,16 @@ import settings
 import system { unquoted_line }
 import ./hosts_file { HostsFile }
 import ./lot { Wafer }
+import ./pacer
 import ./product { Product }
 import ./report { Report }
 import ./testers { Tester }
+
+// No request goes around a pacer, and pacers are only made where a host's session begins.
+claim never uses network except [testers.exchange]
+claim never uses testers.exchange except [testers.Session.ask]
+claim never uses pacer.Pacer.new except [testers.fetch_from]
+claim never uses testers.fetch_from except [testers.fetch_lot]
 
 // Fetches a lot's probe passes from the tester hosts, and merges them into a map of each wafer.
 data Options {
@@ -89,6 +96,9 @@ fn run(options: Options) {
 }
 
 fn main() -> u8 {
+  // A second fetch would start each host's count again.
+  claim testers.fetch_lot.calls.size <= 1
+
   options = cli.read<Options>("collect-passes") catch e { return cli.report(e) }
 
   // The pool is quiet because we report a request's failure ourselves, once its retries are over.

@@ -44,12 +44,32 @@ type Session { name: Text, api: web.Client, pacer: Pacer }
 // Asks all the hosts at once. If any pass can't be fetched it fails, since one missing pass can
 // change the bin of any die.
 pub fn fetch_lot(testers: [Tester], lot_id: Str) -> List<HeldPass> {
+  // Each host has one session.
+  claim fetch_from.calls.size <= testers.size
+  claim if succeeds {
+    every tester in testers { fetch_from(tester, lot_id) returned _ }
+  }
+
   var passes = List<HeldPass>()
   for held in tasks.map(testers, tester => fetch_from(tester, lot_id)) { passes.append(held) }
   passes
 }
 
 fn fetch_from(tester: Tester, lot_id: Str) -> List<HeldPass> {
+  // Every request goes to this host, under one pacer that has this host's limit.
+  claim Pacer.new.calls.size <= 1
+  claim before Session.ask(session, _) {
+    session.api.site == tester.site and session.pacer.host_limit == tester.limit
+  }
+
+  // The client makes no further requests of its own, which the pacer wouldn't count.
+  claim before web.Client.open(api, _, call, _) {
+    api.retry is none
+      and call.max_redirects == 0
+      and api.network is some(network)
+      and network.reuse is :never
+  }
+
   var session = Session(tester), passes = List<HeldPass>()
   listed = session.get<PassList>("/lots/{lot_id}/passes", "the list of passes")
   for id in Set.of(listed.passes) { passes.push(session.fetch_pass(lot_id, id)) }
@@ -141,6 +161,9 @@ fn Session.ask(edit self, path: Url) -> web.SendResult {
 // Returns a request's result, and its reply's headers. It reads the body itself, since `send` drops
 // the headers of a 2xx whose body breaks off, and any Retry-After with them.
 fn exchange(api: web.Client, path: Url) -> (web.SendResult, web.Headers) {
+  claim web.Client.open.calls.size <= 1
+  claim never uses web.Http.send except [web.Client.open]
+
   var call = api.open(path, request, time_limit: request_timeout) catch sent {
     return (sent, if sent is :response(response) { response.headers } else { web.Headers {} })
   }
