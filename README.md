@@ -68,6 +68,9 @@ These are proved of the merge of one wafer's readings, for every grid, bin table
 - Every tested die on the grid has exactly one bin, which comes with the pass that reported it.
 - No final bin on the grid vanishes: it's on the map, or it's listed as refused.
 
+This is proved of fetching (src/testers.stet):
+- It only succeeds with every pass that every host listed, and no other. Each has the dies of a reply that names that lot, wafer and pass.
+
 These are proved of sorting the fetched passes into wafers (src/lot.stet):
 - Each wafer that has a pass appears once. Its map is the merge of one whole copy of each of its passes, in pass order, and of nothing else. The hosts that are named for a pass are those that hold it.
 - A copy that's left out has the same readings as the one that's merged. A conflict is only reported if the two hosts that it names hold different lists of dies for that pass.
@@ -81,4 +84,4 @@ These are proved of each request to a host (src/pacer.stet and src/testers.stet)
 - It's never sent while a `Retry-After` that we've read from that host is still running.
 - There's no other way to the network, and each entry in the hosts file has one count for the whole run, with its own limit.
 
-The rest is only tested: fetching, reading a `Retry-After`, the waits between retries, and how the formatter lays the tables out. The tests script hosts that have different limits, delay and break their replies, and compare the whole command with a simple model. test/run.py runs the built program on 25 wafers over real sockets, test/reply_size.py tries replies at and over the size limit, and test/readme.py runs the example above.
+The rest is only tested: that a healthy host's passes do come, reading a `Retry-After`, the waits between retries, and how the formatter lays the tables out. The tests script hosts that have different limits, delay and break their replies, and compare the whole command with a simple model. test/run.py runs the built program on 25 wafers over real sockets, test/reply_size.py tries replies at and over the size limit, and test/readme.py runs the example above.

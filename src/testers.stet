@@ -46,12 +46,43 @@ type Session { name: Text, api: web.Client, pacer: Pacer }
 pub fn fetch_lot(testers: [Tester], lot_id: Str) -> List<HeldPass> {
   // Each host has one session.
   claim fetch_from.calls.size <= testers.size
+
+  // It only succeeds if every host's session does, and it returns their passes and no others.
   claim if succeeds {
-    every tester in testers { fetch_from(tester, lot_id) returned _ }
+    every tester in testers {
+      any fetch_from(asked, asked_lot) returned fetched {
+        asked == tester and asked_lot == lot_id and every held in fetched { result.has(held) }
+      }
+    }
+  }
+
+  claim if succeeds {
+    every held in result {
+      any fetch_from(_, _) returned fetched { fetched.has(held) }
+    }
   }
 
   var passes = List<HeldPass>()
-  for held in tasks.map(testers, tester => fetch_from(tester, lot_id)) { passes.append(held) }
+  by_host = tasks.map(testers, tester => fetch_from(tester, lot_id))
+  spec all = by_host
+  prove every i, tester in testers {
+    any fetch_from(asked, asked_lot) returned fetched {
+      asked == tester and asked_lot == lot_id and fetched == all[i]
+    }
+  }
+
+  for at, fetched in take by_host {
+    invariant every earlier in all[..at] {
+      every held in earlier { passes.has(held) }
+    }
+
+    invariant every held in passes {
+      any each in all { each.has(held) }
+    }
+
+    passes.append(fetched)
+  }
+
   passes
 }
 
@@ -68,6 +99,30 @@ fn fetch_from(tester: Tester, lot_id: Str) -> List<HeldPass> {
       and call.max_redirects == 0
       and api.network is some(network)
       and network.reuse is :never
+  }
+
+  // Each pass that the host lists is fetched, once.
+  claim if succeeds {
+    any Session.get<PassList>(_, _, _) returned listed {
+      result.all_distinct(held => held.id)
+        and (every id in listed.passes {
+          any held in result { held.id == id }
+        })
+        and every held in result { listed.passes.has(held.id) }
+    }
+  }
+
+  // Each has the dies of a reply that's for that lot, wafer and pass.
+  claim if succeeds {
+    every held in result {
+      held.host == tester.name
+        and any Session.get<PassReply>(_, _, _) returned reply {
+          reply.lot == lot_id
+            and reply.wafer == held.id.wafer
+            and reply.pass == held.id.pass
+            and reply.dies == held.dies
+        }
+    }
   }
 
   var session = Session(tester), passes = List<HeldPass>()
