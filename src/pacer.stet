@@ -48,11 +48,9 @@ pub fn Pacer.new(limit: Limit) -> Pacer {
 
   // The extra hundredth allows for a host whose clock runs slower than ours.
   per = limit.period + limit.period / 100
-  window = rate_limit.Window.new()
-  proof rate_limit.idle_stays_idle(window, rate_limit.WindowLimit { n: limit.requests, per }, 0, 0)
   Pacer {
     limit: rate_limit.WindowLimit { n: limit.requests, per },
-    window,
+    window: rate_limit.Window.new(),
     paused_until: MonotonicTime.distant_past(),
     host_limit: proof_only(limit),
     ends: proof_only([]),

@@ -76,10 +76,6 @@ pub fn fetch_lot(testers: [Tester], lot_id: Str) -> List<HeldPass> {
       every held in earlier { passes.has(held) }
     }
 
-    invariant every held in passes {
-      any each in all { each.has(held) }
-    }
-
     passes.append(fetched)
   }
 

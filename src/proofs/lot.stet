@@ -34,6 +34,7 @@ proof fn runs_are_groups<T: Exact>(items: [T], key: fn(T) -> Int) {
     prove every run in runs {
       identical(run, items.filter(item => key(item) == key(run[0])))
     } by {
+      // The first run takes all of `front` and none of `rest`, and the others take none of `front`.
       filter_join(front, rest, item => key(item) == key(run[0]))
       if key(run[0]) == key(items[0]) {
         filter_all(front, item => key(item) == key(run[0]))
@@ -135,11 +136,7 @@ proof fn runs_are_wafers(passes: [HeldPass]) {
   spec groups = passes.chunks_by(held => held.id.wafer)
   claim every group in groups { is_one_wafer_in_order(group) }
 
-  if passes.size > 0 {
-    (front, rest) = (passes[..groups[0].size], passes[groups[0].size..])
-    runs_are_wafers(rest)
-    prove every held in front { held.id.wafer == passes[0].id.wafer }
-  }
+  if passes.size > 0 { runs_are_wafers(passes[groups[0].size..]) }
 }
 
 spec fn pass_of(copies: [HeldPass]) -> Int {
