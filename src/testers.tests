@@ -119,6 +119,13 @@ test "a host that doesn't know the address fails the fetch, and the others stop"
   expect outcome.arrivals.map(times => times.size) == [1, 1]
 }
 
+test "one pass that can't be fetched fails the fetch, though all the others came" {
+  (at, status) = (each(1..=3), each(403, 404))
+  spoiled = Script { passes: 3, replies: Map.of_pairs([(at, reply(status))]) }
+  expect run([Script {}, spoiled]).problem
+    == "host t1: can't get pass {at} of wafer 1: it answered {status}"
+}
+
 test "a reply for another lot, wafer or pass is refused" {
   body = each(pass_json("L2", 0, 1), pass_json("L1", 1, 1), pass_json("L1", 0, 2))
   outcome = run([Script { replies: Map.of_pairs([(1, reply(200, body))]) }])
@@ -192,6 +199,17 @@ test "a back-off of days isn't cut short" {
   expect in_seconds(run([answering([busy])]).arrivals[0]) == [0, 200_000, 200_000]
 }
 
+// The HTTP client reads anything above a billion seconds, which is over 31 years, as a billion.
+test "a Retry-After of any number of seconds is read in full" (seconds: u32) {
+  headers = web.Headers.of([("Retry-After", "{seconds}")])
+  expect requested_pause(headers, Clock.now()) == 1s * min(seconds, 1_000_000_000)
+}
+
+test "no other header, however broken, hides a Retry-After" (date: List<u8>, other: List<u8>) {
+  head = concat(["date: ", date, "\r\nretry-after: ", other, "\r\n", retry_after("30")])
+  expect requested_pause(web.Headers { head }, Clock.now()) is some(pause) and pause >= 30s
+}
+
 test "without a usable Retry-After, each wait is twice the last" {
   busy = reply(429, headers: each("", retry_after("soon"), retry_after("0")))
   expect in_seconds(run([answering([busy, busy, busy])]).arrivals[0]) == [0, 1, 3, 7, 7]
@@ -217,7 +235,7 @@ test "a request whose connection is dropped counts against the limit" {
   expect in_seconds(outcome.arrivals[0]) == [0, 10, 20] and outcome.passes.size == 1
 }
 
-type Trouble = busy | broken | dropped | silent | cut_off
+type Trouble = busy | broken | dropped | silent | cut_off | busy_and_cut_off
 type RequestNumber = Int where 0 <= it <= 7
 type Small = Int where 1 <= it <= 4
 type Troubles = List<(RequestNumber, Trouble)> where it.size <= 3
@@ -229,10 +247,8 @@ fn Trouble.steps(self) -> List<Step> {
     :broken => reply(500)
     :dropped => [Step { action: :reset }]
     :silent => []
-    :cut_off => [
-      test_peers.send(5, "HTTP/1.1 200 X\r\ncontent-length: 9\r\n\r\n"),
-      Step { action: :close },
-    ]
+    :cut_off => [head_alone(200, ""), Step { action: :close }]
+    :busy_and_cut_off => [head_alone(200, retry_after("9")), Step { action: :close }]
   }
 }
 
@@ -251,7 +267,9 @@ test "through any few troubles, every pass comes and every host is respected" (p
   for host, plan in plans {
     times = outcome.arrivals[host]
     for at, trouble in Map.of_pairs(plan.troubles) {
-      if trouble is :busy and at < times.size { expect times[at + 1] - times[at] >= 9000 }
+      if trouble is :busy | :busy_and_cut_off and at < times.size {
+        expect times[at + 1] - times[at] >= 9000
+      }
     }
   }
 }
