@@ -62,26 +62,42 @@ x  y  bin  pass
 Each wafer's passes are numbered from 1, across all hosts. A host asks the collector to back off with a 429, or with a `Retry-After` header.
 
 ## What's proved, and what's tested
-These are proved of the merge of one wafer's readings, for every grid, bin table and list of readings (src/wafer_map.stet):
+The proofs follow a pass from its decoded reply to the printed result. They rely on the claims of Stet's own libraries, and don't say that a run ends, or that a healthy host's passes do come.
+
+**Limits and back-offs** (src/pacer.stet, src/testers.stet and src/main.stet)
+- A request is only sent while fewer than the host's limit have ended in the last period, plus 1%. So the host sees no more than its limit in any period. That assumes that the monotonic clock never goes back, and that a request doesn't reach the host after we've given it up.
+- No request is sent while a wait that was read from that host's `Retry-After` is still running.
+- There's no other way to the network. A host's requests share one count, which has that host's limit.
+- Only tested: getting the wait out of a reply, the waits between retries, that no host holds up another, and that a host can't be listed twice. That the HTTP client sends each request once is only tested too, though its retries, redirects and reuse of connections are proved to be off.
+- Checked at run time: when a request ends, there's still room to count it. If not, the program panics.
+
+**Fetching** (src/testers.stet)
+- A fetch only succeeds with every pass that every host listed, and no other. Each has the dies of a reply that names that lot, wafer and pass.
+- Only tested: the addresses that are asked for, which replies count as failures, decoding them, and the limits on their size and time.
+
+**Sorting passes into wafers** (src/lot.stet)
+- Each wafer that has a pass appears once. Its map is the merge of one whole copy of each of its passes, in pass order, and of nothing else. The hosts that are named for a pass are those that hold it.
+- A copy that's left out has the same readings as the one that's merged. A conflict is only reported if the two hosts that it names hold different lists of dies for that pass.
+- Only tested: that copies may list their dies in different orders, and the warning about a gap.
+
+**Merging a wafer** (src/wafer_map.stet), for every grid, bin table and list of readings
 - Taken in pass order, a reading replaces a die's bin exactly when it's from a later pass and that bin is retestable. Every other attempt is listed as refused, with the reading that was kept and a reason that's true.
 - The readings outside the grid are all listed as rejected, and none is on the map.
 - Every tested die on the grid has exactly one bin, which comes with the pass that reported it.
 - No final bin on the grid vanishes: it's on the map, or it's listed as refused.
 
-This is proved of fetching (src/testers.stet):
-- It only succeeds with every pass that every host listed, and no other. Each has the dies of a reply that names that lot, wafer and pass.
-
-These are proved of sorting the fetched passes into wafers (src/lot.stet):
-- Each wafer that has a pass appears once. Its map is the merge of one whole copy of each of its passes, in pass order, and of nothing else. The hosts that are named for a pass are those that hold it.
-- A copy that's left out has the same readings as the one that's merged. A conflict is only reported if the two hosts that it names hold different lists of dies for that pass.
-
-These are proved of the output (src/report.stet and src/main.stet):
+**Printing** (src/report.stet and src/main.stet)
 - A run prints at most one result, and only once the fetch has succeeded. It's the report of all the passes that were fetched.
-- The report has one row for each die on a map, each refusal and each rejected die, with none lost, doubled or changed. The JSON reads back as that report. In the tables, each row's cells go to the table formatter unchanged, under the right heading.
+- The report has one row for each die on a map, each refusal and each rejected die, with none lost, doubled or changed.
+- The JSON reads back as that report. For the tables, each row's numbers go to the table formatter unchanged, under the right section's title.
+- Only tested: the order of the rows, the JSON's field names, the tables' layout, each wafer's heading, the columns' names and the wording of the reasons.
 
-These are proved of each request to a host (src/pacer.stet and src/testers.stet), if the monotonic clock never goes back:
-- It's only sent while fewer than the host's limit of requests ended in the last period, plus 1%. It follows that the host sees no more than its limit in any period, as long as each request reaches it before we see that request end.
-- It's never sent while a `Retry-After` that we've read from that host is still running.
-- There's no other way to the network, and each entry in the hosts file has one count for the whole run, with its own limit.
+Reading the command line and the two files, the messages and the exit codes are only tested.
 
-The rest is only tested: that a healthy host's passes do come, reading a `Retry-After`, the waits between retries, and how the formatter lays the tables out. The tests script hosts that have different limits, delay and break their replies, and compare the whole command with a simple model. test/run.py runs the built program on 25 wafers over real sockets, test/reply_size.py tries replies at and over the size limit, and test/readme.py runs the example above.
+The tests script hosts that have different limits, delay and break their replies, and compare the whole command with a simple model. Three scripts run the built program over real sockets:
+
+| Script | What it runs |
+|-|-|
+| test/run.py | A lot of 25 wafers on three hosts |
+| test/reply_size.py | Replies at and over the size limit |
+| test/readme.py | The example above, as it's written here |

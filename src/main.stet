@@ -60,13 +60,14 @@ fn warn_of_gaps(wafers: [Wafer]) {
 }
 
 fn run(options: Options) {
-  // All that's printed is the report of every pass that was fetched, and only if no host failed.
-  claim never uses Stdout except [io.write_stdout]
-  claim io.write_stdout.calls.size <= 1
+  // Every host is asked.
   claim before testers.fetch_lot(hosts, _) {
     any load_testers returned listed { hosts == listed }
   }
 
+  // All that's printed is the report of every pass that was fetched, and only if no host failed.
+  claim never uses Stdout except [io.write_stdout]
+  claim io.write_stdout.calls.size <= 1
   claim if succeeds { io.write_stdout returned _ }
   claim before io.write_stdout(text) {
     any testers.fetch_lot(_, lot_id) returned passes {

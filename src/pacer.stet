@@ -23,11 +23,12 @@ pub unique type Pacer {
   limit: rate_limit.WindowLimit,
   window: rate_limit.Window,
   pub readonly paused_until: MonotonicTime,
-  pub readonly host_limit: ProofOnly<Limit>,
+  pub readonly host_limit: ProofOnly<Limit>,          // the limit as it was given
   pub readonly ends: ProofOnly<List<MonotonicTime>>,  // when each request so far ended
 }
   claim @limit.n == @host_limit.requests and @limit.per == counted_for(@host_limit)
   claim @window.is_well_formed(@limit)
+  // The window has seen no time but those ends.
   claim @window.last_seen_micros() == micros(MonotonicTime.distant_past())
     or any end in @ends { @window.last_seen_micros() == micros(end) }
   // The window forgets no request too soon.
