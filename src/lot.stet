@@ -41,7 +41,12 @@ pub fn assemble(product: Product, take passes: List<HeldPass>) -> List<Wafer> {
   passes.sort_by(held => (held.id.wafer, held.id.pass))
   by_wafer = passes.chunks_by(held => held.id.wafer)
   proof runs_are_wafers(passes)
-  wafers = by_wafer.map(of_wafer => assemble_wafer(product, of_wafer))
+  spec given = old passes
+  wafers = by_wafer.map(of_wafer => {
+    proof conflicts_carry_over(of_wafer, given)
+    assemble_wafer(product, of_wafer)
+  })
+
   proof wafers_make_lot(wafers, product, passes, old passes)
   wafers
 }
@@ -176,6 +181,7 @@ spec fn first_at(dies: [DieBin], die: Die) -> DieBin? {
 }
 
 spec fn Conflict.is_among(self, passes: [HeldPass]) -> Bool {
+  opaque
   any one in passes {
     one.id == @id and one.host == @host and any other in passes {
       other.id == @id and other.host == @other_host and other.dies != one.dies

@@ -234,3 +234,11 @@ proof fn passes_make_wafer(
     }
   }
 }
+
+// A conflict in one wafer's passes is a conflict in the lot's.
+proof fn conflicts_carry_over(few: [HeldPass], whole: [HeldPass]) {
+  require every held in few { whole.has(held) }
+  claim every conflict: Conflict {
+    if conflict.is_among(few) { conflict.is_among(whole) }
+  }
+}
