@@ -235,6 +235,12 @@ test "a request whose connection is dropped counts against the limit" {
   expect in_seconds(outcome.arrivals[0]) == [0, 10, 20] and outcome.passes.size == 1
 }
 
+test "a reply that has no length is asked for again if it breaks off" {
+  broken: List<Step> = [test_peers.send(5, "HTTP/1.0 200 X\r\n\r\n\{"), Step { action: :close }]
+  outcome = run([answering([broken])])
+  expect outcome.problem == "" and outcome.passes.size == 1
+}
+
 type Trouble = busy | broken | dropped | silent | cut_off | busy_and_cut_off
 type RequestNumber = Int where 0 <= it <= 7
 type Small = Int where 1 <= it <= 4
