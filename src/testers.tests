@@ -241,6 +241,28 @@ test "a reply that has no length is asked for again if it breaks off" {
   expect outcome.problem == "" and outcome.passes.size == 1
 }
 
+// How a reply marks the end of its body.
+type Framing = length | chunks | closing
+
+// A reply whose connection closes after `sent` bytes of its body.
+fn Framing.cut_reply(self, body: Str, sent: Int) -> List<Step> {
+  start = match self {
+    :length => "content-length: {body.size}\r\n\r\n"
+    :chunks => "transfer-encoding: chunked\r\n\r\n{body.size.hex(1)}\r\n"
+    :closing => "\r\n"
+  }
+
+  [test_peers.send(5, "HTTP/1.1 200 X\r\n{start}{body.first_bytes(sent)}"), Step { action: :close }]
+}
+
+test "wherever a body breaks off, and however it's framed, the same passes come" {
+  (at, body) = each((0, `{"passes": [{"wafer": 0, "pass": 1}]}`), (1, pass_json("L1", 0, 1)))
+  broken = each(Framing.all).cut_reply(body, each(0..body.size))
+  outcome = run([Script { replies: Map.of_pairs([(at, broken)]) }])
+  expect outcome.problem == "" and outcome.arrivals[0].size == 3
+  expect outcome.passes.map(held => held.dies) == [[DieBin { x: 0, y: 0, bin: 1 }]]
+}
+
 type Trouble = busy | broken | dropped | silent | cut_off | busy_and_cut_off
 type RequestNumber = Int where 0 <= it <= 7
 type Small = Int where 1 <= it <= 4
