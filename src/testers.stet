@@ -38,6 +38,11 @@ pub FetchFailed is Shown {
 data PassList is Json { passes: List<PassId> }
 data PassReply is Json { lot: Text, wafer: Int, pass: Int, dies: List<DieBin> }
 
+data Unusable { cause: Text }
+
+// A request is tried again after a back-off or a failure, up to the limit for each.
+type Setback = back_off | failure | fatal
+
 // The state of our dealings with one host. Hosts share nothing, so none can hold up another.
 type Session { name: Text, api: web.Client, pacer: Pacer }
 
@@ -146,26 +151,14 @@ fn Session.fetch_pass(edit self, lot_id: Str, id: PassId) -> HeldPass {
 }
 
 fn Session.get<T: Json + Owned>(edit self, path: Url, subject: Str) -> T {
-  response = @get_with_retries(path, subject)
-  json.decode<T>(response.body) catch e { fail @failure(subject, "its reply is invalid: {e}") }
-}
-
-fn Session.get_with_retries(edit self, path: Url, subject: Str) -> web.Response {
   var failures = 0, back_offs = 0
   loop {
     sent = @ask(path)
-
-    // The verdict would retry a redirect that broke off, whose Retry-After we don't get to see.
-    if sent.status() is some(status) and 300 <= status <= 399 {
-      fail @failure(subject, "it answered {status}")
-    }
-
-    cause = describe(sent)
-    match web.verdict(request, sent) {
-      :done(response) => return response
-      :give_up(_, _) => fail @failure(subject, cause)
-      :busy(_) => back_offs += 1
-      :retry(_) | :outcome_unknown(_) => failures += 1
+    cause = { return decode_reply<T>(sent) } catch unusable { unusable.cause }
+    match classify(sent) {
+      :back_off => back_offs += 1
+      :failure => failures += 1
+      :fatal => fail @failure(subject, cause)
     }
 
     tries = failures + back_offs
@@ -174,6 +167,26 @@ fn Session.get_with_retries(edit self, path: Url, subject: Str) -> web.Response 
     }
 
     @pacer.pause(backoff.delay_after(tries, first_retry_delay, max_retry_delay))
+  }
+}
+
+fn decode_reply<T: Json + Owned>(sent: web.SendResult) -> T {
+  :response(response) = sent else fail Unusable { cause: describe(sent) }
+  if not response.ok() { fail Unusable { cause: describe(sent) } }
+  json.decode<T>(response.body) catch e { fail Unusable { cause: "its reply is invalid: {e}" } }
+}
+
+// Decides what to make of a request that brought nothing we can use.
+fn classify(sent: web.SendResult) -> Setback {
+  // The verdict would retry a redirect that broke off, whose Retry-After we don't get to see.
+  if sent.status() is some(300..=399) { return :fatal }
+
+  match web.verdict(request, sent) {
+    // If a reply has no length, a body that can't be decoded is the only sign that it broke off.
+    :done(response) => if response.maybe_truncated { :failure } else { :fatal }
+    :give_up(_, _) => :fatal
+    :busy(_) => :back_off
+    :retry(_) | :outcome_unknown(_) => :failure
   }
 }
 
@@ -242,6 +255,7 @@ fn requested_pause(headers: web.Headers, now: Moment) -> Duration? {
 fn describe(sent: web.SendResult) -> Text {
   match sent {
     :response(response) => "it answered {response.status}"
+    :truncated(status, _) if 300 <= status <= 399 => "it answered {status}"
     :too_large(_, :body) => "its reply is over {max_reply_bytes >> 20} MiB"
     else => sent.describe()
   }
