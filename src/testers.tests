@@ -137,6 +137,17 @@ test "a reply that isn't a list of passes is refused" {
   expect run([answering([reply(200, body)])]).problem.contains("its reply is invalid")
 }
 
+test "a list that isn't ready isn't taken to mean that the host holds no passes" {
+  outcome = run([Script {}, answering([reply(202, `{"passes": []}`)])])
+  expect outcome.problem == "host t1: can't get the list of passes: it answered 202"
+}
+
+test "a part of a pass isn't taken for all of it" {
+  partial = reply(206, `{"lot": "L1", "wafer": 0, "pass": 1, "dies": []}`)
+  expect run([Script { replies: Map.of_pairs([(1, partial)]) }]).problem
+    == "host t0: can't get pass 1 of wafer 0: it answered 206"
+}
+
 // ## Backing off, and trying again
 
 fn retry_after(value: Str) -> Text { "retry-after: {value}\r\n" }
