@@ -151,6 +151,11 @@ fn Session.fetch_pass(edit self, lot_id: Str, id: PassId) -> HeldPass {
 }
 
 fn Session.get<T: Json + Owned>(edit self, path: Url, subject: Str) -> T {
+  // It only uses a reply whose status says that it's all of what was asked for.
+  claim if succeeds {
+    last Session.ask returned sent and sent is :response(response) and response.status is 200 | 203
+  }
+
   var failures = 0, back_offs = 0
   loop {
     sent = @ask(path)
