@@ -59,7 +59,7 @@ x  y  bin  pass
 | `GET /lots/L1/passes` | `{"passes": [{"wafer": 1, "pass": 2}]}`. The list is empty if it holds none |
 | `GET /lots/L1/wafers/1/passes/2` | `{"lot": "L1", "wafer": 1, "pass": 2, "dies": [{"x": 0, "y": 0, "bin": 7}, {"x": 1, "y": 0, "bin": 1}]}` |
 
-Each wafer's passes are numbered from 1, across all hosts. A host asks the collector to back off with a 429, or with a `Retry-After` header.
+Both replies have the status 200, or 203 from a proxy. Each wafer's passes are numbered from 1, across all hosts. A host asks the collector to back off with a 429, or with a `Retry-After` header.
 
 ## What's proved, and what's tested
 The proofs follow a pass from its decoded reply to the printed result. They rely on the claims of Stet's own libraries, and don't say that a run ends, or that a healthy host's passes do come.
@@ -73,7 +73,8 @@ The proofs follow a pass from its decoded reply to the printed result. They rely
 
 **Fetching** (src/testers.stet)
 - A fetch only succeeds with every pass that every host listed, and no other. Each has the dies of a reply that names that lot, wafer and pass.
-- Only tested: the addresses that are asked for, which replies count as failures, decoding them, and the limits on their size and time.
+- A reply is only used if its status is 200 or 203, so never one that says it's partial or not ready.
+- Only tested: the addresses that are asked for, which failures are tried again, decoding the replies, and the limits on their size and time.
 
 **Sorting passes into wafers** (src/lot.stet)
 - Each wafer that has a pass appears once. Its map is the merge of one whole copy of each of its passes, in pass order, and of nothing else. The hosts that are named for a pass are those that hold it.

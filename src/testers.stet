@@ -177,7 +177,9 @@ fn Session.get<T: Json + Owned>(edit self, path: Url, subject: Str) -> T {
 
 fn decode_reply<T: Json + Owned>(sent: web.SendResult) -> T {
   :response(response) = sent else fail Unusable { cause: describe(sent) }
-  if not response.ok() { fail Unusable { cause: describe(sent) } }
+
+  // A 203 is a 200 that a proxy has passed on. Any other 2xx holds a part of the answer at most.
+  if response.status is not 200 | 203 { fail Unusable { cause: describe(sent) } }
   json.decode<T>(response.body) catch e { fail Unusable { cause: "its reply is invalid: {e}" } }
 }
 
