@@ -233,6 +233,16 @@ test "a host that never stops asking us to back off fails the fetch" {
   expect outcome.arrivals[0].size == 20
 }
 
+test "a 403 with a Retry-After is a back-off" {
+  outcome = run([answering([reply(403, headers: retry_after("30"))])])
+  expect outcome.problem == "" and in_seconds(outcome.arrivals[0]) == [0, 30, 30]
+}
+
+test "a back-off until a date isn't counted as a failure if the host's clock is behind" {
+  headers = "date: Sun, 06 Nov 1994 08:00:00 GMT\r\n" + retry_after("Sun, 06 Nov 1994 08:02:00 GMT")
+  expect run([answering(List.filled(4, reply(503, headers: headers)))]).problem == ""
+}
+
 test "a host that keeps failing is tried four times" {
   outcome = run([answering(List.filled(9, reply(500)))])
   expect outcome.problem == "host t0: can't get the list of passes: it answered 500 (tried 4 times)"
