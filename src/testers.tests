@@ -243,6 +243,37 @@ test "a back-off until a date isn't counted as a failure if the host's clock is 
   expect run([answering(List.filled(4, reply(503, headers: headers)))]).problem == ""
 }
 
+const host_date = "date: Sun, 06 Nov 1994 08:00:00 GMT\r\n"
+
+// Ways to ask for a wait of two minutes, which is longer than any that we'd choose ourselves.
+type Wording = seconds | date | two_headers
+
+table two_minutes(wording: Wording) -> Text {
+  :seconds     => retry_after("120")
+  :date        => host_date + retry_after("Sun, 06 Nov 1994 08:02:00 GMT")
+  :two_headers => retry_after("0") + retry_after("120")
+}
+
+// A redirect or a 404 means that the hosts file has the wrong URL.
+type Status = Int where 200 <= it <= 599 and it / 100 != 3 and it != 404
+type Repeats = Int where 1 <= it <= 19
+
+test "whatever its status, a Retry-After is waited out up to 19 times" (
+  status: Status,
+  wording: Wording,
+  repeats: Repeats,
+) {
+  outcome = run([answering(List.filled(repeats, reply(status, headers: two_minutes(wording))))])
+  expect outcome.problem == "" and outcome.passes.size == 1
+  expect in_seconds(outcome.arrivals[0])[..=repeats] == List.filled_by(repeats + 1, i => 120 * i)
+}
+
+test "a redirect or a 404 ends the fetch, even with a Retry-After" {
+  status = each(301, 307, 404)
+  expect run([answering([reply(status, headers: retry_after("30"))])]).problem
+    == "host t0: can't get the list of passes: it answered {status}"
+}
+
 test "a host that keeps failing is tried four times" {
   outcome = run([answering(List.filled(9, reply(500)))])
   expect outcome.problem == "host t0: can't get the list of passes: it answered 500 (tried 4 times)"
