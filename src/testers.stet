@@ -153,14 +153,16 @@ fn Session.fetch_pass(edit self, lot_id: Str, id: PassId) -> HeldPass {
 fn Session.get<T: Json + Owned>(edit self, path: Url, subject: Str) -> T {
   // It only uses a reply whose status says that it's all of what was asked for.
   claim if succeeds {
-    last Session.ask returned sent and sent is :response(response) and response.status is 200 | 203
+    last Session.ask returned (sent, _)
+      and sent is :response(response)
+      and response.status is 200 | 203
   }
 
   var failures = 0, back_offs = 0
   loop {
-    sent = @ask(path)
+    (sent, headers) = @ask(path)
     cause = { return decode_reply<T>(sent) } catch unusable { unusable.cause }
-    match classify(sent) {
+    match classify(sent, headers) {
       :back_off => back_offs += 1
       :failure => failures += 1
       :fatal => fail @failure(subject, cause)
@@ -184,9 +186,13 @@ fn decode_reply<T: Json + Owned>(sent: web.SendResult) -> T {
 }
 
 // Decides what to make of a request that brought nothing we can use.
-fn classify(sent: web.SendResult) -> Setback {
-  // The verdict would retry a redirect that broke off, whose Retry-After we don't get to see.
-  if sent.status() is some(300..=399) { return :fatal }
+fn classify(sent: web.SendResult, headers: web.Headers) -> Setback {
+  // No wait mends a wrong URL or a reply that's too large. The verdict would also retry a redirect
+  // that broke off, whose Retry-After we don't get to see.
+  if sent.status() is some(300..=399 | 404) or sent is :too_large(_, :body) { return :fatal }
+
+  // The verdict only heeds this header with a few statuses.
+  if headers.has("retry-after") { return :back_off }
 
   match web.verdict(request, sent) {
     // If a reply has no length, a body that can't be decoded is the only sign that it broke off.
@@ -198,7 +204,7 @@ fn classify(sent: web.SendResult) -> Setback {
 }
 
 // Makes one request, when the host's limit allows it, and notes any back-off that comes with it.
-fn Session.ask(edit self, path: Url) -> web.SendResult {
+fn Session.ask(edit self, path: Url) -> (web.SendResult, web.Headers) {
   // There's one request at most, and it's sent at a time that the pacer allows.
   claim exchange.calls.size <= 1
   claim before exchange(_, _) {
@@ -226,7 +232,7 @@ fn Session.ask(edit self, path: Url) -> web.SendResult {
     @pacer.pause(pause)
   }
 
-  sent
+  (sent, headers)
 }
 
 // Returns a request's result, and its reply's headers. It reads the body itself, since `send` drops

@@ -274,6 +274,10 @@ test "a redirect or a 404 ends the fetch, even with a Retry-After" {
     == "host t0: can't get the list of passes: it answered {status}"
 }
 
+test "a reply that's too large isn't fetched again, even with a Retry-After" {
+  expect classify(:too_large(200, :body), web.Headers.of([("retry-after", "1")])) == :fatal
+}
+
 test "a host that keeps failing is tried four times" {
   outcome = run([answering(List.filled(9, reply(500)))])
   expect outcome.problem == "host t0: can't get the list of passes: it answered 500 (tried 4 times)"
