@@ -189,6 +189,11 @@ test "a redirect isn't tried again, even if it breaks off" {
   expect outcome.arrivals[0].size == 1
 }
 
+test "a host isn't asked during a back-off that came with two different lengths" {
+  busy = reply(429, headers: retry_after("30") + "content-length: 5\r\n")
+  expect run([answering([busy])]).arrivals[0].count(at => at < 30_000) == 1
+}
+
 test "of two Retry-After headers, the longer is honored" {
   (first, second) = each(("3", "30"), ("30", "3"), ("soon", "30"))
   busy = reply(429, headers: retry_after(first) + retry_after(second))
