@@ -194,6 +194,31 @@ test "a host isn't asked during a back-off that came with two different lengths"
   expect run([answering([busy])]).arrivals[0].count(at => at < 30_000) == 1
 }
 
+// `rest` is all that comes after a reply's first two headers, until the connection closes.
+fn expect_back_off_is_kept(status: Int, rest: [u8]) {
+  start = "HTTP/1.1 {status} X\r\n{retry_after("30")}server: t0\r\n"
+  steps: List<Step> = [Step { action: :send(concat([start, rest])) }, Step { action: :close }]
+  expect run([answering([steps])]).arrivals[0].count(at => at < 30_000) == 1
+}
+
+test "no fault in the headers gets a host asked during its back-off" {
+  rest = each(
+    "",
+    "content-len",
+    "content-length: x\r\n\r\n",
+    "transfer-encoding: gzip\r\n\r\n",
+    "a: b\r\n".repeat(2000) + "\r\n",
+    "a: {"b".repeat(300_000)}\r\n\r\n",
+  )
+  expect_back_off_is_kept(each(200, 302, 403, 429, 500, 503), rest)
+}
+
+type AnyStatus = Int where 200 <= it <= 599
+
+test "whatever follows a Retry-After, the host is left alone" (status: AnyStatus, rest: List<u8>) {
+  expect_back_off_is_kept(status, rest)
+}
+
 test "of two Retry-After headers, the longer is honored" {
   (first, second) = each(("3", "30"), ("30", "3"), ("soon", "30"))
   busy = reply(429, headers: retry_after(first) + retry_after(second))
@@ -260,7 +285,7 @@ table two_minutes(wording: Wording) -> Text {
 }
 
 // A redirect or a 404 means that the hosts file has the wrong URL.
-type Status = Int where 200 <= it <= 599 and it / 100 != 3 and it != 404
+type Status = AnyStatus where it / 100 != 3 and it != 404
 type Repeats = Int where 1 <= it <= 19
 
 test "whatever its status, a Retry-After is waited out up to 19 times" (
