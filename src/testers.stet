@@ -187,9 +187,11 @@ fn decode_reply<T: Json + Owned>(sent: web.SendResult) -> T {
 
 // Decides what to make of a request that brought nothing we can use.
 fn classify(sent: web.SendResult, headers: web.Headers) -> Setback {
-  // No wait mends a wrong URL or a reply that's too large. The verdict would also retry a redirect
-  // that broke off, whose Retry-After we don't get to see.
+  // No wait mends a wrong URL or a body that's too large.
   if sent.status() is some(300..=399 | 404) or sent is :too_large(_, :body) { return :fatal }
+
+  // The client hides these headers from us, so a retry could break a Retry-After that's among them.
+  if sent is :too_large(_, :headers) | :lost(:bad_headers) { return :fatal }
 
   // The verdict only heeds this header with a few statuses.
   if headers.has("retry-after") { return :back_off }
