@@ -225,6 +225,17 @@ test "of two Retry-After headers, the longer is honored" {
   expect in_seconds(run([answering([busy])]).arrivals[0]) == [0, 30, 30]
 }
 
+test "two Retry-After headers that a proxy has joined are still honored" {
+  busy = reply(429, headers: retry_after("3, 30"))
+  expect in_seconds(run([answering([busy])]).arrivals[0]) == [0, 30, 30]
+}
+
+// Python's email.utils.formatdate writes this, unless it's told to write GMT.
+test "a back-off until a date with a numeric zone is honored" {
+  busy = reply(429, headers: host_date + retry_after("Sun, 06 Nov 1994 08:02:00 -0000"))
+  expect in_seconds(run([answering([busy])]).arrivals[0]) == [0, 120, 120]
+}
+
 test "a reply that trickles in is given up after two minutes" {
   trickle = [head_alone(200, "")] + List.filled(40, test_peers.send(7000, " "))
   expect in_seconds(run([answering([trickle])]).arrivals[0]) == [0, 121, 121]
