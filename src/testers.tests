@@ -2,6 +2,7 @@
 import client
 import fake_net
 import test_peers { Step, with_peers }
+import zone
 
 with fake_net, Http = client.new_pool(quiet: true)
 
@@ -255,6 +256,38 @@ test "a back-off of days isn't cut short" {
 test "a Retry-After of any number of seconds is read in full" (seconds: u32) {
   headers = web.Headers.of([("Retry-After", "{seconds}")])
   expect requested_pause(headers, Clock.now()) == 1s * min(seconds, 1_000_000_000)
+}
+
+// HTTP's three formats, and those that a host gets from a library for e-mail dates.
+table DateStyle | pattern: Str            | offset: Duration {
+  standard      | "%a, %d %b %Y %T GMT"   | 0s
+  rfc850        | "%A, %d-%b-%y %T GMT"   | 0s
+  asctime       | "%a %b %e %T %Y"        | 0s
+  utc           | "%a, %d %b %Y %T UTC"   | 0s
+  no_offset     | "%a, %d %b %Y %T -0000" | 0s
+  taiwan        | "%a, %d %b %Y %T +0800" | 8h
+}
+
+fn DateStyle.write(self, moment: Moment) -> Text { zone.format(@pattern, moment + @offset) }
+
+// Without a style, it's written as a number.
+data Wait { seconds: u16, style: DateStyle? }
+
+test "the longest wait is read, however each is written and whatever our clock says" (
+  waits: List<Wait>,
+  host_style: DateStyle,
+  is_joined: Bool,
+  skew_seconds: i16,
+) {
+  host_now = Moment.from_seconds(1_800_000_000)
+  values = waits.map(wait => {
+    wait.style.map(style => style.write(host_now + 1s * wait.seconds)) else "{wait.seconds}"
+  })
+
+  lines = values.join(if is_joined { ", " } else { "\r\nretry-after: " })
+  head = concat(["date: {host_style.write(host_now)}\r\n", retry_after(lines)])
+  expect requested_pause(web.Headers { head }, host_now + 1s * skew_seconds)
+    == waits.map(wait => 1s * wait.seconds).max()
 }
 
 test "no other header, however broken, hides a Retry-After" (date: List<u8>, other: List<u8>) {
