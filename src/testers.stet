@@ -5,6 +5,7 @@ import system { unquoted_line }
 import tasks
 import time
 import web
+import zone
 import ./lot { DieBin, HeldPass, PassId }
 import ./pacer { Limit, Pacer }
 
@@ -258,13 +259,23 @@ fn exchange(api: web.Client, path: Url) -> (web.SendResult, web.Headers) {
 // Returns the longest wait that a Retry-After asks for. One that's a date is measured by the host's
 // own clock, in case ours differs.
 fn requested_pause(headers: web.Headers, now: Moment) -> Duration? {
-  host_now = time.parse_http(headers.get("date") else "", now) else now
-  pauses = headers.all("retry-after").filter_map(value => {
-    alone = web.Response { status: 429, headers: web.Headers.of([("retry-after", value)]) }
-    alone.retry_after(host_now, limit: forever)
-  })
+  host_now = parse_date(headers.get("date") else "", now) else now
 
-  pauses.max()
+  // A line is read whole, and then in parts, since a proxy may join several with commas. A date
+  // that's parted from its weekday is still an e-mail date.
+  lines = headers.all("retry-after")
+  values = lines + lines.flat_map(line => line.split(',').list())
+  values.filter_map(value => parse_pause(value.trim(), host_now)).max()
+}
+
+fn parse_pause(value: Str, host_now: Moment) -> Duration? {
+  time.parse_retry_after(value, host_now, limit: forever)
+    else max((try parse_date(value, host_now)) - host_now, 0s)
+}
+
+// RFC 9110 encourages a client to accept the dates that e-mail uses too.
+fn parse_date(text: Str, now: Moment) -> Moment? {
+  time.parse_http(text, now) else zone.parse_email_date(text)?.moment()
 }
 
 fn describe(sent: web.SendResult) -> Text {

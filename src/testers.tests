@@ -2,7 +2,6 @@
 import client
 import fake_net
 import test_peers { Step, with_peers }
-import zone
 
 with fake_net, Http = client.new_pool(quiet: true)
 
