@@ -17,6 +17,27 @@ test "a host can't be listed twice, even under another spelling" {
   expect names(hosts) fails InvalidHosts.same_address("a", "b")
 }
 
+test "an IP address can't be listed twice, however it's written" {
+  pairs: List<(Setting, Setting)> = [
+    ("http://[::1]", "http://[0:0:0:0:0:0:0:1]"),
+    ("http://[fd00::a]", "http://[FD00:0::000A]:80"),
+    ("http://10.0.0.7", "http://[::ffff:10.0.0.7]"),
+    ("http://[::ffff:a00:7]", "http://10.0.0.7"),
+  ]
+  (one, other) = pairs[each(0..4)]
+  expect names([entry("a", one), entry("b", other)]) fails InvalidHosts.same_address("a", "b")
+}
+
+test "different IP addresses are different hosts" {
+  urls: List<Setting> = [
+    "http://10.0.0.7",
+    "http://10.0.0.8",
+    "http://[::a00:7]",
+    "http://[fd00::ffff:a00:7]",
+  ]
+  expect names(List.filled_by(4, i => entry("t{i}", urls[i]))).size == 4
+}
+
 test "a URL has to be http or https, with no user name" {
   urls: List<Setting> = ["t1", "ftp://t1", "http://", "http://ann:secret@t1"]
   expect names([entry("a", urls[each(0..4)])]) fails InvalidHosts.bad_url("a")
