@@ -22,7 +22,7 @@
 - A 404 is a host's failure and doesn't mean "no passes", since a wrong URL gives one too. Redirects aren't followed.
 - A host gets one request at a time. Each one, retries included, counts against the limit from when it ends, for 1% longer than the limit's period, which is at most a day.
 - The limit is kept within one run. Runs that overlap or follow closely don't know of each other's requests.
-- Two hosts can't have the same name, or the same host name and port. Two host names for one machine aren't noticed.
+- Two hosts can't have the same name, or the same host name or IP address and port. Two host names for one machine aren't noticed.
 - A `Retry-After` is obeyed in full, even if it's for years (up to 31), and is announced on standard error. That holds even if its reply's body breaks off. Of several, the longest counts, even on one line. A date may be in HTTP's style or e-mail's.
 - A reply whose headers are malformed, cut off or too large stops the run, since they may hide a `Retry-After`. A request that times out before its headers end is tried again.
 - A retry waits at least 1 s, and that doubles each time, up to a minute. A request is given up at its 4th failure or its 20th back-off, which stops the whole run. An unusable reply with a `Retry-After` is a back-off, unless it's a redirect, a 404 or too large.

@@ -1,4 +1,5 @@
 // Checks the operator's list of tester hosts.
+import addr
 import json { Json }
 import settings
 import system { Setting, unquoted_line }
@@ -56,10 +57,13 @@ pub fn HostsFile.testers(self) -> List<Tester> {
   testers
 }
 
+const brackets = ascii_set("[]")
+
 // Returns a URL's host and port, in one spelling.
 fn address_of(url: Str) -> Text? {
   parts = try Url.raw_parts(url)
-  host = (try parts.host).trim_suffix(".").lower_ascii()
+  name = (try parts.host).trim_suffix(".").lower_ascii()
+  host = if addr.parse(name.trim_chars(brackets)) is some(ip) { "{ip.unmapped()}" } else { name }
   default_port = if (try parts.scheme).equals_no_case_ascii("https") { 443 } else { 80 }
   "{host}:{parts.port else default_port}"
 }
