@@ -1,5 +1,5 @@
 #!/usr/bin/env python3
-# Checks that the built program, $PROGRAM, takes about as long with a large bin table as a small one.
+# Checks that a large bin table doesn't slow the built program, $PROGRAM, whatever a die's bin is.
 # It compares CPU times, which depend little on what else the machine is doing.
 import json
 import os
@@ -9,7 +9,7 @@ import support
 
 SIDE = 500
 SOFT_BINS = 32768  # This is the most that STDF allows.
-CONTACT = 7
+GOOD, CONTACT, UNLISTED = 1, 7, 9
 
 
 class Handler(support.Handler):
@@ -17,7 +17,7 @@ class Handler(support.Handler):
         if self.path == "/lots/L1/passes":
             value = {"passes": [{"wafer": 1, "pass": number} for number in [1, 2]]}
         else:
-            dies = [{"x": x, "y": y, "bin": self.server.bin} for y in range(SIDE) for x in range(SIDE)]
+            dies = [{"x": x, "y": y, "bin": host.bin} for y in range(SIDE) for x in range(SIDE)]
             value = {"lot": "L1", "wafer": 1, "pass": int(self.path[-1]), "dies": dies}
         self.reply(200, json.dumps(value).encode())
 
@@ -25,10 +25,15 @@ class Handler(support.Handler):
 # Returns the output and the CPU time, when two passes give every die this bin.
 def collect(bin, other_bins):
     host.bin = bin
-    others = [{"bin": 100 + i, "retestable": i % 2 == 0} for i in range(other_bins)]
+    bins = [{"bin": 100 + i, "retestable": i % 2 == 0} for i in range(other_bins)]
+
+    # They go in the middle, so that a search from either end is slow.
+    for number in [GOOD, CONTACT]:
+        bins.insert(other_bins // 2, {"bin": number, "retestable": number == CONTACT})
+
     support.save("product.json", {
         "grid": {"min_x": 0, "max_x": SIDE - 1, "min_y": 0, "max_y": SIDE - 1},
-        "bins": others + [{"bin": CONTACT, "retestable": True}],
+        "bins": bins,
     })
     command = [os.environ["PROGRAM"], "L1", "--hosts", "hosts.json", "--product", "product.json"]
     start = os.times().children_user
@@ -43,7 +48,8 @@ support.save("hosts.json", {
     "hosts": [{"name": "t1", "url": url, "limit": {"requests": 9, "per_seconds": 1}}],
 })
 
-small_output, small_seconds = collect(CONTACT, 0)
-large_output, large_seconds = collect(CONTACT, SOFT_BINS)
-assert large_output == small_output
-assert large_seconds <= 3 * small_seconds + 0.5, (small_seconds, large_seconds)
+for bin in [GOOD, CONTACT, UNLISTED]:
+    small_output, small_seconds = collect(bin, 0)
+    large_output, large_seconds = collect(bin, SOFT_BINS)
+    assert large_output == small_output, bin
+    assert large_seconds <= 3 * small_seconds + 0.5, (bin, small_seconds, large_seconds)
