@@ -23,9 +23,12 @@ pub fn Grid.contains(self, die: Die) -> Bool {
   @min_x <= die.x <= @max_x and @min_y <= die.y <= @max_y
 }
 
-pub fn Product.lists(self, bin: Int) -> Bool { @bins.any(row => row.bin == bin) }
+// The bin table, in a form that's quick to look a bin up in.
+pub data BinSets { listed: Set<Int>, retestable: Set<Int> }
 
-// A bin that the table doesn't list isn't retestable.
-pub fn Product.is_retestable(self, bin: Int) -> Bool {
-  @bins.any(row => row.bin == bin and row.retestable)
+pub fn Product.bin_sets(self) -> BinSets {
+  BinSets {
+    listed: Set.of(@bins.map(row => row.bin)),
+    retestable: Set.of(@bins.filter(row => row.retestable).map(row => row.bin)),
+  }
 }

@@ -12,9 +12,7 @@ test "the grid includes its edges, and nothing beyond them" {
 
 test "only a bin that the table marks is retestable" {
   product = read_product(`[{"bin": 1, "retestable": false}, {"bin": 7, "retestable": true}]`)
-  expect product.lists(7) and product.is_retestable(7)
-  expect product.lists(1) and not product.is_retestable(1)
-  expect not product.lists(9) and not product.is_retestable(9)
+  expect product.bin_sets() == BinSets { listed: Set.of([1, 7]), retestable: Set.of([7]) }
 }
 
 test "a bin that's listed twice, or isn't marked either way, is refused" {

@@ -1,5 +1,5 @@
 // Merges one wafer's readings, die by die, into its map.
-import ./product { Die, Product }
+import ./product { BinSets, Die, Grid, Product }
 
 // The bin that one pass gave one die.
 pub data Reading { die: Die, pass: Int, bin: Int }
@@ -16,18 +16,17 @@ pub data WaferMap {
 }
 
 // Returns why `retest` may not replace `kept`, or none if it may.
-fn refusal_reason(product: Product, kept: Reading, retest: Reading) -> Reason? {
-  if not product.lists(kept.bin) { return :unlisted_bin }
-  if not product.is_retestable(kept.bin) { return :final_bin }
+fn refusal_reason(bins: BinSets, kept: Reading, retest: Reading) -> Reason? {
+  if not bins.listed.has(kept.bin) { return :unlisted_bin }
+  if not bins.retestable.has(kept.bin) { return :final_bin }
   if retest.pass <= kept.pass { return :same_pass }
   none
 }
 
-fn WaferMap.add(edit self, product: Product, reading: Reading) {
-  if not product.grid.contains(reading.die) { return @outside_grid.push(reading) }
+fn WaferMap.add(edit self, grid: Grid, bins: BinSets, reading: Reading) {
+  if not grid.contains(reading.die) { return @outside_grid.push(reading) }
 
-  if @dies.get(reading.die) is some(kept)
-      and refusal_reason(product, kept, reading) is some(reason) {
+  if @dies.get(reading.die) is some(kept) and refusal_reason(bins, kept, reading) is some(reason) {
     @refused.push(Refusal { retest: reading, kept, reason })
   } else {
     @dies[reading.die] = reading
@@ -59,6 +58,7 @@ pub fn merge(product: Product, readings: [Reading]) -> WaferMap {
   }
 
   var map = WaferMap {}
+  bins = product.bin_sets()
   in_order = readings.sorted_by(each => each.pass)
   for at, reading in in_order {
     invariant every die: Die { map.dies.get(die) == standing(product, in_order[..at], die) }
@@ -84,7 +84,7 @@ pub fn merge(product: Product, readings: [Reading]) -> WaferMap {
       }
     }
 
-    map.add(product, reading)
+    map.add(product.grid, bins, reading)
   }
 
   map

@@ -1,4 +1,4 @@
-import ./product { BinRow, Grid }
+import ./product { BinRow }
 
 const good = 1
 const contact_fail = 7
