@@ -46,6 +46,7 @@ type Setback = back_off | failure | fatal
 
 // The state of our dealings with one host. Hosts share nothing, so none can hold up another.
 type Session { name: Text, api: web.Client, pacer: Pacer }
+  claim @api.retry is none and @api.network is some(network) and network.reuse is :never
 
 // Asks all the hosts at once. If any pass can't be fetched it fails, since one missing pass can
 // change the bin of any die.
