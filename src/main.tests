@@ -160,6 +160,14 @@ test "a gap in the passes gets a warning" {
   })
 }
 
+test "the warning about a wide gap names all of it" {
+  for pass in [1, 5] { hold(:fast, 1, pass, [(0, 0, 7)]) }
+  with_tool(() => {
+    expect run_command("L1 {files}").stderr
+      == "warning: wafer 1 has a pass 5, but no host holds passes 2 to 4\n"
+  })
+}
+
 test "a mistake in either file stops the run before any request" {
   (file, text, message) = each(
     ("hosts.json", `{"hosts": []}`, "lists no hosts"),
