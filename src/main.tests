@@ -168,6 +168,26 @@ test "the warning about a wide gap names all of it" {
   })
 }
 
+test "the warnings name each pass that's missing below the last, and no other" (
+  is_held: [Bool; 6],
+) {
+  var missing = List<Int>(), named = List<Int>()
+  for i, held in is_held {
+    if held { hold(:fast, 1, i + 1, []) } else { missing.push(i + 1) }
+  }
+
+  hold(:fast, 1, 7, [])
+  with_tool(() => {
+    for line in run_command("L1 {files}").stderr.lines() {
+      (_, some(gap)) = line.cut_text("no host holds") else panic("each line is about a gap")
+      numbers = gap.words().filter_map(word => word.to_int())
+      for pass in numbers[0]..=numbers[numbers.size - 1] { named.push(pass) }
+    }
+  })
+
+  expect named == missing
+}
+
 test "a mistake in either file stops the run before any request" {
   (file, text, message) = each(
     ("hosts.json", `{"hosts": []}`, "lists no hosts"),
