@@ -102,15 +102,20 @@ fn by_position(dies: [DieBin]) -> List<DieBin> {
   dies.sorted_by(die => (die.x, die.y))
 }
 
-// Returns the passes whose previous pass no host holds.
-pub fn Wafer.passes_after_gaps(self) -> List<PassNumber> {
-  var passes = List<PassNumber>(), previous = 0
+// Passes that no host holds, though one holds the pass after `last`.
+pub data Gap { first: Int, last: Int }
+
+pub fn Wafer.gaps(self) -> List<Gap> {
+  var gaps = List<Gap>(), previous = 0
   for source in @sources {
-    if source.pass - 1 != previous { passes.push(source.pass) }
+    if source.pass - 1 > previous {
+      gaps.push(Gap { first: previous + 1, last: source.pass - 1 })
+    }
+
     previous = source.pass
   }
 
-  passes
+  gaps
 }
 
 // ## What the wafers have to be

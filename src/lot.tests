@@ -47,8 +47,8 @@ test "copies of a pass that differ are a conflict" {
 test "gaps in a wafer's pass numbers are found" {
   last = Int.max_value()
   wafers = assemble(sample, [2, 3, 5, last].map(pass => held("a", 1, pass)) + [held("a", 2, 1)])
-  expect wafers[0].passes_after_gaps() == [2, 5, last]
-  expect wafers[1].passes_after_gaps().is_empty()
+  expect wafers[0].gaps().map(gap => (gap.first, gap.last)) == [(1, 1), (4, 4), (6, last - 1)]
+  expect wafers[1].gaps().is_empty()
 }
 
 expect assemble(sample, []).is_empty()

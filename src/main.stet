@@ -8,7 +8,7 @@ import json
 import settings
 import system { unquoted_line }
 import ./hosts_file { HostsFile }
-import ./lot { Wafer }
+import ./lot { Gap, Wafer }
 import ./pacer
 import ./product { Product }
 import ./report { Report }
@@ -53,8 +53,10 @@ fn load_testers() -> List<Tester> {
 // A gap may mean that the hosts file leaves a host out, or only that a pass was abandoned.
 fn warn_of_gaps(wafers: [Wafer]) {
   for wafer in wafers {
-    for pass in wafer.passes_after_gaps() {
-      Log.line("warning: wafer {wafer.number} has a pass {pass}, but no host holds pass {pass - 1}")
+    for gap in wafer.gaps() {
+      Gap { first, last } = gap
+      missing: LogLine = if first == last { "pass {last}" } else { "passes {first} to {last}" }
+      Log.line("warning: wafer {wafer.number} has a pass {last + 1}, but no host holds {missing}")
     }
   }
 }
