@@ -216,6 +216,12 @@ test "a lot id that would name another address is a mistake on the command line"
   })
 }
 
+test "a lot id that the HTTP client won't send isn't blamed on a host" {
+  with_tool(() => {
+    expect run_command("{each("%2e%2e", "a%00", "50%C0")} {files}").exit_code == 2
+  })
+}
+
 test "output that's lost is a failure" {
   hold_sample_lot()
   with_tool(() => {
