@@ -88,7 +88,10 @@ fn run(options: Options) {
     fail Failure.bad_input("{e}")
   }
 
-  passes = testers.fetch_lot(hosts, options.lot) catch e { fail Failure.no_map("{e}") }
+  passes = testers.fetch_lot(hosts, options.lot) catch e {
+    fail if e is testers.BadAddress(_) { Failure.bad_input("{e}") } else { Failure.no_map("{e}") }
+  }
+
   if passes.is_empty() {
     fail Failure.no_map("no host holds a pass for lot {options.lot}")
   }

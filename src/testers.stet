@@ -36,6 +36,15 @@ pub FetchFailed is Shown {
   fn text(self) -> LogLine { unquoted_line("host {@host}: {@problem}") }
 }
 
+// The HTTP client refuses an address that a server might take for another, such as one with %2e.
+pub data BadAddress { host: Text }
+
+pub BadAddress is Shown {
+  fn text(self) -> LogLine {
+    unquoted_line("the lot id and the URL of host {@host} don't make a valid address")
+  }
+}
+
 data PassList is Json { passes: List<PassId> }
 data PassReply is Json { lot: Text, wafer: Int, pass: Int, dies: List<DieBin> }
 
@@ -163,6 +172,8 @@ fn Session.get<T: Json + Owned>(edit self, path: Url, subject: Str) -> T {
   var failures = 0, back_offs = 0
   loop {
     (sent, headers) = @ask(path)
+    if sent is :invalid(_) { fail BadAddress { host: @name } }
+
     cause = { return decode_reply<T>(sent) } catch unusable { unusable.cause }
     match classify(sent, headers) {
       :back_off => back_offs += 1
