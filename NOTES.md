@@ -1,11 +1,14 @@
 # Notes
 
 ## Open questions about the spec
+- **Must a host's limit hold across runs?** Here each run starts a new count, and forgets any back-off. So a loop over four lots can send 8 requests at once to a host that allows 2 a minute. Closing that needs a file that the runs share, and the right to write it.
+- **Should two names for one machine be refused?** With `localhost` and `127.0.0.1` both listed, that host gets twice its limit. Looking the names up would catch that, but would also refuse different hosts behind one proxy.
+- **What if a back-off can't be read?** A `Retry-After` that's neither a number nor an HTTP or e-mail date, such as `30s`, sets no wait, so only the usual wait before a retry applies. Headers that can't be read at all stop the run, even if the connection only dropped. Either could get a fixed long wait instead.
 - **What do the hosts speak?** The spec names no API, so README.md defines a small one in JSON.
 - **Who declares a wafer's grid?** Here the product file does, beside the bin table, and it holds for every wafer of the lot. A host can't widen it.
 - **What if one pass lists a die twice?** The second reading isn't from a later pass, so it's refused and reported, and the first stands. If that first bin is retestable, a later pass may replace it, even if the refused reading was final.
 - **Does a die outside the grid spoil its pass?** Here only that die is rejected, and the rest of the pass is accepted.
-- **May a lot with a gap in its passes have a map?** A wafer with passes 1 and 3 but no 2 gets one, with a warning. If the hosts file left out the host that holds pass 2, that map may be wrong.
+- **May a lot with a gap in its passes have a map?** A wafer with passes 1 and 3 but no 2 gets one, with a warning. If the hosts file left out the host that holds pass 2, that map may be wrong. The warning is only on standard error, and the exit code is 0. A missing last pass leaves no gap, so it gets no warning.
 
 ## Rules that must always hold
 1. A final bin is never overwritten. Only a later pass replaces a die's bin, and only if that bin is retestable.
@@ -21,9 +24,9 @@
 - A pass that several hosts hold is merged once. The copies may list their dies in different orders.
 - A 404 is a host's failure and doesn't mean "no passes", since a wrong URL gives one too. Redirects aren't followed.
 - A host gets one request at a time. Each one, retries included, counts against the limit from when it ends, for 1% longer than the limit's period, which is at most a day.
-- The limit is kept within one run. Runs that overlap or follow closely don't know of each other's requests.
-- Two hosts can't have the same name, or the same host name or IP address and port. Two host names for one machine aren't noticed.
-- A `Retry-After` is obeyed in full, even if it's for years (up to 31), and is announced on standard error. That holds even if its reply's body breaks off. Of several, the longest counts, even on one line. A date may be in HTTP's style or e-mail's.
+- Two hosts can't have the same name, or the same port at one host name or IP address.
+- A `Retry-After` is obeyed in full, even if it's for years (a number of seconds is cut to 31 years), and is announced on standard error. That holds even if its reply's body breaks off. Of several, the longest counts, even on one line. A date may be in HTTP's style or e-mail's.
 - A reply whose headers are malformed, cut off or too large stops the run, since they may hide a `Retry-After`. A request that times out before its headers end is tried again.
 - A retry waits at least 1 s, and that doubles each time, up to a minute. A request is given up at its 4th failure or its 20th back-off, which stops the whole run. An unusable reply with a `Retry-After` is a back-off, unless it's a redirect, a 404 or too large.
+- A reply that has no length and can't be decoded is taken to have broken off, and is tried again.
 - A request times out after 2 minutes, and a reply may be up to 256 MiB.
