@@ -2,13 +2,8 @@
 
 ## Open questions about the spec
 - **Must a host's limit hold across runs?** Here each run starts a new count, and forgets any back-off. So a loop over four lots can send 8 requests at once to a host that allows 2 a minute. Closing that needs a file that the runs share, and the right to write it.
-- **Should two names for one machine be refused?** With `localhost` and `127.0.0.1` both listed, that host gets twice its limit. Looking the names up would catch that, but would also refuse different hosts behind one proxy.
-- **What if a back-off can't be read?** A `Retry-After` that's neither a number nor an HTTP or e-mail date, such as `30s`, sets no wait, so only the usual wait before a retry applies. Headers that can't be read at all stop the run, even if the connection only dropped. Either could get a fixed long wait instead.
-- **What do the hosts speak?** The spec names no API, so README.md defines a small one in JSON.
-- **Who declares a wafer's grid?** Here the product file does, beside the bin table, and it holds for every wafer of the lot. A host can't widen it.
-- **What if one pass lists a die twice?** The second reading isn't from a later pass, so it's refused and reported, and the first stands. If that first bin is retestable, a later pass may replace it, even if the refused reading was final.
-- **Does a die outside the grid spoil its pass?** Here only that die is rejected, and the rest of the pass is accepted.
-- **May a lot with a gap in its passes have a map?** A wafer with passes 1 and 3 but no 2 gets one, with a warning. If the hosts file left out the host that holds pass 2, that map may be wrong. The warning is only on standard error, and the exit code is 0. A missing last pass leaves no gap, so it gets no warning.
+- **What if a back-off can't be read?** A `Retry-After` that's neither a number nor an HTTP or e-mail date, such as `30s`, sets no wait, so only the usual wait before a retry applies.
+- **May a lot with a gap in its passes have a map?** A wafer with passes 1 and 3 but no 2 gets one, with a warning. If the hosts file left out the host that holds pass 2, that map may be wrong. The warning is only on standard error, and the exit code is 0.
 
 ## Rules that must always hold
 1. A final bin is never overwritten. Only a later pass replaces a die's bin, and only if that bin is retestable.
@@ -21,6 +16,8 @@
 ## Other rules
 - A bin that the bin table doesn't list is final. A table that lists a bin twice is refused.
 - A retest of a final bin is reported even if it gives the same bin.
+- If one pass lists a die twice, the second reading is refused and reported, and the first stands. If that first bin is retestable, a later pass may replace it, even if the refused reading was final.
+- A die outside the grid doesn't spoil the rest of its pass.
 - A pass that several hosts hold is merged once. The copies may list their dies in different orders.
 - A 404 is a host's failure and doesn't mean "no passes", since a wrong URL gives one too. Redirects aren't followed.
 - A host gets one request at a time. Each one, retries included, counts against the limit from when it ends, for 1% longer than the limit's period, which is at most a day.

@@ -61,6 +61,11 @@ x  y  bin  pass
 
 Both replies have the status 200, or 203 from a proxy. Each wafer's passes are numbered from 1, across all hosts. A host asks the collector to back off with a 429, or with a `Retry-After` header.
 
+## Limits
+- Names aren't looked up. So a machine that's listed under two names, such as `localhost` and `127.0.0.1`, gets its limit under each.
+- A wafer's missing last pass leaves no gap in the numbers, so it isn't noticed.
+- A `Retry-After` isn't seen if it's on a 1xx reply, or in headers that stall until the request times out.
+
 ## What's proved, and what's tested
 The proofs follow a pass from its decoded reply to the printed result. They rely on the claims of Stet's own libraries, and don't say that a run ends, or that a healthy host's passes do come.
 
@@ -68,7 +73,7 @@ The proofs follow a pass from its decoded reply to the printed result. They rely
 - A request is only sent while fewer than the host's limit have ended in the last period, plus 1%. So the host sees no more than its limit from one run in any period. Other runs aren't counted. The proof assumes that the monotonic clock never goes back, and that a request doesn't reach the host after we've given it up.
 - No request is sent while a wait that was read from that host's `Retry-After` is still running.
 - There's no other way to the network. A host's requests share one count, which has that host's limit.
-- Only tested: getting the wait out of a reply, the waits between retries, that no host holds up another, and that one address can't be listed twice. A machine that's listed under two names gets two counts. That the HTTP client sends each request once is only tested too, though its retries, redirects and reuse of connections are proved to be off.
+- Only tested: getting the wait out of a reply, the waits between retries, that no host holds up another, and that one address can't be listed twice. That the HTTP client sends each request once is only tested too, though its retries, redirects and reuse of connections are proved to be off.
 - Checked at run time: when a request ends, there's still room to count it. If not, the program panics.
 
 **Fetching** (src/testers.stet)
