@@ -225,6 +225,16 @@ test "of two Retry-After headers, the longer is honored" {
   expect in_seconds(run([answering([busy])]).arrivals[0]) == [0, 30, 30]
 }
 
+test "a Retry-After that can't be read is a wait of a minute" {
+  busy = reply(429, headers: retry_after("30s"))
+  expect in_seconds(run([answering([busy])]).arrivals[0]) == [0, 60, 60]
+}
+
+test "a Retry-After that can be read is preferred to one that can't" {
+  busy = reply(429, headers: retry_after("soon") + retry_after("3"))
+  expect in_seconds(run([answering([busy])]).arrivals[0]) == [0, 3, 3]
+}
+
 test "two Retry-After headers that a proxy has joined are still honored" {
   busy = reply(429, headers: retry_after("3, 30"))
   expect in_seconds(run([answering([busy])]).arrivals[0]) == [0, 30, 30]
