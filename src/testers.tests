@@ -304,6 +304,17 @@ test "no other header, however broken, hides a Retry-After" (date: List<u8>, oth
   expect requested_pause(web.Headers { head }, Clock.now()) is some(pause) and pause >= 30s
 }
 
+test "a reply asks for a wait exactly if it has a Retry-After, whatever that holds" (
+  values: List<List<u8>>,
+) {
+  var head = copy host_date.bytes
+  for value in values {
+    head.append(concat(["Retry-After:", value.filter(byte => byte is not '\r' | '\n'), "\r\n"]))
+  }
+
+  expect (requested_pause(web.Headers { head }, Clock.now()) is none) == values.is_empty()
+}
+
 test "without a usable Retry-After, each wait is twice the last" {
   busy = reply(429, headers: each("", retry_after("soon"), retry_after("0")))
   expect in_seconds(run([answering([busy, busy, busy])]).arrivals[0]) == [0, 1, 3, 7, 7]
