@@ -2,7 +2,6 @@
 
 ## Open questions about the spec
 - **Must a host's limit hold across runs?** Here each run starts a new count, and forgets any back-off. So a loop over four lots can send 8 requests at once to a host that allows 2 a minute. Closing that needs a file that the runs share, and the right to write it.
-- **What if a back-off can't be read?** A `Retry-After` that's neither a number nor an HTTP or e-mail date, such as `30s`, sets no wait, so only the usual wait before a retry applies.
 - **May a lot with a gap in its passes have a map?** A wafer with passes 1 and 3 but no 2 gets one, with a warning. If the hosts file left out the host that holds pass 2, that map may be wrong. The warning is only on standard error, and the exit code is 0.
 
 ## Rules that must always hold
@@ -22,7 +21,7 @@
 - A 404 is a host's failure and doesn't mean "no passes", since a wrong URL gives one too. Redirects aren't followed.
 - A host gets one request at a time. Each one, retries included, counts against the limit from when it ends, for 1% longer than the limit's period, which is at most a day.
 - Two hosts can't have the same name, or the same port at one host name or IP address.
-- A `Retry-After` is obeyed in full, even if it's for years (a number of seconds is cut to 31 years), and is announced on standard error. That holds even if its reply's body breaks off. Of several, the longest counts, even on one line. A date may be in HTTP's style or e-mail's.
+- A `Retry-After` is obeyed in full, even if it's for years (a number of seconds is cut to 31 years), and is announced on standard error. That holds even if its reply's body breaks off. Of several, the longest counts, even on one line. A date may be in HTTP's style or e-mail's. If none of a reply's values can be read, the wait is 60 seconds.
 - A reply whose headers are malformed, cut off or too large stops the run, since they may hide a `Retry-After`. A request that times out before its headers end is tried again.
 - A retry waits at least 1 s, and that doubles each time, up to a minute. A request is given up at its 4th failure or its 20th back-off, which stops the whole run. An unusable reply with a `Retry-After` is a back-off, unless it's a redirect, a 404 or too large.
 - A reply that has no length and can't be decoded is taken to have broken off, and is tried again.

@@ -17,15 +17,20 @@ table Host | requests: Int {
   fast     | 50
 }
 
-// Every pass belongs to lot L1.
-shared type Floor { passes: List<HeldPass> = [], arrivals: List<(Text, MonotonicTime)> = [] }
+shared type Floor {
+  passes: List<HeldPass> = [],                      // These all belong to lot L1.
+  replies: Map<(Text, Int), FakeResponse> = Map(),  // for a host's nth request, counted from 0
+  arrivals: List<(Text, MonotonicTime)> = [],
+}
 
 Floor is Peers {
   fn respond(edit self, request: PeerRequest) -> FakeResponse {
     host = Host.from_name(request.peer) else panic("only these hosts have addresses")
     now = Clock.monotonic()  // A simulation may set the date back.
+    earlier = @arrivals.count(((name, _)) => name == host.name)
     @arrivals.push((request.peer, now))
     expect @arrivals.count(((name, at)) => name == host.name and now - at <= 5s) <= host.requests
+    if @replies.get((host.name, earlier)) is some(reply) { return reply }
 
     held = @passes.filter(pass => pass.host == host.name)
     match request.route {
@@ -56,6 +61,16 @@ fn hold_sample_lot() {
   hold(:fast, 1, 3, [(0, 0, 7), (0, 1, 1)])
   hold(:slow, 1, 1, [(0, 0, 1), (1, 0, 7), (0, 1, 7), (2, 0, 1)])
   hold(:medium, 1, 2, [(1, 0, 2), (0, 1, 7)])
+}
+
+fn busy(retry_after: Str) -> FakeResponse {
+  FakeResponse { status: 429, headers: [("retry-after", retry_after)] }
+}
+
+// When a host got each of its requests, in whole seconds from the first that any host got.
+fn seconds_asked(host: Host) -> List<Int> {
+  arrivals = Peers.arrivals
+  arrivals.filter(((name, _)) => name == host.name).map(((_, at)) => (at - arrivals[0].1).seconds())
 }
 
 // ## Running the tool
@@ -148,6 +163,16 @@ test "there's no map of a lot that no host knows" {
   hold_sample_lot()
   with_tool(() => {
     expect run_command("L2 {files}") == failed(1, "no host holds a pass for lot L2")
+  })
+}
+
+test "a back-off that can't be read is announced as a wait of a minute" {
+  hold(:fast, 1, 1, [])
+  Peers.replies[("fast", 0)] = busy("30s")
+  with_tool(() => {
+    outcome = run_command("L1 {files}")
+    expect outcome.exit_code == 0 and outcome.stderr == "host fast asks us to wait 60s\n"
+    expect seconds_asked(:fast) == [0, 60, 60]
   })
 }
 

@@ -13,6 +13,9 @@ const request_timeout = 2m
 const first_retry_delay = 1s
 const max_retry_delay = 1m
 
+// A Retry-After that can't be read is taken to ask for this.
+const default_pause = 1m
+
 // These are counted for each request. A host that asks us to back off is working, so it gets more
 // tries than one that fails.
 const max_failures = 4
@@ -271,13 +274,16 @@ fn exchange(api: web.Client, path: Url) -> (web.SendResult, web.Headers) {
 // Returns the longest wait that a Retry-After asks for. One that's a date is measured by the host's
 // own clock, in case ours differs.
 fn requested_pause(headers: web.Headers, now: Moment) -> Duration? {
+  claim (result is not none) == headers.has("retry-after")
+
+  if not headers.has("retry-after") { return none }
   host_now = parse_date(headers.get("date") else "", now) else now
 
   // A line is read whole, and then in parts, since a proxy may join several with commas. A date
   // that's parted from its weekday is still an e-mail date.
   lines = headers.all("retry-after")
   values = lines + lines.flat_map(line => line.split(',').list())
-  values.filter_map(value => parse_pause(value.trim(), host_now)).max()
+  values.filter_map(value => parse_pause(value.trim(), host_now)).max() else default_pause
 }
 
 fn parse_pause(value: Str, host_now: Moment) -> Duration? {

@@ -226,7 +226,7 @@ test "of two Retry-After headers, the longer is honored" {
 }
 
 test "a Retry-After that can't be read is a wait of a minute" {
-  busy = reply(429, headers: retry_after("30s"))
+  busy = reply(429, headers: retry_after(each("30s", "soon", "")))
   expect in_seconds(run([answering([busy])]).arrivals[0]) == [0, 60, 60]
 }
 
@@ -296,7 +296,7 @@ test "the longest wait is read, however each is written and whatever our clock s
   lines = values.join(if is_joined { ", " } else { "\r\nretry-after: " })
   head = concat(["date: {host_style.write(host_now)}\r\n", retry_after(lines)])
   expect requested_pause(web.Headers { head }, host_now + 1s * skew_seconds)
-    == waits.map(wait => 1s * wait.seconds).max()
+    == (waits.map(wait => 1s * wait.seconds).max() else 60s)
 }
 
 test "no other header, however broken, hides a Retry-After" (date: List<u8>, other: List<u8>) {
@@ -315,8 +315,8 @@ test "a reply asks for a wait exactly if it has a Retry-After, whatever that hol
   expect (requested_pause(web.Headers { head }, Clock.now()) is none) == values.is_empty()
 }
 
-test "without a usable Retry-After, each wait is twice the last" {
-  busy = reply(429, headers: each("", retry_after("soon"), retry_after("0")))
+test "without a Retry-After that asks for longer, each wait is twice the last" {
+  busy = reply(429, headers: each("", retry_after("0")))
   expect in_seconds(run([answering([busy, busy, busy])]).arrivals[0]) == [0, 1, 3, 7, 7]
 }
 
