@@ -185,6 +185,22 @@ test "a gap in the passes gets a warning" {
   })
 }
 
+test "a result with gaps says so in both forms" {
+  for pass in [2, 5] { hold(:fast, 1, pass, [(0, 0, 7)]) }
+  with_tool(() => {
+    tables = run_command("L1 {files}")
+    expect tables.exit_code == 0
+      and tables.stdout.lines()[2..6] == [
+        "Wafer 1: pass 2 from fast, pass 5 from fast",
+        "Missing: pass 1, passes 3 to 4",
+        "",
+        "Final bins: 1",
+      ]
+    expect run_command("L1 {files} --json").stdout
+      .contains(`["fast"]}],"missing_passes":[{"first":1,"last":1},{"first":3,"last":4}],"dies":`)
+  })
+}
+
 test "the warning about a wide gap names all of it" {
   for pass in [1, 5] { hold(:fast, 1, pass, [(0, 0, 7)]) }
   with_tool(() => {
