@@ -229,6 +229,40 @@ test "the warnings name each pass that's missing below the last, and no other" (
   expect named == missing
 }
 
+test "each wafer's result names every run of passes that it lacks, and no other" (
+  wafers: [[Bool; 5]; 2],
+) {
+  var expected_json = List<Text>(), expected_lines = List<Text>()
+  for at, is_held in wafers {
+    var runs = List<List<Int>>()
+    for pass in 1..=5 {
+      if is_held[pass - 1] {
+        hold(:fast, at + 1, pass, [])
+      } else if pass == 1 or is_held[pass - 2] {
+        runs.push([pass])
+      } else {
+        runs[runs.size - 1].push(pass)
+      }
+    }
+
+    hold(:fast, at + 1, 6, [])
+    ends = runs.map(passes => (passes[0], passes[passes.size - 1]))
+    objects = ends.map(((first, last)) => "\{\"first\":{first},\"last\":{last}\}")
+    words = ends.map(((a, b)) => if a == b { "pass {a}" } else { "passes {a} to {b}" })
+    expected_json.push("[{objects.join(",")}]")
+    expected_lines.push(if runs.is_empty() { "" } else { "Missing: {words.join(", ")}" })
+  }
+
+  with_tool(() => {
+    sections = run_command("L1 {files}").stdout.split_text("\nWafer ").list()
+    expect sections[1..].map(section => "{section.lines()[1]}") == expected_lines
+
+    printed = json.parse(run_command("L1 {files} --json").stdout)
+    expect printed.at("wafers").items().map(wafer => "{wafer.at("missing_passes").json()}")
+      == expected_json
+  })
+}
+
 test "a mistake in either file stops the run before any request" {
   (file, text, message) = each(
     ("hosts.json", `{"hosts": []}`, "lists no hosts"),
