@@ -2,7 +2,6 @@
 
 ## Open questions about the spec
 - **Must a host's limit hold across runs?** Here each run starts a new count, and forgets any back-off. So a loop over four lots can send 8 requests at once to a host that allows 2 a minute. Closing that needs a file that the runs share, and the right to write it.
-- **May a lot with a gap in its passes have a map?** A wafer with passes 1 and 3 but no 2 gets one, with a warning. If the hosts file left out the host that holds pass 2, that map may be wrong. The warning is only on standard error, and the exit code is 0.
 
 ## Rules that must always hold
 1. A final bin is never overwritten. Only a later pass replaces a die's bin, and only if that bin is retestable.
@@ -11,6 +10,7 @@
 4. Every die on the grid that any pass tested has exactly one bin, shown with the pass that set it.
 5. No host gets more requests than its own limit, or any request while it has asked us to back off, whatever the other hosts do.
 6. I never get a map that lacks a pass because a host failed.
+7. A result that lacks a pass below a wafer's highest says so itself, in both forms.
 
 ## Other rules
 - A bin that the bin table doesn't list is final. A table that lists a bin twice is refused.

@@ -46,6 +46,8 @@ x  y  bin  pass
 2  0    1     1
 ```
 
+A wafer may lack passes below its highest, as when the hosts file leaves a host out. It still gets a map, and the exit code is 0, but there's a warning on standard error. The result says so too. In the tables, a line such as `Missing: pass 1, passes 3 to 4` follows the wafer's heading. In the JSON, that's `"missing_passes":[{"first":1,"last":1},{"first":3,"last":4}]`, and the list is empty for a wafer with no gap.
+
 | Exit code | Meaning |
 |-|-|
 | 0 | The result was printed. It may list refused retests and rejected dies |
@@ -95,8 +97,9 @@ The proofs follow a pass from its decoded reply to the printed result. They rely
 **Printing** (src/report.stet and src/main.stet)
 - A run prints at most one result, and only once the fetch has succeeded. It's the report of all the passes that were fetched.
 - The report has one row for each die on a map, each refusal and each rejected die, with none lost, doubled or changed.
+- A wafer's missing passes in the report are exactly the numbers below its highest pass that no host holds.
 - The JSON reads back as that report. For the tables, each row's numbers go to the table formatter unchanged, under the right section's title.
-- Only tested: the order of the rows, the JSON's field names, the tables' layout, each wafer's heading, the columns' names and the wording of the reasons.
+- Only tested: the order of the rows, the JSON's field names, the tables' layout, each wafer's heading and its `Missing:` line, that missing passes are grouped into whole runs, the columns' names and the wording of the reasons.
 
 Reading the command line and the two files, the messages and the exit codes are only tested.
 

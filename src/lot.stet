@@ -103,9 +103,17 @@ fn by_position(dies: [DieBin]) -> List<DieBin> {
 }
 
 // Passes that no host holds, though one holds the pass after `last`.
-pub data Gap { first: Int, last: Int }
+pub data Gap is Json { first: Int, last: Int }
+
+pub Gap is Shown {
+  fn text(self) -> LogLine {
+    if @first == @last { "pass {@last}" } else { "passes {@first} to {@last}" }
+  }
+}
 
 pub fn Wafer.gaps(self) -> List<Gap> {
+  claim are_gaps_of(result, @sources)
+
   var gaps = List<Gap>(), previous = 0
   for source in @sources {
     if source.pass - 1 > previous {
@@ -152,6 +160,22 @@ spec fn Wafer.is_made_from(self, product: Product, passes: [HeldPass]) -> Bool {
       }
     })
     and @map.follows_rule(product, history(passes, @number, @sources))
+}
+
+// The gaps hold every number below the highest pass that no source has, and no other. That's for
+// sources that are in order, as a lot's are.
+pub spec fn are_gaps_of(gaps: [Gap], sources: [Source]) -> Bool {
+  if sources.strictly_sorted((a, b) => a.pass < b.pass) {
+    every pass: Int {
+      (any gap in gaps { gap.first <= pass <= gap.last }) == is_missing(pass, sources)
+    }
+  }
+}
+
+spec fn is_missing(pass: Int, sources: [Source]) -> Bool {
+  pass >= 1
+    and (every source in sources { source.pass != pass })
+    and any source in sources { source.pass > pass }
 }
 
 spec fn history(passes: [HeldPass], wafer: Int, sources: [Source]) -> [Reading] {

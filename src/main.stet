@@ -8,7 +8,7 @@ import json
 import settings
 import system { unquoted_line }
 import ./hosts_file { HostsFile }
-import ./lot { Gap, Wafer }
+import ./lot { Wafer }
 import ./pacer
 import ./product { Product }
 import ./report { Report }
@@ -54,9 +54,7 @@ fn load_testers() -> List<Tester> {
 fn warn_of_gaps(wafers: [Wafer]) {
   for wafer in wafers {
     for gap in wafer.gaps() {
-      Gap { first, last } = gap
-      missing: LogLine = if first == last { "pass {last}" } else { "passes {first} to {last}" }
-      Log.line("warning: wafer {wafer.number} has a pass {last + 1}, but no host holds {missing}")
+      Log.line("warning: wafer {wafer.number} has a pass {gap.last + 1}, but no host holds {gap}")
     }
   }
 }

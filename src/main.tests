@@ -2,7 +2,7 @@
 import json
 import server/scenarios {
   CommandResult, FakeResponse, PeerRequest, Peers, peer_address, run_command, set_peer,
-  start_command, write_file,
+  start_command, wait, write_file,
 }
 import ./lot { DieBin, HeldPass, PassId }
 
@@ -196,6 +196,7 @@ test "a result with gaps says so in both forms" {
         "",
         "Final bins: 1",
       ]
+    wait(6s)
     expect run_command("L1 {files} --json").stdout
       .contains(`["fast"]}],"missing_passes":[{"first":1,"last":1},{"first":3,"last":4}],"dies":`)
   })
@@ -257,6 +258,7 @@ test "each wafer's result names every run of passes that it lacks, and no other"
     sections = run_command("L1 {files}").stdout.split_text("\nWafer ").list()
     expect sections[1..].map(section => "{section.lines()[1]}") == expected_lines
 
+    wait(6s)
     printed = json.parse(run_command("L1 {files} --json").stdout)
     expect printed.at("wafers").items().map(wafer => "{wafer.at("missing_passes").json()}")
       == expected_json

@@ -1,7 +1,7 @@
 // Writes a lot's result, as tables for people or as JSON.
 import json { Json }
 import unicode
-import ./lot { Source, Wafer }
+import ./lot { Gap, Source, Wafer }
 import ./wafer_map { Reading, Reason, Refusal }
 
 data DieRow is Json { x: Int, y: Int, bin: Int, pass: Int }
@@ -19,6 +19,7 @@ data RefusalRow is Json {
 data WaferReport is Json {
   wafer: Int,
   passes: List<Source>,
+  missing_passes: List<Gap>,
   dies: List<DieRow>,
   refused: List<RefusalRow>,
   outside_grid: List<DieRow>,
@@ -47,6 +48,7 @@ fn WaferReport.new(wafer: Wafer) -> WaferReport {
   WaferReport {
     wafer: wafer.number,
     passes: wafer.sources,
+    missing_passes: wafer.gaps(),
     dies: die_rows(wafer.map.dies.values()),
     refused: refused.sorted_by(row => (row.y, row.x)),
     outside_grid: die_rows(wafer.map.outside_grid),
@@ -96,9 +98,14 @@ fn WaferReport.to_tables(self) -> Text {
 
   passes = @passes.map(source => "pass {source.pass} from {source.hosts.join(" and ")}")
   "\nWafer {@wafer}: {passes.join(", ")}\n"
+    + missing_line(@missing_passes)
     + section("Final bins", die_columns, @dies.map(row => row.cells()))
     + section("Refused retests", refusal_columns, @refused.map(row => row.cells()))
     + section("Outside the grid", die_columns, @outside_grid.map(row => row.cells()))
+}
+
+fn missing_line(gaps: [Gap]) -> Text {
+  if gaps.is_empty() { "" } else { "Missing: {gaps.map(gap => "{gap}").join(", ")}\n" }
 }
 
 fn section(title: Str, columns: List<Text>, take rows: List<List<Text>>) -> Text {
@@ -143,6 +150,7 @@ spec fn WaferReport.shows(self, wafer: Wafer) -> Bool {
   opaque
   @wafer == wafer.number
     and @passes == wafer.sources
+    and lot.are_gaps_of(@missing_passes, wafer.sources)
     and is_permutation(@dies, wafer.map.dies.entry_list().map(entry => row_of(entry.value)))
     and is_permutation(@refused, wafer.map.refused.map(refusal => row_of_refusal(refusal)))
     and is_permutation(@outside_grid, wafer.map.outside_grid.map(reading => row_of(reading)))

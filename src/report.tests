@@ -48,7 +48,7 @@ test "an empty table is just its heading" {
 test "the JSON" {
   parts: List<Text> = [
     `{"lot":"L1","wafers":[{"wafer":4,`,
-    `"passes":[{"pass":1,"hosts":["a","b"]},{"pass":2,"hosts":["c"]}],`,
+    `"passes":[{"pass":1,"hosts":["a","b"]},{"pass":2,"hosts":["c"]}],"missing_passes":[],`,
     `"dies":[{"x":10,"y":4,"bin":7,"pass":1},{"x":-3,"y":5,"bin":1,"pass":2}],`,
     `"refused":[{"x":-3,"y":5,"bin":8,"pass":3,"kept_bin":1,"kept_pass":2,"reason":"final_bin"}],`,
     `"outside_grid":[{"x":99,"y":0,"bin":6,"pass":1}]}]}`,
@@ -83,7 +83,8 @@ test "whatever the numbers, each row is one line, with its cells apart and in or
   })
 
   passes: List<Source> = [Source { pass: 1, hosts: ["a"] }]
-  lines = WaferReport { wafer: 1, passes, dies, refused, outside_grid }.to_tables().lines()
+  wafer = WaferReport { wafer: 1, passes, missing_passes: [], dies, refused, outside_grid }
+  lines = wafer.to_tables().lines()
   expect lines[2..].map(line => line.words().list().join(" "))
     == plain_dies("Final bins", dies)
       + plain_section("Refused retests", "x y bin pass kept bin kept pass reason", refusals)
