@@ -1,5 +1,6 @@
 // These tests run the real main against fake hosts, on a simulated machine.
 import json
+import tasks
 import server/scenarios {
   CommandResult, FakeResponse, PeerRequest, Peers, peer_address, run_command, set_peer,
   start_command, wait, write_file,
@@ -18,7 +19,8 @@ table Host | requests: Int {
 }
 
 shared type Floor {
-  passes: List<HeldPass> = [],                      // These all belong to lot L1.
+  lots: List<Text> = ["L1"],
+  passes: List<HeldPass> = [],                      // Each of those lots has these.
   replies: Map<(Text, Int), FakeResponse> = Map(),  // for a host's nth request, counted from 0
   arrivals: List<(Text, MonotonicTime)> = [],
 }
@@ -35,13 +37,14 @@ Floor is Peers {
     held = @passes.filter(pass => pass.host == host.name)
     match request.route {
       ["GET", "lots", lot_id, "passes"] => {
-        ids = held.filter(_ => lot_id == "L1").map(pass => pass.id)
+        ids = held.filter(_ => @lots.has(lot_id)).map(pass => pass.id)
         FakeResponse { body: json.object().put("passes", ids).finish() }
       }
-      ["GET", "lots", "L1", "wafers", wafer, "passes", number] => {
+      ["GET", "lots", lot_id, "wafers", wafer, "passes", number] if @lots.has(lot_id) => {
         pass = held.first_where(each => "{each.id.wafer}/{each.id.pass}" == "{wafer}/{number}")
           else return FakeResponse { status: 404 }
-        head = json.object().put("lot", "L1").put("wafer", pass.id.wafer).put("pass", pass.id.pass)
+        head =
+          json.object().put("lot", lot_id).put("wafer", pass.id.wafer).put("pass", pass.id.pass)
         FakeResponse { body: head.put("dies", pass.dies).finish() }
       }
       else => FakeResponse { status: 404 }
@@ -88,21 +91,23 @@ const product_json = `
 
 const files = "--hosts hosts.json --product product.json"
 
-fn with_tool(scene: fn()) {
-  entries = Host.all.map(host => {
+// Each host is given with the name that the file has for it.
+fn hosts_json(hosts: [(Host, Text)]) -> Text {
+  entries = hosts.map(((host, name)) => {
     limit = json.object().put("requests", host.requests).put("per_seconds", 5).finish()
-    json.object()
-      .put("name", host.name)
-      .put("url", peer_address(host.name))
-      .raw("limit", limit)
-      .finish()
+    json.object().put("name", name).put("url", peer_address(host.name)).raw("limit", limit).finish()
   })
 
-  hosts_json = json.object().raw_list("hosts", entries).finish()
+  json.object().raw_list("hosts", entries).finish()
+}
+
+fn with_tool(hosts: [Host] = Host.all, settings: [Str] = ["HOME=/home/ann"], scene: fn()) {
+  listed = hosts_json(hosts.map(host => (host, "{host.name}")))
   scenarios.run(
     main,
     autostart: false,
-    files: [("hosts.json", hosts_json), ("product.json", product_json)],
+    settings: settings,
+    files: [("hosts.json", listed), ("product.json", product_json)],
     scene,
   )
 }
@@ -305,6 +310,39 @@ test "output that's lost is a failure" {
     process = start_command("L1 {files}")
     process.close_output()
     expect process.wait_for_exit(1m) == 3
+  })
+}
+
+// ## Several runs
+
+test "four lots in a row, or at once, stay under a host's limit" {
+  max_tasks = each(1, 4)
+  Peers.lots = ["L1", "L2", "L3", "L4"]
+  hold(:medium, 1, 1, [(0, 0, 1)])
+  with_tool([:medium], () => {
+    outcomes = tasks.map_index(4, max_tasks, i => run_command("L{i + 1} {files}"))
+    for i, outcome in outcomes {
+      expect outcome.exit_code == 0 and outcome.stderr == ""
+      expect outcome.stdout.starts_with("Lot L{i + 1}\n\nWafer 1: pass 1 from medium\n")
+    }
+
+    expect seconds_asked(:medium) == [0, 0, 5, 5, 10, 10, 15, 15]
+  })
+}
+
+test "a back-off outlasts a killed run, under any name, and holds up no other host" {
+  hold(:fast, 1, 1, [])
+  Peers.replies[("fast", 0)] = busy("5")
+  with_tool([:fast], () => {
+    first = start_command("L1 {files}")
+    wait(1200ms)
+    first.signal(:kill)
+
+    write_file("hosts.json", hosts_json([(:fast, "east"), (:medium, "t2")]))
+    second = run_command("L1 {files}")
+    expect seconds_asked(:fast) == [0, 5, 5] and seconds_asked(:medium) == [1]
+    expect second.exit_code == 0
+    expect second.stderr == "host east asked an earlier run to back off, which has 4s left\n"
   })
 }
 
