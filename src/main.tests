@@ -2,8 +2,8 @@
 import json
 import tasks
 import server/scenarios {
-  CommandResult, FakeResponse, PeerRequest, Peers, peer_address, run_command, set_peer,
-  start_command, wait, write_file,
+  CommandResult, FakeResponse, HostProcess, PeerRequest, Peers, move_clock, peer_address,
+  power_loss, run_command, set_peer, start_command, wait, write_file,
 }
 import ./lot { DieBin, HeldPass, PassId }
 
@@ -18,11 +18,15 @@ table Host | requests: Int {
   fast     | 50
 }
 
+// It starts when the host answers.
+data BackOff { start: MonotonicTime, length: Duration }
+
 shared type Floor {
   lots: List<Text> = ["L1"],
   passes: List<HeldPass> = [],                      // Each of those lots has these.
   replies: Map<(Text, Int), FakeResponse> = Map(),  // for a host's nth request, counted from 0
   arrivals: List<(Text, MonotonicTime)> = [],
+  back_offs: Map<Host, BackOff> = Map(),  // each host's latest
 }
 
 Floor is Peers {
@@ -32,7 +36,15 @@ Floor is Peers {
     earlier = @arrivals.count(((name, _)) => name == host.name)
     @arrivals.push((request.peer, now))
     expect @arrivals.count(((name, at)) => name == host.name and now - at <= 5s) <= host.requests
-    if @replies.get((host.name, earlier)) is some(reply) { return reply }
+    if @back_offs.get(host) is some(asked) { expect now >= asked.start + asked.length }
+
+    if @replies.get((host.name, earlier)) is some(reply) {
+      if wait_asked_by(reply) is some(length) {
+        @back_offs[host] = BackOff { start: now + 1ms * reply.delay_ms, length }
+      }
+
+      return reply
+    }
 
     held = @passes.filter(pass => pass.host == host.name)
     match request.route {
@@ -53,6 +65,11 @@ Floor is Peers {
 }
 
 with Peers = Floor {}
+
+fn wait_asked_by(reply: FakeResponse) -> Duration? {
+  if reply.headers is [("retry-after", value)] { return 1s * (value.to_int() else 60) }
+  if reply.status == 429 { 1s } else { none }
+}
 
 // Each die is given as its x, y and bin.
 fn hold(host: Host, wafer: Int, pass: Int, dies: [(Int, Int, Int)]) {
@@ -346,9 +363,68 @@ test "a back-off outlasts a killed run, under any name, and holds up no other ho
   })
 }
 
+type Trouble = busy | busy_and_slow | busy_with_no_header | missing_and_busy | broken_and_slow
+
+table reply_for(trouble: Trouble) -> FakeResponse {
+  :busy                => busy("9")
+  :busy_and_slow       => FakeResponse { ..busy("9"), delay_ms: 1500 }
+  :busy_with_no_header => FakeResponse { status: 429 }
+  :missing_and_busy    => FakeResponse { ..busy("9"), status: 404 }
+  :broken_and_slow     => FakeResponse { status: 500, delay_ms: 1500 }
+}
+
+type Tenths = Int where 0 <= it <= 60
+type Event = start | wait(Tenths) | kill_newest | set_date(seconds: i16) | power_loss
+type Events = List<Event> where it.size <= 12
+type RequestNumber = Int where 0 <= it <= 5
+type Troubles = List<(Host, RequestNumber, Trouble)> where it.size <= 3
+
+// No run can know of a back-off if the one that it's sent to dies first.
+fn excuse_unread_back_offs() {
+  now = Clock.monotonic()
+  Peers.back_offs.retain((_, asked) => asked.start + 50ms < now)
+}
+
+// The fake hosts check their limits and back-offs at each request.
+test "however runs overlap and die, each host's limit and back-offs are kept" (
+  events: Events,
+  troubles: Troubles,
+) {
+  hold_sample_lot()
+  for (host, number, trouble) in troubles {
+    Peers.replies[(host.name, number)] = reply_for(trouble)
+  }
+
+  with_tool(() => {
+    var runs: List<HostProcess> = [start_command("L1 {files}")]
+    for event in events {
+      match event {
+        :start => runs.push(start_command("L1 {files}"))
+        :wait(tenths) => wait(100ms * tenths)
+        :set_date(seconds) => move_clock(1s * seconds)
+        :kill_newest => if runs.pop() is some(process) {
+          excuse_unread_back_offs()
+          process.signal(:kill)
+        }
+        :power_loss => {
+          excuse_unread_back_offs()
+          power_loss()
+          runs.clear()
+        }
+      }
+    }
+
+    runs.push(start_command("L1 {files}"))
+    for process in runs {
+      code = process.wait_for_exit(1h)
+      expect (code == 0 and process.stdout() == sample_tables)
+        or (code == 1 and process.stderr().contains("it answered 404"))
+    }
+  })
+}
+
 // ## Faults
 
-// The fake hosts check their limits at each request.
 test "whatever fails, the map is the right one or there's none" {
   hold_sample_lot()
   with_tool(() => {
