@@ -4,7 +4,7 @@ import json { Json }
 import settings
 import system { Setting, unquoted_line }
 import web
-import ./pacer { Limit }
+import ./ledger { Limit }
 import ./testers { Tester }
 
 pub type HostName = Text where is_printable(it), "must be one line, and can't be blank"

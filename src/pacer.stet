@@ -3,18 +3,9 @@
 // A host counts a request when it arrives, which may be long after it was sent. So a request is
 // counted here from when it ends, by which time it has arrived. Then no delay in the network can
 // bunch requests together at the host, as it could if they were counted when they were sent.
-import json { Json }
 import rate_limit
 import tasks
-import time
-
-// The upper bounds are there to keep a limit within what a rate_limit.Window can count.
-pub type RequestCount = Int where 1 <= it <= 1_000_000_000
-pub type Period = time.Seconds where 0s < it <= 24h, "must be above 0, and at most a day"
-
-// At most this many requests in any period of this length.
-pub data Limit { requests: RequestCount, period: Period }
-pub Limit is Json { period as "per_seconds" }
+import ./ledger { Limit }
 
 pub data Canceled {}
 

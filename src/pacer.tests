@@ -1,3 +1,5 @@
+import ./ledger { Period, RequestCount }
+
 // Returns how long the next turn takes to come, in whole tenths of a second.
 fn tenths_until_turn(edit pacer: Pacer) -> Int {
   start = Clock.monotonic()
@@ -30,12 +32,6 @@ test "nothing is sent if the wait is canceled" {
   var pacer = Pacer(Limit { requests: 1, period: 1s })
   pacer.pause(1h)
   expect tasks.limit_waits(1s, () => pacer.in_turn(() => 0)) fails Canceled {}
-}
-
-test "a limit that could never be met, or can't be counted, is refused" {
-  (requests, seconds) = each(("0", "1"), ("1", "0"), ("1", "-1"), ("1", "86401"))
-  text = "\{\"requests\": {requests}, \"per_seconds\": {seconds}\}"
-  expect json.decode<Limit>(text) fails json.Error { .. }
 }
 
 // The time that a request takes to reach the host, and that its reply takes to come back.

@@ -6,8 +6,9 @@ import tasks
 import time
 import web
 import zone
+import ./ledger { Limit }
 import ./lot { DieBin, HeldPass, PassId }
-import ./pacer { Limit, Pacer }
+import ./pacer { Pacer }
 
 const request_timeout = 2m
 const first_retry_delay = 1s
