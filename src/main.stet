@@ -1,4 +1,4 @@
-// collect-passes LOT --hosts FILE --product FILE [--json]
+// collect-passes LOT --hosts FILE --product FILE [--state DIR] [--json]
 //
 // Fetches a lot's probe passes from the tester hosts, and prints the merged map of each wafer.
 import cli
@@ -25,10 +25,11 @@ data Options {
   lot: LotId,         // the lot's id, as the hosts know it
   hosts: cli.File,    // a JSON file with each host's name, URL and request limit
   product: cli.File,  // a JSON file with the product's grid and bin table
+  state: cli.File?,   // the folder where runs share each host's count and back-off
   json: Bool,         // print JSON in place of tables
 }
 
-Options is cli.Cli { lot as "LOT" }
+Options is cli.Cli { lot as "LOT", state as "--state DIR" }
 
 type LotId = Text where fits_in_url(it), "can't be empty, or have . or .. as a whole part"
 
@@ -38,16 +39,28 @@ fn fits_in_url(lot_id: Str) -> Bool {
 }
 
 // The ways that a run can fail. Each one holds the message for the user.
-type Failure = no_map(LogLine) | bad_input(LogLine) | output_lost(LogLine)
+type Failure = no_map(LogLine) | bad_input(LogLine) | bad_state(LogLine) | output_lost(LogLine)
 
 table exit_code(failure: Failure) -> u8 {
   :no_map(_)      => 1
   :bad_input(_)   => 2
+  :bad_state(_)   => 2
   :output_lost(_) => 3
 }
 
 fn load_testers() -> List<Tester> {
   settings.load(() => settings.read_json<HostsFile>(cli.given<Options>().hosts.path())).testers()
+}
+
+fn state_folder(options: Options) -> Path {
+  if options.state is some(folder) { return folder.path() }
+  settings.path("XDG_STATE_HOME/collect-passes")
+    else settings.path("HOME/.local/state/collect-passes")
+    else fail settings.invalid("HOME", "it isn't set, so give a state folder with --state")
+}
+
+fn state_failure(folder: Path, cause: LogLine) -> Failure {
+  :bad_state("can't use the state folder {folder.display()}: {cause}")
 }
 
 // A gap may mean that the hosts file leaves a host out, or only that a pass was abandoned.
@@ -86,6 +99,9 @@ fn run(options: Options) {
     fail Failure.bad_input("{e}")
   }
 
+  folder = state_folder(options) catch e { fail Failure.bad_state("{e}") }
+  io.make_folders(folder) catch e { fail state_failure(folder, "{e}") }
+
   passes = testers.fetch_lot(hosts, options.lot) catch e {
     fail if e is testers.BadAddress(_) { Failure.bad_input("{e}") } else { Failure.no_map("{e}") }
   }
@@ -113,7 +129,7 @@ fn main() -> u8 {
   with Http = client.new_pool(quiet: true) {
     run(options) catch failure {
       message = match failure {
-        :no_map(line) | :bad_input(line) | :output_lost(line) => line
+        :no_map(line) | :bad_input(line) | :bad_state(line) | :output_lost(line) => line
       }
 
       return io.report(exit_code(failure), "collect-passes: {message}")

@@ -2,7 +2,7 @@
 import json
 import tasks
 import server/scenarios {
-  CommandResult, FakeResponse, HostProcess, PeerRequest, Peers, move_clock, peer_address,
+  CommandResult, FakeResponse, HostProcess, PeerRequest, Peers, main_host, move_clock, peer_address,
   power_loss, run_command, set_peer, start_command, wait, write_file,
 }
 import ./lot { DieBin, HeldPass, PassId }
@@ -327,6 +327,52 @@ test "output that's lost is a failure" {
     process = start_command("L1 {files}")
     process.close_output()
     expect process.wait_for_exit(1m) == 3
+  })
+}
+
+// ## The state folder
+
+fn has_folder(path: Str) -> Bool { main_host().edit_disk(disk => disk.is_folder(path)) }
+
+test "the state folder is the one that's given, or else XDG's, or else under HOME" {
+  (option, xdg, folder) = each(
+    ("--state a/b", "XDG_STATE_HOME=/xdg", "a/b"),
+    ("", "XDG_STATE_HOME=/xdg", "/xdg/collect-passes"),
+    ("", "XDG_STATE_HOME=", "/home/ann/.local/state/collect-passes"),
+    ("", "LANG=C", "/home/ann/.local/state/collect-passes"),
+  )
+  hold(:fast, 1, 1, [])
+  with_tool(settings: ["HOME=/home/ann", xdg], () => {
+    expect run_command("L1 {files} {option}").exit_code == 0 and has_folder(folder)
+    expect ["a", "/xdg", "/home/ann/.local"].count(path => has_folder(path)) == 1
+  })
+}
+
+test "without a state folder, no host is asked" {
+  (options, message) = each(
+    ("--state taken", "state folder taken"),
+    ("--json --state taken/counts", "state folder taken/counts"),
+    ("--state", "--state"),
+    ("", "give a state folder"),
+  )
+  with_tool(settings: [], () => {
+    write_file("taken", "This is a file, not a folder.\n")
+    outcome = run_command("L1 {files} {options}")
+    expect outcome.exit_code == 2 and outcome.stdout == "" and outcome.stderr.contains(message)
+    expect Peers.arrivals.is_empty()
+  })
+}
+
+test "a mistake in either file is reported before one in the state folder" {
+  (file, text, message) = each(
+    ("hosts.json", `{"hosts": []}`, "lists no hosts"),
+    ("product.json", `{"bins": []}`, "grid"),
+  )
+  with_tool(() => {
+    write_file("taken", "This is a file, not a folder.\n")
+    write_file(file, text)
+    outcome = run_command("L1 {files} --state taken")
+    expect outcome.exit_code == 2 and outcome.stdout == "" and outcome.stderr.contains(message)
   })
 }
 

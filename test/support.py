@@ -1,7 +1,11 @@
 # What the scripts share: fake hosts on real sockets, and the program's input files.
 import http.server
 import json
+import os
 import threading
+
+# A script starts in an empty folder, so this keeps its runs out of the user's own state.
+os.environ["XDG_STATE_HOME"] = os.path.abspath("state")
 
 
 class Handler(http.server.BaseHTTPRequestHandler):
