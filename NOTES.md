@@ -1,14 +1,14 @@
 # Notes
 
 ## Open questions about the spec
-- **Must a host's limit hold across runs?** Here each run starts a new count, and forgets any back-off. So a loop over four lots can send 8 requests at once to a host that allows 2 a minute. Closing that needs a file that the runs share, and the right to write it.
+- **May a run wait for another run's reply, though the limit has room?** Here it does, for that host alone, since the reply may hold a back-off and rule 5 comes first. If the host stalls, that can take the 2 minutes until the request times out.
 
 ## Rules that must always hold
 1. A final bin is never overwritten. Only a later pass replaces a die's bin, and only if that bin is retestable.
 2. Every retest that wasn't applied is reported.
 3. A die outside the wafer's grid is reported, and is never on the map.
 4. Every die on the grid that any pass tested has exactly one bin, shown with the pass that set it.
-5. No host gets more requests than its own limit, or any request while it has asked us to back off, whatever the other hosts do.
+5. All the runs that share a state folder, taken together, never send a host more than its limit, or a request while it has asked any of them to back off, whatever the other hosts do.
 6. I never get a map that lacks a pass because a host failed.
 7. A result that lacks a pass below a wafer's highest says so itself, in both forms.
 
@@ -20,6 +20,10 @@
 - A pass that several hosts hold is merged once. The copies may list their dies in different orders.
 - A 404 is a host's failure and doesn't mean "no passes", since a wrong URL gives one too. Redirects aren't followed.
 - A host gets one request at a time. Each one, retries included, counts against the limit from when it ends, for 1% longer than the limit's period, which is at most a day.
+- A request whose run was killed counts from when the next run finds it, or from 3 minutes after it was sent if that's earlier.
+- Under a limit of over 64 requests, each may count for up to a 64th of the period longer, which keeps the host's ledger small.
+- A 429 with no `Retry-After` holds other runs off for as long as its own run waits to retry. The wait after a failure is that run's alone.
+- A damaged ledger only stops the runs that list its host. Their other hosts may already have been asked, and those requests count.
 - Two hosts can't have the same name, or the same port at one host name or IP address.
 - A `Retry-After` is obeyed in full, even if it's for years (a number of seconds is cut to 31 years), and is announced on standard error. That holds even if its reply's body breaks off. Of several, the longest counts, even on one line. A date may be in HTTP's style or e-mail's. If none of a reply's values can be read, the wait is 60 seconds.
 - A reply whose headers are malformed, cut off or too large stops the run, since they may hide a `Retry-After`. A request that times out before its headers end is tried again.

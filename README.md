@@ -52,8 +52,17 @@ A wafer may lack passes below its highest, as when the hosts file leaves a host 
 |-|-|
 | 0 | The result was printed. It may list refused retests and rejected dies |
 | 1 | There's no result: a host failed, two hosts disagree about a pass, or no host has a pass for the lot |
-| 2 | There's a mistake in the command line or in one of the two files |
+| 2 | There's a mistake in the command line or in one of the two files, or the state folder can't be used |
 | 3 | The output couldn't be written |
+
+## The state folder
+Runs that use the same state folder share each host's count and its back-off, whether they follow each other, overlap or are killed. A run that waits out an earlier run's back-off says so on standard error, with the time that's left.
+
+`--state DIR` gives the folder. The default is collect-passes in `$XDG_STATE_HOME`, or else in `$HOME/.local/state`. It's made if it's missing. A host is known by its address and port, and has a small file there such as `localhost:8001.ledger`, with empty lock files beside it. If the folder can't be made, read or written, or a ledger is damaged, the run sends nothing that it can't count, prints no result and exits with 2.
+
+- **If hosts files give one host different limits,** each run keeps to the number of requests in its own file. It counts every run's requests, each for the period in the file that it was sent under.
+- **If the clock is reset or the machine is restarted,** no wait gets shorter. Waits go by the time since the machine started, so the date makes no difference. After a restart, a wait that was running when the host was last used may start again.
+- **To clear a back-off that a host sent by mistake,** stop the runs that are waiting for it, and delete that host's `.ledger` file. That forgets its count too, so first let one period of its limit pass since the back-off came. The same clears a damaged ledger.
 
 ## What a host serves
 | Request | Reply |
@@ -67,6 +76,7 @@ Both replies have the status 200, or 203 from a proxy. Each wafer's passes are n
 - Names aren't looked up. So a machine that's listed under two names, such as `localhost` and `127.0.0.1`, gets its limit under each.
 - A wafer's missing last pass leaves no gap in the numbers, so it isn't noticed.
 - A `Retry-After` isn't seen if it's on a 1xx reply, or in headers that stall until the request times out.
+- A state folder is for one machine. Machines that shared one would misread each other's times.
 
 ## What's proved, and what's tested
 The proofs follow a pass from its decoded reply to the printed result. They rely on the claims of Stet's own libraries, and don't say that a run ends, or that a healthy host's passes do come.

@@ -51,7 +51,7 @@ pub fn HostsFile.testers(self) -> List<Tester> {
     }
 
     names_by_address[address] = host.name
-    testers.push(Tester { name: host.name, site, limit: host.limit })
+    testers.push(Tester { name: host.name, address, site, limit: host.limit })
   }
 
   testers

@@ -12,6 +12,7 @@ import ./lot { Wafer }
 import ./pacer
 import ./product { Product }
 import ./report { Report }
+import ./state
 import ./testers { Tester }
 
 // No request goes around a pacer, and pacers are only made where a host's session begins.
@@ -74,7 +75,7 @@ fn warn_of_gaps(wafers: [Wafer]) {
 
 fn run(options: Options) {
   // Every host is asked.
-  claim before testers.fetch_lot(hosts, _) {
+  claim before testers.fetch_lot(hosts, _, _) {
     any load_testers returned listed { hosts == listed }
   }
 
@@ -83,7 +84,7 @@ fn run(options: Options) {
   claim io.write_stdout.calls.size <= 1
   claim if succeeds { io.write_stdout returned _ }
   claim before io.write_stdout(text) {
-    any testers.fetch_lot(_, lot_id) returned passes {
+    any testers.fetch_lot(_, lot_id, _) returned passes {
       lot_id == options.lot and any settings.json_file<Product>(_) returned product {
         any Report.new(_, wafers) returned made {
           lot.is_lot_of(wafers, product, passes)
@@ -102,8 +103,12 @@ fn run(options: Options) {
   folder = state_folder(options) catch e { fail Failure.bad_state("{e}") }
   io.make_folders(folder) catch e { fail state_failure(folder, "{e}") }
 
-  passes = testers.fetch_lot(hosts, options.lot) catch e {
-    fail if e is testers.BadAddress(_) { Failure.bad_input("{e}") } else { Failure.no_map("{e}") }
+  passes = testers.fetch_lot(hosts, options.lot, folder) catch e {
+    fail match e {
+      testers.BadAddress(_) => Failure.bad_input("{e}")
+      io.Error(_) | state.Damaged(_) => state_failure(folder, "{e}")
+      testers.FetchFailed(_) | pacer.Canceled(_) => Failure.no_map("{e}")
+    }
   }
 
   if passes.is_empty() {
@@ -120,7 +125,7 @@ fn run(options: Options) {
 }
 
 fn main() -> u8 {
-  // A second fetch would start each host's count again.
+  // No host is asked for the lot twice.
   claim testers.fetch_lot.calls.size <= 1
 
   options = cli.read<Options>("collect-passes") catch e { return cli.report(e) }

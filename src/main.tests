@@ -3,7 +3,7 @@ import json
 import tasks
 import server/scenarios {
   CommandResult, FakeResponse, HostProcess, PeerRequest, Peers, main_host, move_clock, peer_address,
-  power_loss, run_command, set_peer, start_command, wait, write_file,
+  power_loss, remove_file, run_command, set_disk_fault, set_peer, start_command, wait, write_file,
 }
 import ./lot { DieBin, HeldPass, PassId }
 
@@ -218,7 +218,6 @@ test "a result with gaps says so in both forms" {
         "",
         "Final bins: 1",
       ]
-    wait(6s)
     expect run_command("L1 {files} --json").stdout
       .contains(`["fast"]}],"missing_passes":[{"first":1,"last":1},{"first":3,"last":4}],"dies":`)
   })
@@ -280,7 +279,6 @@ test "each wafer's result names every run of passes that it lacks, and no other"
     sections = run_command("L1 {files}").stdout.split_text("\nWafer ").list()
     expect sections[1..].map(section => "{section.lines()[1]}") == expected_lines
 
-    wait(6s)
     printed = json.parse(run_command("L1 {files} --json").stdout)
     expect printed.at("wafers").items().map(wafer => "{wafer.at("missing_passes").json()}")
       == expected_json
@@ -334,6 +332,10 @@ test "output that's lost is a failure" {
 
 fn has_folder(path: Str) -> Bool { main_host().edit_disk(disk => disk.is_folder(path)) }
 
+fn ledger_of(host: Host) -> Text {
+  "shared/{peer_address(host.name).trim_prefix("http://")}.ledger"
+}
+
 test "the state folder is the one that's given, or else XDG's, or else under HOME" {
   (option, xdg, folder) = each(
     ("--state a/b", "XDG_STATE_HOME=/xdg", "a/b"),
@@ -376,7 +378,81 @@ test "a mistake in either file is reported before one in the state folder" {
   })
 }
 
+test "a host isn't asked if its ledger is damaged, until that's removed" {
+  hold(:fast, 1, 1, [])
+  with_tool([:fast], () => {
+    expect run_command("L1 {files} --state shared").exit_code == 0
+    write_file(ledger_of(:fast), each("", "garbage"))
+    expect run_command("L1 {files} --state shared")
+      == failed(2, "can't use the state folder shared: {ledger_of(:fast)} is damaged")
+    expect Peers.arrivals.size == 2
+
+    remove_file(ledger_of(:fast))
+    expect run_command("L1 {files} --state shared").exit_code == 0
+  })
+}
+
+test "no request is sent that can't be saved" {
+  hold_sample_lot()
+  with_tool(() => {
+    expect run_command("L1 {files} --state shared").exit_code == 0
+    before = Peers.arrivals.size
+    set_disk_fault(each(:full, :error))
+    outcome = run_command("L1 {files} --state shared")
+    expect outcome.exit_code == 2 and outcome.stdout == "" and Peers.arrivals.size == before
+    expect outcome.stderr.contains("state folder shared")
+  })
+}
+
 // ## Several runs
+
+test "a run doesn't wait while the limit has room, or after its last request" {
+  hold(:medium, 1, 1, [])
+  Peers.replies[("medium", 1)] = FakeResponse {
+    headers: [("retry-after", "600")],
+    body: `{"lot": "L1", "wafer": 1, "pass": 1, "dies": []}`,
+  }
+
+  with_tool([:medium], () => { expect start_command("L1 {files}").wait_for_exit(1s) == 0 })
+}
+
+test "a request counts though its run is killed during it" {
+  hold(:slow, 1, 1, [])
+  Peers.replies[("slow", 0)] = FakeResponse { delay_ms: 30_000 }
+  with_tool([:slow], () => {
+    first = start_command("L1 {files}")
+    wait(1500ms)
+    first.signal(:kill)
+    expect run_command("L1 {files}").exit_code == 0 and seconds_asked(:slow) == [0, 6, 11]
+  })
+}
+
+test "a run that waits for one host holds up no other run's host" {
+  hold(:fast, 1, 1, [])
+  Peers.replies[("slow", 0)] = each(busy("600"), FakeResponse { delay_ms: 60_000 })
+  with_tool([:slow], () => {
+    first = start_command("L1 {files}")
+    wait(1200ms)
+    write_file("hosts.json", hosts_json([(:slow, "slow"), (:fast, "fast")]))
+    second = start_command("L1 {files}")
+    wait(1s)
+    expect seconds_asked(:slow) == [0] and seconds_asked(:fast) == [1, 1]
+    for process in [first, second] { process.signal(:kill) }
+  })
+}
+
+test "a back-off is cleared by removing the host's ledger" {
+  hold(:fast, 1, 1, [])
+  Peers.replies[("fast", 0)] = busy("999999")
+  with_tool([:fast], () => {
+    first = start_command("L1 {files} --state shared")
+    wait(10s)
+    first.signal(:kill)
+    Peers.back_offs.clear()
+    remove_file(ledger_of(:fast))
+    expect start_command("L1 {files} --state shared").wait_for_exit(1s) == 0
+  })
+}
 
 test "four lots in a row, or at once, stay under a host's limit" {
   max_tasks = each(1, 4)
@@ -476,6 +552,18 @@ test "whatever fails, the map is the right one or there's none" {
   with_tool(() => {
     outcome = simulate(() => run_command("L1 {files}"))
     expect outcome.stdout == if outcome.exit_code == 0 { sample_tables } else { "" }
+  })
+}
+
+test "whatever fails, runs that overlap or follow keep each host's limit" {
+  hold_sample_lot()
+  with_tool(() => {
+    outcomes = simulate(() => tasks.map_index(2, _ => run_command("L1 {files}")))
+    for outcome in outcomes {
+      expect outcome.stdout == if outcome.exit_code == 0 { sample_tables } else { "" }
+    }
+
+    expect run_command("L1 {files}") == CommandResult { stdout: sample_tables }
   })
 }
 

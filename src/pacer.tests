@@ -1,37 +1,54 @@
+import sim
+import system { FakeDisk }
+import unix { FakeProcess }
 import ./ledger { Period, RequestCount }
 
+with Process = FakeProcess.new(), Fs, Disk, FileInfo, FileControl = FakeDisk.new()
+
+// Each pacer stands for a run. They're all for one host.
+fn new_pacer(limit: Limit) -> Pacer { Pacer("t1", limit, HostFiles(".", "t1:80")) }
+
 // Returns how long the next turn takes to come, in whole tenths of a second.
-fn tenths_until_turn(edit pacer: Pacer) -> Int {
+fn tenths_until_turn(pacer: Pacer, back_off: Duration = 0s) -> Int {
+  sim.set_max_delay(0ms)  // The time that the disk takes would come off the next wait.
   start = Clock.monotonic()
-  pacer.in_turn(() => Clock.monotonic() - start).ms() / 100
+  pacer.in_turn(2m, () => (Clock.monotonic() - start, back_off)).ms() / 100
 }
 
 test "the whole allowance can be used at once, and then the next request waits" {
-  var pacer = Pacer(Limit { requests: 2, period: 10s })
+  var pacer = new_pacer(Limit { requests: 2, period: 10s })
   var waits = List<Int>()
-  for _ in 0..5 { waits.push(tenths_until_turn(edit pacer)) }
+  for _ in 0..5 { waits.push(tenths_until_turn(pacer)) }
   expect waits == [0, 0, 101, 0, 101]
 }
 
 test "a short pause doesn't cut a long one short" {
-  var pacer = Pacer(Limit { requests: 9, period: 1s })
+  var pacer = new_pacer(Limit { requests: 9, period: 1s })
   pacer.pause(30s)
   pacer.pause(1s)
-  expect tenths_until_turn(edit pacer) == 300
-  expect tenths_until_turn(edit pacer) == 0
+  expect tenths_until_turn(pacer) == 300
+  expect tenths_until_turn(pacer) == 0
 }
 
 test "a pause doesn't free any allowance" {
-  var pacer = Pacer(Limit { requests: 1, period: 10s })
-  expect tenths_until_turn(edit pacer) == 0
+  var pacer = new_pacer(Limit { requests: 1, period: 10s })
+  expect tenths_until_turn(pacer) == 0
   pacer.pause(1s)
-  expect tenths_until_turn(edit pacer) == 101
+  expect tenths_until_turn(pacer) == 101
+}
+
+test "a back-off holds for other runs, and a pause doesn't" {
+  limit = Limit { requests: 9, period: 1s }
+  var pacer = new_pacer(limit)
+  expect tenths_until_turn(pacer, back_off: 30s) == 0
+  pacer.pause(1h)
+  expect tenths_until_turn(new_pacer(limit)) == 300
 }
 
 test "nothing is sent if the wait is canceled" {
-  var pacer = Pacer(Limit { requests: 1, period: 1s })
+  var pacer = new_pacer(Limit { requests: 1, period: 1s })
   pacer.pause(1h)
-  expect tasks.limit_waits(1s, () => pacer.in_turn(() => 0)) fails Canceled {}
+  expect tasks.limit_waits(1s, () => pacer.in_turn(2m, () => (0, 0s))) fails Canceled {}
 }
 
 // The time that a request takes to reach the host, and that its reply takes to come back.
@@ -39,13 +56,13 @@ type Delay = Int where 0 <= it <= 1500
 data Trip { out_ms: Delay, back_ms: Delay }
 
 fn expect_under_limit(requests: RequestCount, period: Period, trips: [Trip]) {
-  var pacer = Pacer(Limit { requests, period }), arrivals = List<MonotonicTime>()
+  var pacer = new_pacer(Limit { requests, period }), arrivals = List<MonotonicTime>()
   for trip in trips {
-    arrivals.push(pacer.in_turn(() => {
+    arrivals.push(pacer.in_turn(2m, () => {
       _ = tasks.sleep(1ms * trip.out_ms)
       arrival = Clock.monotonic()
       _ = tasks.sleep(1ms * trip.back_ms)
-      arrival
+      (arrival, 0s)
     }))
   }
 
@@ -63,7 +80,7 @@ test "however requests are delayed, they arrive under the limit" (
   expect_under_limit(requests, 1s, trips)
 }
 
-// Above 64, a Window counts requests in groups.
+// Above 64, a ledger counts requests in batches.
 test "a large limit is kept too" {
   trips = List.filled_by(700, i => Trip { out_ms: i % 7 * 10, back_ms: i % 3 })
   expect_under_limit(200, 1m, trips)

@@ -9,6 +9,7 @@ import zone
 import ./ledger { Limit }
 import ./lot { DieBin, HeldPass, PassId }
 import ./pacer { Pacer }
+import ./state { HostFiles }
 
 const request_timeout = 2m
 const first_retry_delay = 1s
@@ -32,7 +33,8 @@ const request = web.Request {
   truncate_body: true,
 }
 
-pub data Tester { name: Text, site: web.Site, limit: Limit }
+// `address` is the host and port, in the one spelling that all runs use.
+pub data Tester { name: Text, address: Text, site: web.Site, limit: Limit }
 
 pub data FetchFailed { host: Text, problem: Text }
 
@@ -63,14 +65,14 @@ type Session { name: Text, api: web.Client, pacer: Pacer }
 
 // Asks all the hosts at once. If any pass can't be fetched it fails, since one missing pass can
 // change the bin of any die.
-pub fn fetch_lot(testers: [Tester], lot_id: Str) -> List<HeldPass> {
+pub fn fetch_lot(testers: [Tester], lot_id: Str, state_folder: Path) -> List<HeldPass> {
   // Each host has one session.
   claim fetch_from.calls.size <= testers.size
 
   // It only succeeds if every host's session does, and it returns their passes and no others.
   claim if succeeds {
     every tester in testers {
-      any fetch_from(asked, asked_lot) returned fetched {
+      any fetch_from(asked, asked_lot, _) returned fetched {
         asked == tester and asked_lot == lot_id and every held in fetched { result.has(held) }
       }
     }
@@ -78,15 +80,15 @@ pub fn fetch_lot(testers: [Tester], lot_id: Str) -> List<HeldPass> {
 
   claim if succeeds {
     every held in result {
-      any fetch_from(_, _) returned fetched { fetched.has(held) }
+      any fetch_from(_, _, _) returned fetched { fetched.has(held) }
     }
   }
 
   var passes = List<HeldPass>()
-  by_host = tasks.map(testers, tester => fetch_from(tester, lot_id))
+  by_host = tasks.map(testers, tester => fetch_from(tester, lot_id, state_folder))
   spec all = by_host
   prove every i, tester in testers {
-    any fetch_from(asked, asked_lot) returned fetched {
+    any fetch_from(asked, asked_lot, _) returned fetched {
       asked == tester and asked_lot == lot_id and fetched == all[i]
     }
   }
@@ -102,11 +104,11 @@ pub fn fetch_lot(testers: [Tester], lot_id: Str) -> List<HeldPass> {
   passes
 }
 
-fn fetch_from(tester: Tester, lot_id: Str) -> List<HeldPass> {
+fn fetch_from(tester: Tester, lot_id: Str, state_folder: Path) -> List<HeldPass> {
   // Every request goes to this host, under one pacer that has this host's limit.
   claim Pacer.new.calls.size <= 1
-  claim before Session.ask(session, _) {
-    session.api.site == tester.site and session.pacer.host_limit == tester.limit
+  claim before Session.ask(session, _, _) {
+    session.api.site == tester.site and session.pacer.limit == tester.limit
   }
 
   // The client makes no further requests of its own, which the pacer wouldn't count.
@@ -141,17 +143,18 @@ fn fetch_from(tester: Tester, lot_id: Str) -> List<HeldPass> {
     }
   }
 
-  var session = Session(tester), passes = List<HeldPass>()
+  var session = Session(tester, state_folder), passes = List<HeldPass>()
   listed = session.get<PassList>("/lots/{lot_id}/passes", "the list of passes")
   for id in Set.of(listed.passes) { passes.push(session.fetch_pass(lot_id, id)) }
   passes
 }
 
-fn Session.new(tester: Tester) -> Session {
+fn Session.new(tester: Tester, state_folder: Path) -> Session {
   // If a reused connection breaks, the client sends a GET again by itself, which the pacer wouldn't
   // count. So each request gets a new connection.
   api = web.Client { site: tester.site, network: web.Network { reuse: :never } }
-  Session { name: tester.name, api, pacer: Pacer(tester.limit) }
+  files = HostFiles(state_folder, tester.address)
+  Session { name: tester.name, api, pacer: Pacer(tester.name, tester.limit, files) }
 }
 
 fn Session.fetch_pass(edit self, lot_id: Str, id: PassId) -> HeldPass {
@@ -175,7 +178,9 @@ fn Session.get<T: Json + Owned>(edit self, path: Url, subject: Str) -> T {
 
   var failures = 0, back_offs = 0
   loop {
-    (sent, headers) = @ask(path)
+    tries = failures + back_offs + 1
+    retry_delay = backoff.delay_after(tries, first_retry_delay, max_retry_delay)
+    (sent, headers) = @ask(path, retry_delay)
     if sent is :invalid(_) { fail BadAddress { host: @name } }
 
     cause = { return decode_reply<T>(sent) } catch unusable { unusable.cause }
@@ -185,12 +190,11 @@ fn Session.get<T: Json + Owned>(edit self, path: Url, subject: Str) -> T {
       :fatal => fail @failure(subject, cause)
     }
 
-    tries = failures + back_offs
     if failures == max_failures or back_offs == max_back_offs {
       fail @failure(subject, "{cause} (tried {tries} times)")
     }
 
-    @pacer.pause(backoff.delay_after(tries, first_retry_delay, max_retry_delay))
+    @pacer.pause(retry_delay)
   }
 }
 
@@ -223,35 +227,26 @@ fn classify(sent: web.SendResult, headers: web.Headers) -> Setback {
 }
 
 // Makes one request, when the host's limit allows it, and notes any back-off that comes with it.
-fn Session.ask(edit self, path: Url) -> (web.SendResult, web.Headers) {
-  // There's one request at most, and it's sent at a time that the pacer allows.
+fn Session.ask(edit self, path: Url, retry_delay: Duration) -> (web.SendResult, web.Headers) {
   claim exchange.calls.size <= 1
-  claim before exchange(_, _) {
-    last pacer.read_clock returned now and (old @pacer).allows_request(now)
-  }
 
-  // It's counted from a time after it ended.
-  claim after exchange(_, _) returned _ {
-    any pacer.read_clock returned end { @pacer.ends == old @pacer.ends + [end] }
-  }
+  (sent, headers, wanted) = @pacer.in_turn(request_timeout, () => {
+    (result, seen) = exchange(@api, path)
+    pause = requested_pause(seen, Clock.now())
+    ((result, seen, pause), back_off(result.status(), pause, retry_delay))
+  })
 
-  // A Retry-After in its reply pauses the host for that long, from a time after the reply came.
-  claim after exchange(_, _) returned (_, headers) {
-    any requested_pause(seen, _) returned wanted {
-      seen == headers
-        and if wanted is some(pause) {
-          any pacer.read_clock returned now { @pacer.paused_until >= now + pause }
-        }
-    }
-  }
-
-  (sent, headers) = @pacer.in_turn(() => exchange(@api, path))
-  if requested_pause(headers, Clock.now()) is some(pause) {
+  if wanted is some(pause) {
     Log.line("host {@name} asks us to wait {pause}")
     @pacer.pause(pause)
   }
 
   (sent, headers)
+}
+
+// How long every run has to leave a host alone. A 429 asks for that even if it names no time.
+fn back_off(status: u16?, requested: Duration?, retry_delay: Duration) -> Duration {
+  requested else if status == 429 { retry_delay } else { 0s }
 }
 
 // Returns a request's result, and its reply's headers. It reads the body itself, since `send` drops

@@ -1,9 +1,12 @@
 // These tests script several hosts on a simulated network, and look at when each is asked.
 import client
 import fake_net
+import system { FakeDisk }
 import test_peers { Step, with_peers }
+import unix { FakeProcess }
 
 with fake_net, Http = client.new_pool(quiet: true)
+with Process = FakeProcess.new(), Fs, Disk, FileInfo, FileControl = FakeDisk.new()
 
 // A host that holds passes 1 to `passes` of one wafer, whose number is the host's position.
 // `replies` replaces its replies to some requests, which it counts from 0.
@@ -45,7 +48,8 @@ fn run(scripts: [Script]) -> Run {
   urls: List<Url> = ["http://t0:8000", "http://t1:8001", "http://t2:8002"]
   var testers = List<Tester>(), servers = List<test_peers.Server>()
   for i, script in scripts {
-    testers.push(Tester { name: "t{i}", site: web.site(urls[i]), limit: script.limit })
+    site = web.site(urls[i])
+    testers.push(Tester { name: "t{i}", address: "t{i}:800{i}", site, limit: script.limit })
     servers.push(test_peers.Server { port: first_port + i, dials: script.dials })
   }
 
@@ -61,7 +65,7 @@ fn run(scripts: [Script]) -> Run {
       arrivals[host].push(event.at_ms)
       scripts[host].replies.get(count) else usual_reply(host, scripts[host], request)
     },
-    () => (fetch_lot(testers, "L1"), Text()) catch e { (List<HeldPass>(), "{e}") },
+    () => (fetch_lot(testers, "L1", "."), Text()) catch e { (List<HeldPass>(), "{e}") },
   )
 
   (passes, problem) = outcome.result else panic("the fetch didn't end")
