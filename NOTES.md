@@ -1,7 +1,7 @@
 # Notes
 
 ## Open questions about the spec
-- **May a run wait for another run's reply, though the limit has room?** Here it does, for that host alone, since the reply may hold a back-off and rule 5 comes first. If the host stalls, that can take the 2 minutes until the request times out.
+- **May a run wait for another run's reply, though the limit has room?** Here it does, for that host alone, since the reply may hold a back-off and rule 5 comes first. It doesn't wait for the body of a 2xx. If the host stalls, that can take the 2 minutes until the request times out.
 
 ## Rules that must always hold
 1. A final bin is never overwritten. Only a later pass replaces a die's bin, and only if that bin is retestable.
@@ -19,7 +19,7 @@
 - A die outside the grid doesn't spoil the rest of its pass.
 - A pass that several hosts hold is merged once. The copies may list their dies in different orders.
 - A 404 is a host's failure and doesn't mean "no passes", since a wrong URL gives one too. Redirects aren't followed.
-- A host gets one request at a time. Each one, retries included, counts against the limit from when it ends, for 1% longer than the limit's period, which is at most a day.
+- A run sends a host one request at a time. Each one, retries included, counts against the limit from when it ends, or when a 2xx's headers come, for 1% longer than the limit's period, which is at most a day.
 - A request whose run was killed counts from when the next run finds it, or from 3 minutes after it was sent if that's earlier.
 - Under a limit of over 64 requests, each may count for up to a 64th of the period longer, which keeps the host's ledger small.
 - A 429 with no `Retry-After` holds other runs off for as long as its own run waits to retry. The wait after a failure is that run's alone.

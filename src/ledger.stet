@@ -1,8 +1,8 @@
 // What all the runs know of one host: the requests that count against its limit, and its back-off.
 //
 // A host counts a request when it arrives, which may be long after it was sent. So a request is
-// counted here from when it ends, by which time it has arrived. Then no delay in the network can
-// bunch requests together at the host, as it could if they were counted when they were sent.
+// counted here from its end, which is when it's answered or given up. Then no delay in the network
+// can bunch requests together at the host, as it could if they were counted when they were sent.
 import bytes { Bytes }
 import json { Json }
 import time

@@ -7,6 +7,7 @@ import io
 import json
 import settings
 import system { unquoted_line }
+import web
 import ./hosts_file { HostsFile }
 import ./lot { Wafer }
 import ./pacer
@@ -16,7 +17,7 @@ import ./state
 import ./testers { Tester }
 
 // No request goes around a pacer, and pacers are only made where a host's session begins.
-claim never uses network except [testers.exchange]
+claim never uses network except [testers.exchange, web.Call.next, web.Http.close]
 claim never uses testers.exchange except [testers.Session.ask]
 claim never uses pacer.Pacer.new except [testers.fetch_from]
 claim never uses testers.fetch_from except [testers.fetch_lot]

@@ -226,16 +226,32 @@ fn classify(sent: web.SendResult, headers: web.Headers) -> Setback {
   }
 }
 
+// The start of a reply. Only a 2xx comes with its body still to be read.
+type Opened = reading(web.Call) | over(web.SendResult)
+
+fn Opened.headers(self) -> web.Headers {
+  match self {
+    :reading(call) => call.response.headers
+    :over(:response(response)) => response.headers
+    :over(_) => web.Headers {}
+  }
+}
+
 // Makes one request, when the host's limit allows it, and notes any back-off that comes with it.
 fn Session.ask(edit self, path: Url, retry_delay: Duration) -> (web.SendResult, web.Headers) {
   claim exchange.calls.size <= 1
 
-  (sent, headers, wanted) = @pacer.in_turn(request_timeout, () => {
-    (result, seen) = exchange(@api, path)
-    pause = requested_pause(seen, Clock.now())
-    ((result, seen, pause), back_off(result.status(), pause, retry_delay))
+  // The turn ends before a large body is read, so that other runs needn't wait for that, and a kill
+  // meanwhile can't lose a back-off.
+  (opened, wanted) = @pacer.in_turn(request_timeout, () => {
+    start = exchange(@api, path)
+    pause = requested_pause(start.headers(), Clock.now())
+    length = back_off(start, pause, retry_delay)
+    ((start, pause), length)
   })
 
+  headers = opened.headers()
+  sent = read_body(opened)
   if wanted is some(pause) {
     Log.line("host {@name} asks us to wait {pause}")
     @pacer.pause(pause)
@@ -245,26 +261,28 @@ fn Session.ask(edit self, path: Url, retry_delay: Duration) -> (web.SendResult, 
 }
 
 // How long every run has to leave a host alone. A 429 asks for that even if it names no time.
-fn back_off(status: u16?, requested: Duration?, retry_delay: Duration) -> Duration {
-  requested else if status == 429 { retry_delay } else { 0s }
+fn back_off(opened: Opened, requested: Duration?, retry_delay: Duration) -> Duration {
+  requested else if opened is :over(sent) and sent.status() == 429 { retry_delay } else { 0s }
 }
 
-// Returns a request's result, and its reply's headers. It reads the body itself, since `send` drops
-// the headers of a 2xx whose body breaks off, and any Retry-After with them.
-fn exchange(api: web.Client, path: Url) -> (web.SendResult, web.Headers) {
+// It doesn't call `send`, which drops the headers of a 2xx whose body breaks off, and any
+// Retry-After with them.
+fn exchange(api: web.Client, path: Url) -> Opened {
   claim web.Client.open.calls.size <= 1
   claim never uses web.Http.send except [web.Client.open]
 
-  var call = api.open(path, request, time_limit: request_timeout) catch sent {
-    return (sent, if sent is :response(response) { response.headers } else { web.Headers {} })
+  :reading(api.open(path, request, time_limit: request_timeout) catch sent { return :over(sent) })
+}
+
+fn read_body(take opened: Opened) -> web.SendResult {
+  var call = match take opened {
+    :reading(reading) => reading
+    :over(sent) => return sent
   }
 
   var body = List<u8>(), piece = List<u8>()
-  while call.next(edit piece) catch sent { return (sent, call.response.headers) } {
-    body.extend(piece)
-  }
-
-  (:response(web.Response { ..call.response, body }), call.response.headers)
+  while call.next(edit piece) catch sent { return sent } { body.extend(piece) }
+  :response(web.Response { ..call.response, body })
 }
 
 // Returns the longest wait that a Retry-After asks for. One that's a date is measured by the host's

@@ -44,7 +44,8 @@ fn usual_reply(wafer: Int, script: Script, request: Str) -> List<Step> {
   reply(200, pass_json("L1", wafer, pass))
 }
 
-fn run(scripts: [Script]) -> Run {
+// With `second_run`, another fetch starts after that long.
+fn run(scripts: [Script], second_run: Duration? = none) -> Run {
   urls: List<Url> = ["http://t0:8000", "http://t1:8001", "http://t2:8002"]
   var testers = List<Tester>(), servers = List<test_peers.Server>()
   for i, script in scripts {
@@ -65,12 +66,19 @@ fn run(scripts: [Script]) -> Run {
       arrivals[host].push(event.at_ms)
       scripts[host].replies.get(count) else usual_reply(host, scripts[host], request)
     },
-    () => (fetch_lot(testers, "L1", "."), Text()) catch e { (List<HeldPass>(), "{e}") },
+    () => tasks.all(
+      () => try_fetch(testers),
+      () => if second_run is some(delay) and tasks.sleep(delay) is :woke { _ = try_fetch(testers) },
+    ).0,
   )
 
   (passes, problem) = outcome.result else panic("the fetch didn't end")
   for i, script in scripts { expect_under_limit(script.limit, arrivals[i]) }
   Run { passes, problem, arrivals }
+}
+
+fn try_fetch(testers: [Tester]) -> (List<HeldPass>, Text) {
+  (fetch_lot(testers, "L1", "."), Text()) catch e { (List<HeldPass>(), "{e}") }
 }
 
 fn expect_under_limit(limit: Limit, arrivals: [Int]) {
@@ -454,4 +462,12 @@ test "through any few troubles, every pass comes and every host is respected" (p
       }
     }
   }
+}
+
+// ## A second run
+
+test "another run doesn't wait for a slow body, but does heed a back-off in its headers" {
+  (headers, turn) = each(("", 1), (retry_after("30"), 30))
+  stalled: List<Step> = [head_alone(200, headers)]
+  expect in_seconds(run([answering([stalled])], second_run: 1s).arrivals[0])[..3] == [0, turn, turn]
 }
