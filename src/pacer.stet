@@ -45,9 +45,11 @@ pub fn Pacer.in_turn<T>(self, time_limit: Duration, send: fn() -> (T, Duration))
     // The extra minute allows for a slow save.
     ledger.begin_request(@limit, time_limit + 1m)
     file.save(ledger)
-    (reply, back_off) = send()
+
+    // If the run is canceled meanwhile, the reply still gets 5 s to bring its back-off.
+    (reply, back_off) = as_cleanup(() => send())
     ledger.end_request(read_clock(), back_off)
-    as_cleanup(() => file.save(ledger))
+    tasks.uncanceled(forever, () => file.save(ledger))
     return reply
   }
 }

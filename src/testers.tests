@@ -471,3 +471,25 @@ test "another run doesn't wait for a slow body, but does heed a back-off in its 
   stalled: List<Step> = [head_alone(200, headers)]
   expect in_seconds(run([answering([stalled])], second_run: 1s).arrivals[0])[..3] == [0, turn, turn]
 }
+
+test "a back-off that's on its way when another host ends the fetch still holds for the next run" {
+  head = "HTTP/1.1 429 X\r\ncontent-length: 0\r\n{retry_after("30")}\r\n"
+  late: List<Step> = [test_peers.send(1500, head)]
+  outcome = run([answering([late]), answering([reply(404)])], second_run: 10s)
+  expect outcome.problem.contains("404") and in_seconds(outcome.arrivals[0]) == [0, 31, 31]
+}
+
+test "a host that stalls only holds up a fetch that has failed for five seconds" {
+  start = Clock.monotonic()
+  expect run([answering([[]]), answering([reply(404)])]).problem.contains("404")
+  expect (Clock.monotonic() - start).seconds() == 5
+}
+
+test "a back-off whose reply stalls as the fetch fails still holds for the next run" {
+  stalled: List<Step> = [head_alone(each(200, 429), retry_after("30"))]
+  outcome = run(
+    [answering([stalled]), answering([[test_peers.send(1000, "")] + reply(404)])],
+    second_run: 10s,
+  )
+  expect outcome.problem.contains("404") and outcome.arrivals[0][1] >= 30_000
+}
