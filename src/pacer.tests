@@ -45,6 +45,20 @@ test "a back-off holds for other runs, and a pause doesn't" {
   expect tenths_until_turn(new_pacer(limit)) == 300
 }
 
+test "a run with many requests doesn't keep another from its turn" {
+  limit = Limit { requests: 99, period: 1s }
+  busy = new_pacer(limit)
+  (_, tenths) = tasks.all(
+    () => for _ in 0..20 { _ = busy.in_turn(2m, () => (tasks.sleep(1s), 0s)) },
+    () => {
+      _ = tasks.sleep(500ms)
+      tenths_until_turn(new_pacer(limit))
+    },
+  )
+
+  expect tenths == 5
+}
+
 test "nothing is sent if the wait is canceled" {
   var pacer = new_pacer(Limit { requests: 1, period: 1s })
   pacer.pause(1h)

@@ -29,10 +29,16 @@ pub unique type LedgerFile { path: Path, lock: io.File }
 
 // Waits until no other run has the ledger open.
 pub fn HostFiles.open(self) -> LedgerFile {
-  // Unlike `io.lock`, this doesn't keep a new file from the other users who share the folder.
-  lock = io.open_to_write("{@folder}/{@stem}.lock", durable: false)
-  lock.lock()
-  LedgerFile { path: "{@folder}/{@stem}.ledger", lock }
+  // Locks aren't served in order. Without the queue, a busy run would always win the ledger back.
+  _next_in_line = lock("{@folder}/{@stem}.queue")
+  LedgerFile { path: "{@folder}/{@stem}.ledger", lock: lock("{@folder}/{@stem}.lock") }
+}
+
+// Unlike `io.lock`, this doesn't keep a new file from the other users who share the folder.
+fn lock(path: Path) -> io.File {
+  file = io.open_to_write(path, durable: false)
+  file.lock()
+  file
 }
 
 pub fn LedgerFile.load(self) -> Ledger {
