@@ -114,11 +114,12 @@ The proofs follow a pass from its decoded reply to the printed result. They rely
 
 Reading the command line and the two files, the messages and the exit codes are only tested.
 
-The tests script hosts that have different limits, delay and break their replies, and compare the whole command with a simple model. Four scripts run the built program over real sockets:
+The tests script hosts that have different limits, delay and break their replies, and compare the whole command with a simple model. Five scripts run the built program over real sockets:
 
 | Script | What it runs |
 |-|-|
 | test/run.py | A lot of 25 wafers on three hosts |
+| test/several_runs.py | Runs that share a state folder: in a row, at once, and after a kill |
 | test/reply_size.py | Replies at and over the size limit |
 | test/bin_table.py | A table of 32,768 bins, which has to be about as fast as a small one |
 | test/readme.py | The example above, as it's written here |
