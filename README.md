@@ -82,12 +82,13 @@ Both replies have the status 200, or 203 from a proxy. Each wafer's passes are n
 ## What's proved, and what's tested
 The proofs follow a pass from its decoded reply to the printed result. They rely on the claims of Stet's own libraries, and don't say that a run ends, or that a healthy host's passes do come.
 
-**Limits and back-offs** (src/pacer.stet, src/testers.stet and src/main.stet)
-- A request is only sent while fewer than the host's limit have ended in the last period, plus 1%. So the host sees no more than its limit from one run in any period. Other runs aren't counted. The proof assumes that the monotonic clock never goes back, and that a request doesn't reach the host after we've given it up.
-- No request is sent while a wait that was read from that host's `Retry-After` is still running.
-- There's no other way to the network. A host's requests share one count, which has that host's limit.
-- Only tested: getting the wait out of a reply, the waits between retries, that no host holds up another, and that one address can't be listed twice. That the HTTP client sends each request once is only tested too, though its retries, redirects and reuse of connections are proved to be off.
-- Checked at run time: when a request ends, there's still room to count it. If not, the program panics.
+**Limits and back-offs** (src/ledger.stet, src/state.stet, src/pacer.stet, src/testers.stet and src/main.stet)
+- A request is only sent once it's been saved in its host's ledger, and only if that ledger has room under the host's limit and no back-off running. There's no other way to send one.
+- A wait that was read from a `Retry-After` is saved in that ledger, or else the save has failed and the request fails with it.
+- No save forgets a back-off that's still running, or a request whose period, plus 1%, isn't over. That includes a killed run's request, and a save after a restart.
+- So runs that give a host the same limit, and save its ledger one after another, never send it more than that in any period between two restarts. The proof assumes that a request reaches the host within 3 minutes, and not after it's been given up or its run has died.
+- Only tested: that the lock makes runs take turns from reading a ledger to noting the reply, that a ledger reads back as it was saved, and that damage is noticed. So are the limit across a restart, the rule for different limits, and the size of the folder.
+- Only tested too: getting the wait out of a reply, the waits between retries, that no run waits without need, that no host holds up another, and that one address is always known as one host. That the HTTP client sends each request once is only tested, though its retries, redirects and reuse of connections are proved to be off.
 
 **Fetching** (src/testers.stet)
 - A fetch only succeeds with every pass that every host listed, and no other. Each has the dies of a reply that names that lot, wafer and pass.

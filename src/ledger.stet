@@ -107,8 +107,8 @@ pub spec fn Ledger.allows_request(self, limit: Limit) -> Bool {
   @back_off_end <= @now and @batches.sum(batch => Int(batch.requests)) < limit.requests
 }
 
-pub spec fn Ledger.has_open_request(self, limit: Limit) -> Bool {
-  @open is some(request) and request.limit == limit
+pub spec fn Ledger.has_open_request(self, limit: Limit, time_limit: Duration) -> Bool {
+  @open is some(request) and request.limit == limit and request.latest_end >= @now + time_limit
 }
 
 // It has forgotten nothing: not the back-off, any request that still counts, or one that was open.

@@ -22,6 +22,9 @@ claim never uses testers.exchange except [testers.Session.ask]
 claim never uses pacer.Pacer.new except [testers.fetch_from]
 claim never uses testers.fetch_from except [testers.fetch_lot]
 
+// A ledger is only ever replaced by one that follows it.
+claim never uses files except [files.read, io.make_folders, state.lock, state.LedgerFile.save]
+
 // Fetches a lot's probe passes from the tester hosts, and merges them into a map of each wafer.
 data Options {
   lot: LotId,         // the lot's id, as the hosts know it

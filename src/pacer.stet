@@ -26,8 +26,7 @@ pub fn Pacer.in_turn<T>(self, time_limit: Duration, send: fn() -> (T, Duration))
     if delay > 0s and tasks.sleep(delay) is not :woke { fail Canceled {} }
 
     // The file stays open until the reply has been noted, since that may hold a back-off.
-    file = @files.open()
-    var ledger = file.load()
+    var file = @files.open(), ledger = copy file.ledger
     ledger.catch_up(read_clock())
     if ledger.time_until_turn(@limit) is some(wait) {
       // Otherwise a dead run's request would be counted from each time that it's found.

@@ -25,13 +25,19 @@ pub fn HostFiles.new(folder: Path, address: Str) -> HostFiles {
 }
 
 // While a run has this, no other can read or write that host's ledger. A killed run's is released.
-pub unique type LedgerFile { path: Path, lock: io.File }
+pub unique type LedgerFile {
+  path: Path,
+  lock: io.File,
+  pub readonly ledger: Ledger,  // what the file holds
+}
 
 // Waits until no other run has the ledger open.
 pub fn HostFiles.open(self) -> LedgerFile {
   // Locks aren't served in order. Without the queue, a busy run would always win the ledger back.
   _next_in_line = lock("{@folder}/{@stem}.queue")
-  LedgerFile { path: "{@folder}/{@stem}.ledger", lock: lock("{@folder}/{@stem}.lock") }
+  held = lock("{@folder}/{@stem}.lock")
+  path: Path = "{@folder}/{@stem}.ledger"
+  LedgerFile { path, lock: held, ledger: load(path) }
 }
 
 // Unlike `io.lock`, this doesn't keep a new file from the other users who share the folder.
@@ -41,12 +47,22 @@ fn lock(path: Path) -> io.File {
   file
 }
 
-pub fn LedgerFile.load(self) -> Ledger {
-  saved = io.read(@path) catch io.Error { reason: :missing, .. } { return Ledger() }
-  decode(saved) else fail Damaged { file: @path.display() }
+fn load(path: Path) -> Ledger {
+  saved = io.read(path) catch io.Error { reason: :missing, .. } { return Ledger() }
+  decode(saved) else fail Damaged { file: path.display() }
 }
 
-pub fn LedgerFile.save(self, ledger: Ledger) { io.save(@path, encode(ledger)) }
+pub fn LedgerFile.save(edit self, ledger: Ledger) {
+  proved require ledger.follows(@ledger)
+  claim if succeeds {
+    @ledger == ledger and any io.save(path, saved, is_durable) returned _ {
+      is_durable and path == @path and saved == encode(ledger)
+    }
+  }
+
+  io.save(@path, encode(ledger))
+  @ledger = ledger
+}
 
 // Without a checksum, a changed byte could be read as a lower count or an endless back-off.
 fn encode(ledger: Ledger) -> List<u8> {

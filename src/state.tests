@@ -6,6 +6,11 @@ with Fs, Disk, FileInfo, FileControl = FakeDisk.new()
 
 fn open(address: Str) -> LedgerFile { HostFiles(".", address).open() }
 
+fn save(address: Str, ledger: Ledger) {
+  var file = open(address)
+  file.save(ledger)
+}
+
 fn sample() -> Ledger {
   var ledger = Ledger()
   ledger.begin_request(Limit { requests: 2, period: 10s }, 2m)
@@ -14,14 +19,14 @@ fn sample() -> Ledger {
 }
 
 test "a ledger is read back, for its own host alone" (ledger: Ledger) {
-  open("t1:80").save(ledger)
-  expect open("t1:80").load() == ledger and open("t1:81").load() == Ledger()
+  save("t1:80", ledger)
+  expect open("t1:80").ledger == ledger and open("t1:81").ledger == Ledger()
 }
 
 test "any address can have a ledger" {
   name = each("::1", "a".repeat(196), "a".repeat(253))
-  open("{name}:443").save(sample())
-  expect open("{name}:443").load() == sample() and open("{name}:444").load() == Ledger()
+  save("{name}:443", sample())
+  expect open("{name}:443").ledger == sample() and open("{name}:444").ledger == Ledger()
 }
 
 test "a ledger that's cut short, changed or added to is damaged" {
@@ -31,7 +36,7 @@ test "a ledger that's cut short, changed or added to is damaged" {
     changed[at] ^= 1
     for damaged in [changed, copy saved[..at], saved + saved[..=at]] {
       io.save("t1:80.ledger", damaged)
-      expect open("t1:80").load() fails Damaged { .. }
+      expect open("t1:80") fails Damaged { .. }
     }
   }
 }

@@ -9,7 +9,7 @@ import zone
 import ./ledger { Limit }
 import ./lot { DieBin, HeldPass, PassId }
 import ./pacer { Pacer }
-import ./state { HostFiles }
+import ./state { HostFiles, LedgerFile }
 
 const request_timeout = 2m
 const first_retry_delay = 1s
@@ -105,10 +105,12 @@ pub fn fetch_lot(testers: [Tester], lot_id: Str, state_folder: Path) -> List<Hel
 }
 
 fn fetch_from(tester: Tester, lot_id: Str, state_folder: Path) -> List<HeldPass> {
-  // Every request goes to this host, under one pacer that has this host's limit.
+  // Every request goes to this host, under one pacer that has this host's limit and ledger.
   claim Pacer.new.calls.size <= 1
   claim before Session.ask(session, _, _) {
-    session.api.site == tester.site and session.pacer.limit == tester.limit
+    session.api.site == tester.site
+      and session.pacer.limit == tester.limit
+      and session.pacer.files == HostFiles(state_folder, tester.address)
   }
 
   // The client makes no further requests of its own, which the pacer wouldn't count.
@@ -239,7 +241,31 @@ fn Opened.headers(self) -> web.Headers {
 
 // Makes one request, when the host's limit allows it, and notes any back-off that comes with it.
 fn Session.ask(edit self, path: Url, retry_delay: Duration) -> (web.SendResult, web.Headers) {
+  // There's one request at most. It's only sent once it has been saved, in a ledger that's up to
+  // date and allows it.
   claim exchange.calls.size <= 1
+  claim before exchange(_, _) {
+    last LedgerFile.save(_, saved) returned _
+      and saved.allows_request(old @pacer.limit)
+      and saved.has_open_request(old @pacer.limit, 3m)
+      and last pacer.read_clock returned saved.now
+  }
+
+  // It counts from a time after the reply came, and so does any back-off, unless that save fails.
+  claim if succeeds { LedgerFile.save never failed }
+  claim before requested_pause(seen, _) {
+    any exchange returned start { seen == start.headers() }
+  }
+
+  claim after exchange(_, _) returned _ {
+    LedgerFile.save failed _ or any requested_pause(_, _) returned wanted {
+      any LedgerFile.save(_, saved) returned _ {
+        any pacer.read_clock returned end {
+          saved.now == end and if wanted is some(pause) { saved.back_off_end >= end + pause }
+        }
+      }
+    }
+  }
 
   // The turn ends before a large body is read, so that other runs needn't wait for that, and a kill
   // meanwhile can't lose a back-off.
