@@ -20,13 +20,15 @@ fn sample() -> Ledger {
 
 test "a ledger is read back, for its own host alone" (ledger: Ledger) {
   save("t1:80", ledger)
-  expect open("t1:80").ledger == ledger and open("t1:81").ledger == Ledger()
+  expect open("t1:80").ledger == ledger
+  expect open("t1:81").ledger == Ledger()
 }
 
 test "any address can have a ledger" {
   name = each("::1", "a".repeat(196), "a".repeat(253))
   save("{name}:443", sample())
-  expect open("{name}:443").ledger == sample() and open("{name}:444").ledger == Ledger()
+  expect open("{name}:443").ledger == sample()
+  expect open("{name}:444").ledger == Ledger()
 }
 
 test "a ledger that's cut short, changed or added to is damaged" {
