@@ -55,7 +55,16 @@ pub fn Pacer.in_turn<T>(self, time_limit: Duration, send: fn() -> (T, Duration))
 
 // Gives this run no turn until `duration` has passed. It never shortens an earlier pause.
 pub fn Pacer.pause(edit self, duration: Duration) {
+  claim @paused_until >= old @paused_until
+  claim any Clock.monotonic returned now { @paused_until >= now + duration }
+
   @paused_until = max(@paused_until, Clock.monotonic() + duration)
 }
 
-fn read_clock() -> Uptime { 1us * (Process.read_clock(:since_boot) / 1000) }
+fn read_clock() -> Uptime {
+  claim any Process.read_clock(which) returned nanos {
+    which is :since_boot and result.micros() == nanos / 1000
+  }
+
+  1us * (Process.read_clock(:since_boot) / 1000)
+}
