@@ -1,7 +1,7 @@
 # Notes
 
 ## Open questions about the spec
-- **May a run wait for another run's reply, though the limit has room?** Here it does, for that host alone, since the reply may hold a back-off and rule 5 comes first. It doesn't wait for the body of a 2xx. If the host stalls, that can take the 2 minutes until the request times out.
+- **May a run wait for another run's reply, though the limit has room?** Here it does, for that host alone, since the reply may hold a back-off and rule 5 comes first. It doesn't wait for the body of a 2xx. If the host stalls, that can take the 2 minutes until the request times out, and a run that's suspended during a request holds the host until it's resumed or killed.
 
 ## Rules that must always hold
 1. A final bin is never overwritten. Only a later pass replaces a die's bin, and only if that bin is retestable.

@@ -75,7 +75,7 @@ Both replies have the status 200, or 203 from a proxy. Each wafer's passes are n
 ## Limits
 - Names aren't looked up. So a machine that's listed under two names, such as `localhost` and `127.0.0.1`, gets its limit under each.
 - A wafer's missing last pass leaves no gap in the numbers, so it isn't noticed.
-- A `Retry-After` isn't seen if it's on a 1xx reply, or in headers that stall until the request times out.
+- A `Retry-After` isn't seen if it's on a 1xx reply, or in headers that stall until the request times out. Headers that can't be read stop their own run, but set no back-off for others.
 - A back-off is lost if its run is killed, or the disk fails, before it's saved. That's done as soon as a 2xx's headers have come, but for any other status only once the body has too.
 - A state folder is for one machine. Machines that shared one would misread each other's times.
 
