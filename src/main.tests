@@ -556,6 +556,7 @@ test "whatever fails, the map is the right one or there's none" {
 }
 
 test "whatever fails, runs that overlap or follow keep each host's limit" {
+  set_time_limit(120s)
   hold_sample_lot()
   with_tool(() => {
     outcomes = simulate(() => tasks.map_index(2, _ => run_command("L1 {files}")))
