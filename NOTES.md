@@ -1,7 +1,7 @@
 # Notes
 
 ## Open questions about the spec
-- **May a run wait for another run's reply, though the limit has room?** Here it does, for that host alone, since the reply may hold a back-off and rule 5 comes first. It doesn't wait for the body of a 2xx. If the host stalls, that can take the 2 minutes until the request times out, and a run that's suspended during a request holds the host until it's resumed or killed.
+None.
 
 ## Rules that must always hold
 1. A final bin is never overwritten. Only a later pass replaces a die's bin, and only if that bin is retestable.
@@ -10,10 +10,16 @@
 4. Every die on the grid that any pass tested has exactly one bin, shown with the pass that set it.
 5. All the runs that share a state folder, taken together, never send a host more than its limit, or a request while it has asked any of them to back off, whatever the other hosts do.
 6. I never get a map that lacks a pass because a host failed.
-7. A result that lacks a pass below a wafer's highest says so itself, in both forms.
+7. A result that lacks a pass below a wafer's highest says so itself, in both forms. In a summary, that's the hold `missing_passes`.
+8. The summary agrees with the map of the same passes. Each die on the map counts once, under its final bin, and no refused retest or die outside the grid ever changes a yield.
+9. A wafer is held exactly when one of the six reasons applies, and a summary with a held wafer never exits with 0.
 
 ## Other rules
 - A bin that the bin table doesn't list is final. A table that lists a bin twice is refused.
+- An optional key in the product file may be left out, but can't be `null`, so that a blank in a generated file can't turn a hold off.
+- A bin's name may be just spaces. Its control characters are those of Unicode's category Cc. The tables replace or leave out any marks that change the direction of text, and the JSON keeps them.
+- A pass's refused second reading of a die can make it doubtful, and is never its first bin. A die is doubtful once, however many bad readings were refused.
+- A held wafer adds nothing to standard error.
 - A retest of a final bin is reported even if it gives the same bin.
 - If one pass lists a die twice, the second reading is refused and reported, and the first stands. If that first bin is retestable, a later pass may replace it, even if the refused reading was final.
 - A die outside the grid doesn't spoil the rest of its pass.

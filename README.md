@@ -77,6 +77,7 @@ Both replies have the status 200, or 203 from a proxy. Each wafer's passes are n
 - A wafer's missing last pass leaves no gap in the numbers, so it isn't noticed.
 - A `Retry-After` isn't seen if it's on a 1xx reply, or in headers that stall until the request times out. Headers that can't be read stop their own run, but set no back-off for others.
 - A back-off is lost if its run is killed, or the disk fails, before it's saved. That's done as soon as a 2xx's headers have come, but for any other status only once the body has too.
+- A run waits for another run's reply from the same host, even if the limit has room, since that reply may hold a back-off. It doesn't wait for the body of a 2xx. If the host stalls, that can take the 2 minutes until the request times out, and a run that's suspended during a request holds the host until it's resumed or killed.
 - A state folder is for one machine. Machines that shared one would misread each other's times.
 
 ## What's proved, and what's tested
