@@ -10,9 +10,15 @@ pub type Reason = final_bin | unlisted_bin | same_pass
 pub data Refusal { retest: Reading, kept: Reading, reason: Reason }
 
 pub data WaferMap {
-  dies: Map<Die, Reading> = Map(),  // the reading that set each die's final bin
+  dies: Map<Die, Reading> = Map(),             // the reading that set each die's final bin
+  replaced_first_bins: Map<Die, Int> = Map(),  // only for the dies that a retest replaced
   refused: List<Refusal> = [],
   outside_grid: List<Reading> = [],
+}
+
+// Returns the bin that first put a die on the map, given the reading that the map shows for it.
+pub fn WaferMap.first_bin(self, shown: Reading) -> Int {
+  @replaced_first_bins.get(shown.die) else shown.bin
 }
 
 // Returns why `retest` may not replace `kept`, or none if it may.
@@ -26,11 +32,15 @@ fn refusal_reason(bins: BinSets, kept: Reading, retest: Reading) -> Reason? {
 fn WaferMap.add(edit self, grid: Grid, bins: BinSets, reading: Reading) {
   if not grid.contains(reading.die) { return @outside_grid.push(reading) }
 
-  if @dies.get(reading.die) is some(kept) and refusal_reason(bins, kept, reading) is some(reason) {
-    @refused.push(Refusal { retest: reading, kept, reason })
-  } else {
-    @dies[reading.die] = reading
+  if @dies.get(reading.die) is some(kept) {
+    if refusal_reason(bins, kept, reading) is some(reason) {
+      return @refused.push(Refusal { retest: reading, kept, reason })
+    }
+
+    _ = @replaced_first_bins.get_or_insert(reading.die, kept.bin)
   }
+
+  @dies[reading.die] = reading
 }
 
 // The readings may come in any order. Those of one pass are applied in the order given.

@@ -15,7 +15,18 @@ fn reading(pass: Int, bin: Int, die: Die = origin) -> Reading { Reading { die, p
 
 test "a retestable bin is replaced until a final one is set" {
   map = merge(sample, [reading(1, contact_fail), reading(2, contact_fail), reading(3, good)])
-  expect map == WaferMap { dies: Map.of_pairs([(origin, reading(3, good))]) }
+  expect map == WaferMap {
+    dies: Map.of_pairs([(origin, reading(3, good))]),
+    replaced_first_bins: Map.of_pairs([(origin, contact_fail)]),
+  }
+}
+
+test "a die's first bin is the one that put it on the map, in whichever pass" {
+  product = Product { ..sample, bins: [3, 7].map(bin => BinRow { bin, retestable: true }) }
+  other = Die { x: 1, y: 0 }
+  readings = [reading(4, 1), reading(3, 7), reading(2, 3), reading(2, 9), reading(4, 7, other)]
+  map = merge(product, readings)
+  expect map.dies.map((_, shown) => (map.first_bin(shown), shown.bin)) == [(3, 1), (7, 7)]
 }
 
 test "a final bin is kept, even against a retest that agrees with it" {
