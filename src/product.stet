@@ -66,3 +66,7 @@ pub fn Product.bin_sets(self) -> BinSets {
     good: Set.of(@bins.filter(row => row.good).map(row => row.bin)),
   }
 }
+
+pub fn Product.bin_names(self) -> Map<Int, BinName> {
+  Map.of_pairs(@bins.filter_map(row => row.name.map(name => (row.bin, name))))
+}
