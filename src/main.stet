@@ -1,6 +1,7 @@
-// collect-passes LOT --hosts FILE --product FILE [--state DIR] [--json]
+// collect-passes LOT --hosts FILE --product FILE [--state DIR] [--summary] [--json]
 //
-// Fetches a lot's probe passes from the tester hosts, and prints the merged map of each wafer.
+// Fetches a lot's probe passes from the tester hosts, and prints the merged map of each wafer, or a
+// summary of them.
 import cli
 import client
 import io
@@ -14,6 +15,7 @@ import ./pacer
 import ./product { Product }
 import ./report { Report }
 import ./state
+import ./summary { Summary }
 import ./testers { Tester }
 
 // No request goes around a pacer, and pacers are only made where a host's session begins.
@@ -31,6 +33,7 @@ data Options {
   hosts: cli.File,    // a JSON file with each host's name, URL and request limit
   product: cli.File,  // a JSON file with the product's grid and bin table
   state: cli.File?,   // the folder where runs share each host's count and back-off
+  summary: Bool,      // print each wafer's yield and holds in place of its dies
   json: Bool,         // print JSON in place of tables
 }
 
@@ -52,6 +55,8 @@ table exit_code(failure: Failure) -> u8 {
   :bad_state(_)   => 2
   :output_lost(_) => 3
 }
+
+const held_exit_code: u8 = 4
 
 fn load_testers() -> List<Tester> {
   settings.load(() => settings.read_json<HostsFile>(cli.given<Options>().hosts.path())).testers()
@@ -77,7 +82,12 @@ fn warn_of_gaps(wafers: [Wafer]) {
   }
 }
 
-fn run(options: Options) {
+fn print(text: Str) {
+  io.write_stdout(text) catch e { fail Failure.output_lost("the output is incomplete: {e}") }
+}
+
+// Returns the exit code of a run that printed its result.
+fn run(options: Options) -> u8 {
   // Every host is asked.
   claim before testers.fetch_lot(hosts, _, _) {
     any load_testers returned listed { hosts == listed }
@@ -104,6 +114,10 @@ fn run(options: Options) {
     fail Failure.bad_input("{e}")
   }
 
+  if options.summary and not product.bins.any(row => row.good) {
+    fail Failure.bad_input("the product file has no good bin, so there's no yield to summarize")
+  }
+
   folder = state_folder(options) catch e { fail Failure.bad_state("{e}") }
   io.make_folders(folder) catch e { fail state_failure(folder, "{e}") }
 
@@ -122,10 +136,15 @@ fn run(options: Options) {
   wafers = lot.assemble(product, passes) catch e { fail Failure.no_map("{e}") }
   warn_of_gaps(wafers)
 
-  result = Report(options.lot, wafers)
-  io.write_stdout(if options.json { result.to_json() } else { result.to_tables() }) catch e {
-    fail Failure.output_lost("the output is incomplete: {e}")
+  if options.summary {
+    summarized = Summary(options.lot, product, wafers)
+    print(if options.json { summarized.to_json() } else { summarized.to_tables() })
+    return if summarized.has_held_wafer() { held_exit_code } else { 0 }
   }
+
+  result = Report(options.lot, wafers)
+  print(if options.json { result.to_json() } else { result.to_tables() })
+  0
 }
 
 fn main() -> u8 {
@@ -141,9 +160,7 @@ fn main() -> u8 {
         :no_map(line) | :bad_input(line) | :bad_state(line) | :output_lost(line) => line
       }
 
-      return io.report(exit_code(failure), "collect-passes: {message}")
+      io.report(exit_code(failure), "collect-passes: {message}")
     }
   }
-
-  0
 }
