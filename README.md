@@ -1,6 +1,6 @@
 # Probe Pass Collector
 
-Fetches every probe pass for a lot from the tester hosts, within each host's request limit, and merges them die by die in pass order. A later pass replaces a die's bin only if that bin is retestable. The result shows each die's final bin and the pass that set it, every retest that was refused, and every die that was outside the grid.
+Fetches every probe pass for a lot from the tester hosts, within each host's request limit, and merges them die by die in pass order. A later pass replaces a die's bin only if that bin is retestable. The result shows each die's final bin and the pass that set it, every retest that was refused, and every die that was outside the grid. With `--summary`, it shows each wafer's yield instead, and says which wafers to hold.
 
 ## Running it
 Build it with `stet build`, which writes tmp/main. Then:
@@ -16,12 +16,17 @@ hosts.json gives each host's limit, as a number of requests in any period of tha
 ]}
 ```
 
-product.json gives the wafers' grid, whose bounds are inclusive, and the bin table:
+product.json gives the wafers' grid, whose bounds are inclusive, and the bin table. The keys `good`, `name`, `min_yield` and `dies_per_wafer` are optional, and only the summary uses them:
 
 ```json
 {
   "grid": {"min_x": 0, "max_x": 1, "min_y": 0, "max_y": 1},
-  "bins": [{"bin": 1, "retestable": false}, {"bin": 7, "retestable": true}]
+  "bins": [
+    {"bin": 1, "retestable": false, "good": true, "name": "prime"},
+    {"bin": 7, "retestable": true}
+  ],
+  "min_yield": 75,
+  "dies_per_wafer": 4
 }
 ```
 
@@ -50,10 +55,74 @@ A wafer may lack passes below its highest, as when the hosts file leaves a host 
 
 | Exit code | Meaning |
 |-|-|
-| 0 | The result was printed. It may list refused retests and rejected dies |
+| 0 | The result was printed. A map may list refused retests and rejected dies. A summary holds no wafer |
 | 1 | There's no result: a host failed, two hosts disagree about a pass, or no host has a pass for the lot |
 | 2 | There's a mistake in the command line or in one of the two files, or the state folder can't be used |
-| 3 | The output couldn't be written |
+| 3 | The output couldn't be written, whether or not a wafer is held |
+| 4 | The whole summary was printed, and it holds at least one wafer |
+
+## The summary
+`--summary` fetches and merges in the same way, but prints a summary in place of the dies:
+
+    tmp/main L1 --hosts hosts.json --product product.json --summary
+
+For the lot above, it prints this and exits with 4:
+
+```text
+Lot L1
+
+wafer  tested  first good  recovered  lost  good  to retest  doubtful   yield  holds
+    1       2           1          1     0     2          0         1  100.00  die_count, outside_grid, doubtful_die
+  lot       2           1          1     0     2          0         1  100.00  1 of 1 held
+
+Final bins: 2
+bin  dies  name
+  1     2  prime
+```
+
+With `--json` as well, it prints this on one line. Each wafer has its own bins there, and `null` means no yield or no name, where the tables have `-`.
+
+```json
+{"lot":"L1","wafers":[
+ {"wafer":1,"tested":2,"first_good":1,"recovered":1,"lost":0,"good":2,"to_retest":0,"doubtful":1,"yield":100.00,
+  "bins":[{"bin":1,"dies":2,"name":"prime"}],"holds":["die_count","outside_grid","doubtful_die"]}],
+ "total":{"tested":2,"first_good":1,"recovered":1,"lost":0,"good":2,"to_retest":0,"doubtful":1,"yield":100.00,
+  "bins":[{"bin":1,"dies":2,"name":"prime"}],"held":1}}
+```
+
+These keys of the product file change no map. A bad value is a mistake in the file, with or without `--summary`.
+
+| Key | Value |
+|-|-|
+| A bin's `good` | true or false. Every bin that isn't marked good is bad, even an unlisted one. A good bin may be retestable. If no bin is good, `--summary` asks no host and exits with 2 |
+| A bin's `name` | Text that isn't empty and has no control characters |
+| `min_yield` | A percentage from 0 to 100, with two decimals at most |
+| `dies_per_wafer` | A whole number above 0 |
+
+The figures count the dies on a wafer's map. A die's first bin is the one that first put it on the map, in whichever pass. The lot's counts add up all its wafers, held or not, and its yield comes from those sums.
+
+| Figure | What it counts |
+|-|-|
+| `tested` | Every die |
+| `first_good` | The first bin is good |
+| `recovered` | The first bin is bad, and the final bin is good |
+| `lost` | The first bin is good, and the final bin is bad |
+| `good` | The final bin is good |
+| `to_retest` | The final bin is bad and retestable |
+| `doubtful` | The final bin is good, but a refused reading of that die has a bad bin. It still counts as good |
+| `yield` | `good` as a percentage of `tested`, rounded down to two decimals. There's none if `tested` is 0 |
+| `bins` | The dies in each final bin that occurs, with most dies first, and the lower bin first in a tie |
+
+A wafer is held for each of these reasons that applies, in this order:
+
+| Hold | When |
+|-|-|
+| `missing_passes` | It lacks a pass below its highest |
+| `die_count` | `tested` is 0, or differs from a `dies_per_wafer` that's given |
+| `outside_grid` | One of its passes has a die outside the grid |
+| `unlisted_bin` | A die's final bin isn't in the bin table |
+| `doubtful_die` | `doubtful` is above 0 |
+| `low_yield` | It has a yield, and that's below a `min_yield` that's given. Equal isn't below |
 
 ## The state folder
 Runs that use the same state folder share each host's count and its back-off, whether they follow each other, overlap or are killed. A run that waits out an earlier run's back-off says so on standard error, with the time that's left.
@@ -74,7 +143,7 @@ Both replies have the status 200, or 203 from a proxy. Each wafer's passes are n
 
 ## Limits
 - Names aren't looked up. So a machine that's listed under two names, such as `localhost` and `127.0.0.1`, gets its limit under each.
-- A wafer's missing last pass leaves no gap in the numbers, so it isn't noticed.
+- A wafer's missing last pass leaves no gap in the numbers, so it isn't noticed. Nor is a wafer that no host has a pass for, so a summary can't hold it.
 - A `Retry-After` isn't seen if it's on a 1xx reply, or in headers that stall until the request times out. Headers that can't be read stop their own run, but set no back-off for others.
 - A back-off is lost if its run is killed, or the disk fails, before it's saved. That's done as soon as a 2xx's headers have come, but for any other status only once the body has too.
 - A run waits for another run's reply from the same host, even if the limit has room, since that reply may hold a back-off. It doesn't wait for the body of a 2xx. If the host stalls, that can take the 2 minutes until the request times out, and a run that's suspended during a request holds the host until it's resumed or killed.
@@ -124,4 +193,4 @@ The tests script hosts that have different limits, delay and break their replies
 | test/several_runs.py | Runs that share a state folder: in a row, at once, and after a kill |
 | test/reply_size.py | Replies at and over the size limit |
 | test/bin_table.py | A table of 32,768 bins, which has to be about as fast as a small one |
-| test/readme.py | The example above, as it's written here |
+| test/readme.py | The examples above, as they're written here |

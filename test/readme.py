@@ -1,6 +1,6 @@
 #!/usr/bin/env python3
-# Runs README.md's example on the built program, $PROGRAM. The command, both files, host t2's
-# replies and the output are all read from README.md. Only the hosts' ports are changed.
+# Runs README.md's examples on the built program, $PROGRAM. The commands, both files, host t2's
+# replies and the outputs are all read from README.md. Only the hosts' ports are changed.
 import json
 import os
 import pathlib
@@ -10,9 +10,9 @@ import subprocess
 import support
 
 readme = (pathlib.Path(__file__).parent.parent / "README.md").read_text()
-[arguments] = re.findall(r"^    tmp/main (.*)$", readme, re.M)
-[hosts_json, product_json] = re.findall(r"^```json\n(.*?)^```", readme, re.M | re.S)
-[output] = re.findall(r"^```text\n(.*?)^```", readme, re.M | re.S)
+[map_arguments, summary_arguments] = re.findall(r"^    tmp/main (.*)$", readme, re.M)
+[hosts_json, product_json, summary_json] = re.findall(r"^```json\n(.*?)^```", readme, re.M | re.S)
+[map_tables, summary_tables] = re.findall(r"^```text\n(.*?)^```", readme, re.M | re.S)
 
 first_pass = [{"x": 0, "y": 0, "bin": 1}, {"x": 1, "y": 0, "bin": 7}, {"x": 2, "y": 0, "bin": 1}]
 replies_by_port = {
@@ -38,6 +38,11 @@ for port, replies in replies_by_port.items():
 pathlib.Path("hosts.json").write_text(hosts_json)
 pathlib.Path("product.json").write_text(product_json)
 
-command = [os.environ["PROGRAM"], *arguments.split()]
-run = subprocess.run(command, capture_output=True, text=True, timeout=60)
-assert (run.returncode, run.stderr, run.stdout) == (0, "", output), run
+for arguments, code, output in [
+    (map_arguments, 0, map_tables),
+    (summary_arguments, 4, summary_tables),
+    (summary_arguments + " --json", 4, "".join(summary_json.split()) + "\n"),
+]:
+    command = [os.environ["PROGRAM"], *arguments.split()]
+    run = subprocess.run(command, capture_output=True, text=True, timeout=60)
+    assert (run.returncode, run.stderr, run.stdout) == (code, "", output), run
