@@ -701,6 +701,15 @@ test "whatever fails, the map is the right one or there's none" {
   })
 }
 
+test "whatever fails, a lot with a held wafer never exits with 0" {
+  hold_mixed_lot()
+  with_product(() => {
+    outcome = simulate(() => run_command("L1 {files} --summary"))
+    expect outcome.exit_code != 0
+    expect outcome.stdout == if outcome.exit_code == 4 { mixed_summary } else { "" }
+  })
+}
+
 test "whatever fails, runs that overlap or follow keep each host's limit" {
   set_time_limit(120s)
   hold_sample_lot()

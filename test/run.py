@@ -1,5 +1,6 @@
 #!/usr/bin/env python3
-# Runs the built program, $PROGRAM, on a full lot that three hosts serve over real sockets.
+# Runs the built program, $PROGRAM, on a full lot that three hosts serve over real sockets,
+# for its maps and then for its summary.
 # An argument sets the side of the grid, for trying a larger lot by hand.
 import json
 import os
@@ -60,7 +61,12 @@ support.save("hosts.json", {"hosts": [
 ]})
 support.save("product.json", {
     "grid": {"min_x": 0, "max_x": SIDE - 1, "min_y": 0, "max_y": SIDE - 1},
-    "bins": [{"bin": GOOD, "retestable": False}, {"bin": CONTACT, "retestable": True}],
+    "bins": [
+        {"bin": GOOD, "retestable": False, "good": True},
+        {"bin": CONTACT, "retestable": True},
+    ],
+    "min_yield": 100,
+    "dies_per_wafer": len(grid),
 })
 
 command = [os.environ["PROGRAM"], "L1", "--hosts", "hosts.json", "--product", "product.json"]
@@ -80,3 +86,24 @@ for host in hosts:
     assert len(times) == 1 + len(host.passes) + host.backs_off
     assert all(later - earlier > PERIOD for earlier, later in zip(times, times[host.requests:]))
     assert not host.backs_off or times[3] - times[2] >= BACK_OFF
+
+run = subprocess.run([*command, "--summary", "--json"], capture_output=True, text=True, timeout=300)
+assert (run.returncode, run.stderr) == (4, ""), run.stderr
+
+
+def figures(wafer_count):
+    tested = wafer_count * len(final)
+    recovered = wafer_count * sum(die["pass"] == 2 for die in final)
+    return {
+        "tested": tested, "first_good": tested - recovered, "recovered": recovered, "lost": 0,
+        "good": tested, "to_retest": 0, "doubtful": wafer_count * SIDE, "yield": 100,
+        "bins": [{"bin": GOOD, "dies": tested, "name": None}],
+    }
+
+
+holds = ["outside_grid", "doubtful_die"]
+assert json.loads(run.stdout) == {
+    "lot": "L1",
+    "wafers": [{"wafer": wafer, **figures(1), "holds": holds} for wafer in WAFERS],
+    "total": {**figures(len(WAFERS)), "held": len(WAFERS)},
+}
