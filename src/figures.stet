@@ -28,17 +28,17 @@ fn outcomes(product: Product, map: WaferMap) -> List<Outcome> {
   bins = product.bin_sets()
   bad_refusals = map.refused.filter(refusal => not bins.good.has(refusal.retest.bin))
   disputed = Set.of(bad_refusals.map(refusal => refusal.retest.die))
-  map.dies.values().map(shown => Outcome {
-    was_good: bins.good.has(map.first_bin(shown)),
-    is_good: bins.good.has(shown.bin),
-    is_retestable: bins.retestable.has(shown.bin),
-    has_bad_refusal: disputed.has(shown.die),
+  map.dies.map((position, die) => Outcome {
+    was_good: bins.good.has(die.first_bin),
+    is_good: bins.good.has(die.final.bin),
+    is_retestable: bins.retestable.has(die.final.bin),
+    has_bad_refusal: disputed.has(position),
   })
 }
 
 pub fn of_map(product: Product, map: WaferMap) -> Figures {
   var dies_by_bin = Map<Int, Int>()
-  for shown in map.dies.values() { dies_by_bin.get_or_insert(shown.bin, 0) += 1 }
+  for _, die in map.dies { dies_by_bin.get_or_insert(die.final.bin, 0) += 1 }
 
   dies = outcomes(product, map)
   good = dies.count(die => die.is_good)

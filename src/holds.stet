@@ -19,7 +19,7 @@ fn Hold.applies(self, product: Product, wafer: Wafer, counted: Figures) -> Bool 
     :outside_grid => not wafer.map.outside_grid.is_empty()
     :unlisted_bin => {
       listed = product.bin_sets().listed
-      wafer.map.dies.any((_, shown) => not listed.has(shown.bin))
+      wafer.map.dies.any((_, die) => not listed.has(die.final.bin))
     }
     :doubtful_die => counted.doubtful > 0
     :low_yield =>

@@ -22,7 +22,7 @@ test "each wafer is merged from its own passes, whichever hosts hold them" {
   ]
   wafers = assemble(sample, passes)
   expect wafers.map(wafer => wafer.number) == [9, 10]
-  expect wafers.map(wafer => wafer.map.dies.values()[0].pass) == [1, 2]
+  expect wafers.map(wafer => wafer.map.dies.values()[0].final.pass) == [1, 2]
   expect wafers.all(wafer => wafer.map.refused.is_empty())
   expect wafers[1].sources == [Source { pass: 1, hosts: ["b"] }, Source { pass: 2, hosts: ["a"] }]
 }

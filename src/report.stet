@@ -49,7 +49,7 @@ fn WaferReport.new(wafer: Wafer) -> WaferReport {
     wafer: wafer.number,
     passes: wafer.sources,
     missing_passes: wafer.gaps(),
-    dies: die_rows(wafer.map.dies.values()),
+    dies: die_rows(wafer.map.dies.map((_, die) => die.final)),
     refused: refused.sorted_by(row => (row.y, row.x)),
     outside_grid: die_rows(wafer.map.outside_grid),
   }
@@ -151,7 +151,7 @@ spec fn WaferReport.shows(self, wafer: Wafer) -> Bool {
   @wafer == wafer.number
     and @passes == wafer.sources
     and lot.are_gaps_of(@missing_passes, wafer.sources)
-    and is_permutation(@dies, wafer.map.dies.entry_list().map(entry => row_of(entry.value)))
+    and is_permutation(@dies, wafer.map.dies.entry_list().map(entry => row_of(entry.value.final)))
     and is_permutation(@refused, wafer.map.refused.map(refusal => row_of_refusal(refusal)))
     and is_permutation(@outside_grid, wafer.map.outside_grid.map(reading => row_of(reading)))
 }

@@ -1,5 +1,5 @@
 import ./product { Die }
-import ./wafer_map { Refusal, WaferMap }
+import ./wafer_map { MappedDie, Refusal, WaferMap }
 
 fn reading(x: Int, y: Int, bin: Int, pass: Int) -> Reading {
   Reading { die: Die { x, y }, bin, pass }
@@ -8,7 +8,10 @@ fn reading(x: Int, y: Int, bin: Int, pass: Int) -> Reading {
 fn sample() -> Report {
   kept = reading(-3, 5, 1, 2)
   map = WaferMap {
-    dies: Map.of([kept, reading(10, 4, 7, 1)], each => (each.die, each)),
+    dies: Map.of(
+      [kept, reading(10, 4, 7, 1)],
+      final => (final.die, MappedDie { final, first_bin: 7 }),
+    ),
     refused: [Refusal { retest: reading(-3, 5, 8, 3), kept, reason: :final_bin }],
     outside_grid: [reading(99, 0, 6, 1)],
   }

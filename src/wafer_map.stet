@@ -9,16 +9,15 @@ pub type Reason = final_bin | unlisted_bin | same_pass
 
 pub data Refusal { retest: Reading, kept: Reading, reason: Reason }
 
-pub data WaferMap {
-  dies: Map<Die, Reading> = Map(),             // the reading that set each die's final bin
-  replaced_first_bins: Map<Die, Int> = Map(),  // only for the dies that a retest replaced
-  refused: List<Refusal> = [],
-  outside_grid: List<Reading> = [],
+pub data MappedDie {
+  final: Reading,  // the reading that set its final bin
+  first_bin: Int,  // the bin that first put it on the map
 }
 
-// Returns the bin that first put a die on the map, given the reading that the map shows for it.
-pub fn WaferMap.first_bin(self, shown: Reading) -> Int {
-  @replaced_first_bins.get(shown.die) else shown.bin
+pub data WaferMap {
+  dies: Map<Die, MappedDie> = Map(),
+  refused: List<Refusal> = [],
+  outside_grid: List<Reading> = [],
 }
 
 // Returns why `retest` may not replace `kept`, or none if it may.
@@ -32,15 +31,16 @@ fn refusal_reason(bins: BinSets, kept: Reading, retest: Reading) -> Reason? {
 fn WaferMap.add(edit self, grid: Grid, bins: BinSets, reading: Reading) {
   if not grid.contains(reading.die) { return @outside_grid.push(reading) }
 
-  if @dies.get(reading.die) is some(kept) {
-    if refusal_reason(bins, kept, reading) is some(reason) {
-      return @refused.push(Refusal { retest: reading, kept, reason })
-    }
-
-    _ = @replaced_first_bins.get_or_insert(reading.die, kept.bin)
+  edit mapped = @dies.get(reading.die) else {
+    @dies[reading.die] = MappedDie { final: reading, first_bin: reading.bin }
+    return
   }
 
-  @dies[reading.die] = reading
+  if refusal_reason(bins, mapped.final, reading) is some(reason) {
+    @refused.push(Refusal { retest: reading, kept: mapped.final, reason })
+  } else {
+    mapped.final = reading
+  }
 }
 
 // The readings may come in any order. Those of one pass are applied in the order given.
@@ -52,7 +52,7 @@ pub fn merge(product: Product, readings: [Reading]) -> WaferMap {
 
   // Nothing is on the map that's outside the grid, or that no pass reported.
   claim every die, shown in result.dies {
-    is_on_grid(product, die) and shown.die == die and readings.has(shown)
+    is_on_grid(product, die) and shown.final.die == die and readings.has(shown.final)
   }
 
   // No tested die is missing from the map.
@@ -63,7 +63,8 @@ pub fn merge(product: Product, readings: [Reading]) -> WaferMap {
   // No final result vanishes: it's on the map, or it's reported as a refused retest.
   claim every each in readings {
     if is_on_grid(product, each.die) and not is_marked_retestable(product, each.bin) {
-      result.dies.get(each.die) == each or result.refused.any(refusal => refusal.retest == each)
+      result.dies.get(each.die)?.final == each
+        or result.refused.any(refusal => refusal.retest == each)
     }
   }
 
@@ -71,17 +72,20 @@ pub fn merge(product: Product, readings: [Reading]) -> WaferMap {
   bins = product.bin_sets()
   in_order = readings.sorted_by(each => each.pass)
   for at, reading in in_order {
-    invariant every die: Die { map.dies.get(die) == standing(product, in_order[..at], die) }
+    invariant every die: Die {
+      map.dies.get(die)?.final == standing(product, in_order[..at], die)
+    }
+
     invariant map.refused.map(each => (each.retest, each.kept))
       == ignored_retests(product, in_order[..at])
     invariant map.outside_grid == in_order[..at].filter(each => not is_on_grid(product, each.die))
     invariant every refusal in map.refused { has_true_reason(product, refusal) }
     invariant every _, shown in map.dies {
-      every later in in_order[at..] { shown.pass <= later.pass }
+      every later in in_order[at..] { shown.final.pass <= later.pass }
     }
 
     invariant every die, shown in map.dies {
-      is_on_grid(product, die) and shown.die == die and readings.has(shown)
+      is_on_grid(product, die) and shown.final.die == die and readings.has(shown.final)
     }
 
     invariant every each in in_order[..at] {
@@ -90,7 +94,7 @@ pub fn merge(product: Product, readings: [Reading]) -> WaferMap {
 
     invariant every each in in_order[..at] {
       if is_on_grid(product, each.die) and not is_marked_retestable(product, each.bin) {
-        map.dies.get(each.die) == each or map.refused.any(refusal => refusal.retest == each)
+        map.dies.get(each.die)?.final == each or map.refused.any(refusal => refusal.retest == each)
       }
     }
 
@@ -106,7 +110,7 @@ pub fn merge(product: Product, readings: [Reading]) -> WaferMap {
 // Whether this is what the rule makes of these readings, taken in the order given.
 pub spec fn WaferMap.follows_rule(self, product: Product, history: [Reading]) -> Bool {
   opaque
-  (every die: Die { @dies.get(die) == standing(product, history, die) })
+  (every die: Die { @dies.get(die)?.final == standing(product, history, die) })
     and @refused.map(each => (each.retest, each.kept)) == ignored_retests(product, history)
     and (every refusal in @refused { has_true_reason(product, refusal) })
     and @outside_grid == history.filter(each => not is_on_grid(product, each.die))

@@ -15,10 +15,8 @@ fn reading(pass: Int, bin: Int, die: Die = origin) -> Reading { Reading { die, p
 
 test "a retestable bin is replaced until a final one is set" {
   map = merge(sample, [reading(1, contact_fail), reading(2, contact_fail), reading(3, good)])
-  expect map == WaferMap {
-    dies: Map.of_pairs([(origin, reading(3, good))]),
-    replaced_first_bins: Map.of_pairs([(origin, contact_fail)]),
-  }
+  recovered = MappedDie { final: reading(3, good), first_bin: contact_fail }
+  expect map == WaferMap { dies: Map.of_pairs([(origin, recovered)]) }
 }
 
 test "a die's first bin is the one that put it on the map, in whichever pass" {
@@ -26,13 +24,13 @@ test "a die's first bin is the one that put it on the map, in whichever pass" {
   other = Die { x: 1, y: 0 }
   readings = [reading(4, 1), reading(3, 7), reading(2, 3), reading(2, 9), reading(4, 7, other)]
   map = merge(product, readings)
-  expect map.dies.map((_, shown) => (map.first_bin(shown), shown.bin)) == [(3, 1), (7, 7)]
+  expect map.dies.map((_, shown) => (shown.first_bin, shown.final.bin)) == [(3, 1), (7, 7)]
 }
 
 test "a final bin is kept, even against a retest that agrees with it" {
   (kept, retest) = (reading(1, good), reading(2, each(good, contact_fail)))
   map = merge(sample, [kept, retest])
-  expect map.dies.get(origin) == kept
+  expect map.dies.get(origin)?.final == kept
   expect map.refused == [Refusal { retest, kept, reason: :final_bin }]
 }
 
@@ -48,7 +46,7 @@ test "a pass can't overwrite its own result" {
 
 test "passes are applied by their numbers, and not as they arrive" {
   map = merge(sample, [reading(Int.max_value(), contact_fail), reading(10, good), reading(9, 7)])
-  expect map.dies.get(origin) == reading(10, good)
+  expect map.dies.get(origin)?.final == reading(10, good)
   expect map.refused.map(refusal => refusal.retest.pass) == [Int.max_value()]
 }
 
