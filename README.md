@@ -173,23 +173,31 @@ The proofs follow a pass from its decoded reply to the printed result. They rely
 **Merging a wafer** (src/wafer_map.stet), for every grid, bin table and list of readings
 - Taken in pass order, a reading replaces a die's bin exactly when it's from a later pass and that bin is retestable. Every other attempt is listed as refused, with the reading that was kept and a reason that's true.
 - The readings outside the grid are all listed as rejected, and none is on the map.
-- Every tested die on the grid has exactly one bin, which comes with the pass that reported it.
+- Every tested die on the grid has exactly one bin, which comes with the pass that reported it. Its first bin is that of its first reading.
 - No final bin on the grid vanishes: it's on the map, or it's listed as refused.
 
+**The summary** (src/figures.stet, src/holds.stet, src/summary.stet and src/main.stet)
+- Each wafer has one row, whose counts and bins are those that the table of figures gives for its map. Each die on the map counts once, under its final bin, and the bins are in the order given there.
+- A yield is the share of the map's dies whose final bin is good, rounded down to two decimals. So no refused retest or die outside the grid changes it.
+- The lot's counts and bins are the sums of its wafers', its yield comes from those sums, and `held` is the number of wafers that have a hold.
+- A wafer has each of the six holds exactly when that reason applies. Rounding never lets one through whose exact yield is below `min_yield`.
+- Once a summary is printed, the exit code is 4 if it holds a wafer, and 0 if not. If it can't be printed, the code is never 0 or 4.
+- Only tested: writing the summary as tables and as JSON, the bins' names, the order of a wafer's holds, and the refusal of a product with no good bin.
+
 **Printing** (src/report.stet and src/main.stet)
-- A run prints at most one result, and only once the fetch has succeeded. It's the report of all the passes that were fetched.
+- A run prints at most one result, and only once the fetch has succeeded. It's the report, or with `--summary` the summary, of all the passes that were fetched.
 - The report has one row for each die on a map, each refusal and each rejected die, with none lost, doubled or changed.
 - A wafer's missing passes in the report are exactly the numbers below its highest pass that no host holds.
 - The JSON reads back as that report. For the tables, each row's numbers go to the table formatter unchanged, under the right section's title.
 - Only tested: the order of the rows, the JSON's field names, the tables' layout, each wafer's heading and its `Missing:` line, that missing passes are grouped into whole runs, the columns' names and the wording of the reasons.
 
-Reading the command line and the two files, the messages and the exit codes are only tested.
+Reading the command line and the two files, the messages and which failure gets which exit code are only tested.
 
-The tests script hosts that have different limits, delay and break their replies, and compare the whole command with a simple model. Five scripts run the built program over real sockets:
+The tests script hosts that have different limits, delay and break their replies, and compare the whole command with a simple model. The summary has a model of its own. Five scripts run the built program over real sockets:
 
 | Script | What it runs |
 |-|-|
-| test/run.py | A lot of 25 wafers on three hosts |
+| test/run.py | A lot of 25 wafers on three hosts, as maps and as a summary |
 | test/several_runs.py | Runs that share a state folder: in a row, at once, and after a kill |
 | test/reply_size.py | Replies at and over the size limit |
 | test/bin_table.py | A table of 32,768 bins, which has to be about as fast as a small one |

@@ -113,6 +113,7 @@ pub Gap is Shown {
 
 pub fn Wafer.gaps(self) -> List<Gap> {
   claim are_gaps_of(result, @sources)
+  claim every gap in result { gap.first <= gap.last }
 
   var gaps = List<Gap>(), previous = 0
   for source in @sources {
@@ -172,7 +173,7 @@ pub spec fn are_gaps_of(gaps: [Gap], sources: [Source]) -> Bool {
   }
 }
 
-spec fn is_missing(pass: Int, sources: [Source]) -> Bool {
+pub spec fn is_missing(pass: Int, sources: [Source]) -> Bool {
   pass >= 1
     and (every source in sources { source.pass != pass })
     and any source in sources { source.pass > pass }

@@ -93,20 +93,37 @@ fn run(options: Options) -> u8 {
     any load_testers returned listed { hosts == listed }
   }
 
-  // All that's printed is the report of every pass that was fetched, and only if no host failed.
+  // All that's printed is the report or the summary of every pass that was fetched, and only if no
+  // host failed.
   claim never uses Stdout except [io.write_stdout]
   claim io.write_stdout.calls.size <= 1
   claim if succeeds { io.write_stdout returned _ }
   claim before io.write_stdout(text) {
     any testers.fetch_lot(_, lot_id, _) returned passes {
       lot_id == options.lot and any settings.json_file<Product>(_) returned product {
-        any Report.new(_, wafers) returned made {
-          lot.is_lot_of(wafers, product, passes)
-            and made.shows(lot_id, wafers)
-            and if options.json { json.means(text, made) } else { text == made.to_tables() }
+        if options.summary {
+          any Summary.new(_, _, wafers) returned made {
+            lot.is_lot_of(wafers, product, passes)
+              and made.sums_up(lot_id, product, wafers)
+              and text == if options.json { made.to_json() } else { made.to_tables() }
+          }
+        } else {
+          any Report.new(_, wafers) returned made {
+            lot.is_lot_of(wafers, product, passes)
+              and made.shows(lot_id, wafers)
+              and if options.json { json.means(text, made) } else { text == made.to_tables() }
+          }
         }
       }
     }
+  }
+
+  // A summary ends with 4 exactly when it holds a wafer. Any other result ends with 0.
+  claim if succeeds {
+    (options.summary or result == 0)
+      and every Summary.new(_, _, _) returned made {
+        result == if made.lists_a_hold() { 4 } else { 0 }
+      }
   }
 
   hosts = load_testers() catch e { fail Failure.bad_input("{e}") }
@@ -150,6 +167,10 @@ fn run(options: Options) -> u8 {
 fn main() -> u8 {
   // No host is asked for the lot twice.
   claim testers.fetch_lot.calls.size <= 1
+
+  // The exit code is the run's own, and a run that fails never passes for one that printed.
+  claim every run(_) returned code { result == code }
+  claim if run failed _ { 1 <= result <= 3 }
 
   options = cli.read<Options>("collect-passes") catch e { return cli.report(e) }
 

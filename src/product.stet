@@ -60,6 +60,18 @@ pub fn Grid.contains(self, die: Die) -> Bool {
 pub data BinSets { listed: Set<Int>, retestable: Set<Int>, good: Set<Int> }
 
 pub fn Product.bin_sets(self) -> BinSets {
+  claim every bin: Int {
+    result.listed.has(bin) == any row in @bins { row.bin == bin }
+  }
+
+  claim every bin: Int {
+    result.retestable.has(bin) == any row in @bins { row.retestable and row.bin == bin }
+  }
+
+  claim every bin: Int {
+    result.good.has(bin) == any row in @bins { row.good and row.bin == bin }
+  }
+
   BinSets {
     listed: Set.of(@bins.map(row => row.bin)),
     retestable: Set.of(@bins.filter(row => row.retestable).map(row => row.bin)),

@@ -14,6 +14,9 @@ pub type Summary { lot: Text, wafers: List<WaferSummary>, total: Total }
 pub Summary is Json
 
 pub fn Summary.new(lot_id: Str, product: Product, wafers: [Wafer]) -> Summary {
+  claim result.sums_up(lot_id, product, wafers)
+  claim result.has_held_wafer() == result.lists_a_hold()
+
   rows = wafers.map(wafer => WaferSummary(product, wafer))
   total = Total {
     figures: Flat(figures.total(product, rows.map(row => row.figures.value))),
@@ -24,6 +27,8 @@ pub fn Summary.new(lot_id: Str, product: Product, wafers: [Wafer]) -> Summary {
 }
 
 fn WaferSummary.new(product: Product, wafer: Wafer) -> WaferSummary {
+  claim result.sums_up(product, wafer)
+
   counted = figures.of_map(product, wafer.map)
   reasons = holds.of_wafer(product, wafer, counted)
   WaferSummary { wafer: wafer.number, figures: Flat(counted), holds: reasons }
@@ -66,3 +71,24 @@ fn cells(label: Text, counted: Figures, verdict: Text) -> List<Text> {
 }
 
 fn bin_cells(row: BinCount) -> List<Text> { ["{row.bin}", "{row.dies}", row.name else "-"] }
+
+// ## What a summary has to say
+
+pub spec fn Summary.sums_up(self, lot_id: Str, product: Product, wafers: [Wafer]) -> Bool {
+  @lot == lot_id
+    and @wafers.size == wafers.size
+    and (every i, wafer in wafers { @wafers[i].sums_up(product, wafer) })
+    and @total.figures.value.adds_up(@wafers.map(row => row.figures.value))
+    and @total.held == @wafers.count(row => row.holds.size > 0)
+}
+
+spec fn WaferSummary.sums_up(self, product: Product, wafer: Wafer) -> Bool {
+  opaque
+  @wafer == wafer.number
+    and @figures.value.describes(product, wafer.map)
+    and holds.are_holds_of(@holds, product, wafer, @figures.value)
+}
+
+pub spec fn Summary.lists_a_hold(self) -> Bool {
+  any row in @wafers { row.holds.size > 0 }
+}

@@ -31,15 +31,11 @@ fn refusal_reason(bins: BinSets, kept: Reading, retest: Reading) -> Reason? {
 fn WaferMap.add(edit self, grid: Grid, bins: BinSets, reading: Reading) {
   if not grid.contains(reading.die) { return @outside_grid.push(reading) }
 
-  edit mapped = @dies.get(reading.die) else {
-    @dies[reading.die] = MappedDie { final: reading, first_bin: reading.bin }
-    return
-  }
-
-  if refusal_reason(bins, mapped.final, reading) is some(reason) {
-    @refused.push(Refusal { retest: reading, kept: mapped.final, reason })
+  mapped = @dies.get(reading.die)
+  if mapped?.final is some(kept) and refusal_reason(bins, kept, reading) is some(reason) {
+    @refused.push(Refusal { retest: reading, kept, reason })
   } else {
-    mapped.final = reading
+    @dies[reading.die] = MappedDie { final: reading, first_bin: mapped?.first_bin else reading.bin }
   }
 }
 
@@ -76,6 +72,10 @@ pub fn merge(product: Product, readings: [Reading]) -> WaferMap {
       map.dies.get(die)?.final == standing(product, in_order[..at], die)
     }
 
+    invariant every die: Die {
+      map.dies.get(die)?.first_bin == first_bin_in(product, in_order[..at], die)
+    }
+
     invariant map.refused.map(each => (each.retest, each.kept))
       == ignored_retests(product, in_order[..at])
     invariant map.outside_grid == in_order[..at].filter(each => not is_on_grid(product, each.die))
@@ -98,6 +98,16 @@ pub fn merge(product: Product, readings: [Reading]) -> WaferMap {
       }
     }
 
+    spec kept = map.dies.get(reading.die)?.final
+    prove kept == standing(product, in_order[..at], reading.die)
+    prove if kept is some(earlier) {
+      (refusal_reason(bins, earlier, reading) is none) == may_replace(product, earlier, reading)
+    }
+
+    prove if kept is some(earlier) and refusal_reason(bins, earlier, reading) is some(reason) {
+      has_true_reason(product, Refusal { retest: reading, kept: earlier, reason })
+    }
+
     map.add(product.grid, bins, reading)
   }
 
@@ -111,6 +121,9 @@ pub fn merge(product: Product, readings: [Reading]) -> WaferMap {
 pub spec fn WaferMap.follows_rule(self, product: Product, history: [Reading]) -> Bool {
   opaque
   (every die: Die { @dies.get(die)?.final == standing(product, history, die) })
+    and (every die: Die {
+      @dies.get(die)?.first_bin == first_bin_in(product, history, die)
+    })
     and @refused.map(each => (each.retest, each.kept)) == ignored_retests(product, history)
     and (every refusal in @refused { has_true_reason(product, refusal) })
     and @outside_grid == history.filter(each => not is_on_grid(product, each.die))
@@ -121,7 +134,7 @@ spec fn is_on_grid(product: Product, die: Die) -> Bool {
   grid.min_x <= die.x and die.x <= grid.max_x and grid.min_y <= die.y and die.y <= grid.max_y
 }
 
-spec fn is_marked_retestable(product: Product, bin: Int) -> Bool {
+pub spec fn is_marked_retestable(product: Product, bin: Int) -> Bool {
   any row in product.bins { row.retestable and row.bin == bin }
 }
 
@@ -146,6 +159,10 @@ spec fn standing(product: Product, history: [Reading], die: Die) -> Reading? {
   before = standing(product, history[..history.size - 1], die)
   if latest.die != die or not is_on_grid(product, die) { return before }
   if before is some(kept) and not may_replace(product, kept, latest) { kept } else { latest }
+}
+
+spec fn first_bin_in(product: Product, history: [Reading], die: Die) -> Int? {
+  if is_on_grid(product, die) { history.first_where(each => each.die == die)?.bin } else { none }
 }
 
 // Each overwrite that the rule forbids, with the reading that it would have replaced.
