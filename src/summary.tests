@@ -1,4 +1,3 @@
-import arrays
 import ./lot { DieBin, HeldPass, PassId }
 import ./product { MinYield, Percent }
 import ./samples { sample_product, sample_wafer }
@@ -194,9 +193,12 @@ test "the summary matches a simple model" (wafers: [Passes; 3], limits: Limits) 
 
 test "no refused retest or die outside the grid changes a yield" (passes: Passes, bin: Bin) {
   // A pass's second reading of a die is always refused.
-  noisy = arrays.map(passes, pass => pass.map(touches => {
-    touches + touches.map(touch => Touch { ..touch, bin }) + [Touch { x: 4, bin }]
-  }))
+  var noisy = passes
+  for edit pass in noisy {
+    if edit pass is some(touches) {
+      touches += touches.map(touch => Touch { ..touch, bin }) + [Touch { x: 4, bin }]
+    }
+  }
 
   limits = Limits { min_yield: none, dies_per_wafer: none }
   before = summarize([passes], limits).total.figures.value
