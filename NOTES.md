@@ -17,6 +17,7 @@ None.
 ## Other rules
 - A bin that the bin table doesn't list is final. A table that lists a bin twice is refused.
 - An optional key in the product file may be left out, but can't be `null`, so that a blank in a generated file can't turn a hold off.
+- `min_yield` and `dies_per_wafer` are JSON numbers, never strings. `min_yield` goes by its value, so 85.120 is accepted. `dies_per_wafer` is written without a point, like the file's other whole numbers.
 - A bin's name may be just spaces. Its control characters are those of Unicode's category Cc. The tables replace or leave out any marks that change the direction of text, and the JSON keeps them.
 - A pass's refused second reading of a die can make it doubtful, and is never its first bin. A die is doubtful once, however many bad readings were refused.
 - A held wafer adds nothing to standard error.
