@@ -1,7 +1,8 @@
 # Notes
 
 ## Open questions about the spec
-None.
+1. **Should `--skip-unreadable` give a result when no host sends a pass that was listed?** Its ticket says to go on, but doesn't lift rule 6, and a result without that pass could show wrong bins, or leave a wafer out, with nothing in it to say so. So the run warns of its skips, prints nothing and exits with 1.
+2. **Should `--skip-unreadable` go on asking a host after a reply whose headers can't be read?** Its ticket says to go on with the host's other passes, but those headers may hold a `Retry-After` of any length, so that could break rule 5. So the run skips that host's remaining passes too, without asking for them.
 
 ## Rules that must always hold
 1. A final bin is never overwritten. Only a later pass replaces a die's bin, and only if that bin is retestable.
@@ -9,10 +10,11 @@ None.
 3. A die outside the wafer's grid is reported, and is never on the map.
 4. Every die on the grid that any pass tested has exactly one bin, shown with the pass that set it.
 5. All the runs that share a state folder, taken together, never send a host more than its limit, or a request while it has asked any of them to back off, whatever the other hosts do.
-6. I never get a map that lacks a pass because a host failed.
+6. I never get a map that lacks a pass because a host failed. That holds with `--skip-unreadable` too.
 7. A result that lacks a pass below a wafer's highest says so itself, in both forms. In a summary, that's the hold `missing_passes`.
 8. The summary agrees with the map of the same passes. Each die on the map counts once, under its final bin, and no refused retest or die outside the grid ever changes a yield.
 9. A wafer is held exactly when one of the six reasons applies, and a summary with a held wafer never exits with 0.
+10. A pass is only skipped with `--skip-unreadable`. Every skip is warned of, and nothing from a skipped reply gets into a result.
 
 ## Other rules
 - A bin that the bin table doesn't list is final. A table that lists a bin twice is refused.
@@ -34,7 +36,10 @@ None.
 - A damaged ledger only stops the runs that list its host. Their other hosts may already have been asked, and those requests count.
 - Two hosts can't have the same name, or the same port at one host name or IP address.
 - A `Retry-After` is obeyed in full, even if it's for years (a number of seconds is cut to 31 years), and is announced on standard error. That holds even if its reply's body breaks off. Of several, the longest counts, even on one line. A date may be in HTTP's style or e-mail's. If none of a reply's values can be read, the wait is 60 seconds.
-- A reply whose headers are malformed, cut off or too large stops the run, since they may hide a `Retry-After`. A request that times out before its headers end is tried again.
-- A retry waits at least 1 s, and that doubles each time, up to a minute. A request is given up at its 4th failure or its 20th back-off, which stops the whole run. An unusable reply with a `Retry-After` is a back-off, unless it's a redirect, a 404 or too large.
+- After a reply whose headers are malformed, cut off or too large, or a redirect whose body breaks off, the request is given up and the run asks that host nothing more, since the reply may hide a `Retry-After`. A request that times out before its headers end is tried again.
+- A retry waits at least 1 s, and that doubles each time, up to a minute. A request is given up at its 4th failure or its 20th back-off. That stops the whole run, unless it's for a pass and the run has `--skip-unreadable`. An unusable reply with a `Retry-After` is a back-off, unless it's a redirect, a 404 or too large.
+- A skip is warned of when it happens, even if the run fails later. A request that's cut short because another host has failed the run isn't a skip.
+- After a skip, the host's next pass waits only for the host's limit and for any back-off, and gets all of its own tries.
+- A pass that no host sends fails the run once every host is done. If there are several, the message names one.
 - A reply that has no length and can't be decoded is taken to have broken off, and is tried again.
 - A request times out after 2 minutes, and a reply may be up to 256 MiB.
