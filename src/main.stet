@@ -89,7 +89,7 @@ fn print(text: Str) {
 // Returns the exit code of a run that printed its result.
 fn run(options: Options) -> u8 {
   // Every host is asked.
-  claim before testers.fetch_lot(hosts, _, _) {
+  claim before testers.fetch_lot(hosts, _, _, _) {
     any load_testers returned listed { hosts == listed }
   }
 
@@ -99,7 +99,7 @@ fn run(options: Options) -> u8 {
   claim io.write_stdout.calls.size <= 1
   claim if succeeds { io.write_stdout returned _ }
   claim before io.write_stdout(text) {
-    any testers.fetch_lot(_, lot_id, _) returned passes {
+    any testers.fetch_lot(_, lot_id, _, _) returned passes {
       lot_id == options.lot and any settings.json_file<Product>(_) returned product {
         if options.summary {
           any Summary.new(_, _, wafers) returned made {
@@ -138,11 +138,11 @@ fn run(options: Options) -> u8 {
   folder = state_folder(options) catch e { fail Failure.bad_state("{e}") }
   io.make_folders(folder) catch e { fail state_failure(folder, "{e}") }
 
-  passes = testers.fetch_lot(hosts, options.lot, folder) catch e {
+  passes = testers.fetch_lot(hosts, options.lot, folder, may_skip: false) catch e {
     fail match e {
       testers.BadAddress(_) => Failure.bad_input("{e}")
       io.Error(_) | state.Damaged(_) => state_failure(folder, "{e}")
-      testers.FetchFailed(_) | pacer.Canceled(_) => Failure.no_map("{e}")
+      testers.FetchFailed(_) | testers.NoCopy(_) | pacer.Canceled(_) => Failure.no_map("{e}")
     }
   }
 

@@ -36,10 +36,22 @@ const request = web.Request {
 // `address` is the host and port, in the one spelling that all runs use.
 pub data Tester { name: Text, address: Text, site: web.Site, limit: Limit }
 
-pub data FetchFailed { host: Text, problem: Text }
+// A request was given up. `subject` is what it asked for.
+pub data FetchFailed { host: Text, subject: Text, cause: Text }
 
 pub FetchFailed is Shown {
-  fn text(self) -> LogLine { unquoted_line("host {@host}: {@problem}") }
+  fn text(self) -> LogLine {
+    unquoted_line("host {@host}: can't get {@subject}: {@cause}")
+  }
+}
+
+// Every host that listed this pass skipped it.
+pub data NoCopy { id: PassId }
+
+pub NoCopy is Shown {
+  fn text(self) -> LogLine {
+    "no host could send pass {@id.pass} of wafer {@id.wafer}, and a result can't leave it out"
+  }
 }
 
 // The HTTP client refuses an address that a server might take for another, such as one with %2e.
@@ -54,6 +66,9 @@ pub BadAddress is Shown {
 data PassList is Json { passes: List<PassId> }
 data PassReply is Json { lot: Text, wafer: Int, pass: Int, dies: List<DieBin> }
 
+// The passes that a host listed, and those of them that it sent.
+data Fetched { listed: List<PassId>, passes: List<HeldPass> }
+
 data Unusable { cause: Text }
 
 // A request is tried again after a back-off or a failure, up to the limit for each.
@@ -64,47 +79,61 @@ type Session { name: Text, api: web.Client, pacer: Pacer }
   claim @api.retry is none and @api.network is some(network) and network.reuse is :never
 
 // Asks all the hosts at once. If any pass can't be fetched it fails, since one missing pass can
-// change the bin of any die.
-pub fn fetch_lot(testers: [Tester], lot_id: Str, state_folder: Path) -> List<HeldPass> {
+// change the bin of any die. With `may_skip`, one host's copy of each pass is enough.
+pub fn fetch_lot(
+  testers: [Tester],
+  lot_id: Str,
+  state_folder: Path,
+  may_skip: Bool,
+) -> List<HeldPass> {
   // Each host has one session.
   claim fetch_from.calls.size <= testers.size
 
   // It only succeeds if every host's session does, and it returns their passes and no others.
   claim if succeeds {
     every tester in testers {
-      any fetch_from(asked, asked_lot, _) returned fetched {
-        asked == tester and asked_lot == lot_id and every held in fetched { result.has(held) }
+      any fetch_from(asked, asked_lot, _, _) returned fetched {
+        asked == tester
+          and asked_lot == lot_id
+          and every held in fetched.passes { result.has(held) }
       }
     }
   }
 
   claim if succeeds {
     every held in result {
-      any fetch_from(_, _, _) returned fetched { fetched.has(held) }
+      any fetch_from(_, _, _, _) returned fetched { fetched.passes.has(held) }
     }
   }
 
-  var passes = List<HeldPass>()
-  by_host = tasks.map(testers, tester => fetch_from(tester, lot_id, state_folder))
+  var passes = List<HeldPass>(), listed = List<PassId>()
+  by_host = tasks.map(testers, tester => fetch_from(tester, lot_id, state_folder, may_skip))
   spec all = by_host
   prove every i, tester in testers {
-    any fetch_from(asked, asked_lot, _) returned fetched {
+    any fetch_from(asked, asked_lot, _, _) returned fetched {
       asked == tester and asked_lot == lot_id and fetched == all[i]
     }
   }
 
   for at, fetched in take by_host {
     invariant every earlier in all[..at] {
-      every held in earlier { passes.has(held) }
+      every held in earlier.passes { passes.has(held) }
     }
 
-    passes.append(fetched)
+    listed.append(fetched.listed)
+    passes.append(fetched.passes)
   }
 
+  if first_without_copy(listed, passes) is some(id) { fail NoCopy { id } }
   passes
 }
 
-fn fetch_from(tester: Tester, lot_id: Str, state_folder: Path) -> List<HeldPass> {
+fn first_without_copy(listed: [PassId], passes: [HeldPass]) -> PassId? {
+  sent = Set.of(passes.map(held => held.id))
+  listed.first_where(id => not sent.has(id))
+}
+
+fn fetch_from(tester: Tester, lot_id: Str, state_folder: Path, may_skip: Bool) -> Fetched {
   // Every request goes to this host, under one pacer that has this host's limit and ledger.
   claim Pacer.new.calls.size <= 1
   claim before Session.ask(session, _, _) {
@@ -121,20 +150,21 @@ fn fetch_from(tester: Tester, lot_id: Str, state_folder: Path) -> List<HeldPass>
       and network.reuse is :never
   }
 
-  // Each pass that the host lists is fetched, once.
+  // Each pass that the host lists is fetched, once, unless it may be skipped.
   claim if succeeds {
     any Session.get<PassList>(_, _, _) returned listed {
-      result.all_distinct(held => held.id)
+      result.listed == listed.passes
+        and result.passes.all_distinct(held => held.id)
         and (every id in listed.passes {
-          any held in result { held.id == id }
+          may_skip or any held in result.passes { held.id == id }
         })
-        and every held in result { listed.passes.has(held.id) }
+        and every held in result.passes { listed.passes.has(held.id) }
     }
   }
 
   // Each has the dies of a reply that's for that lot, wafer and pass.
   claim if succeeds {
-    every held in result {
+    every held in result.passes {
       held.host == tester.name
         and any Session.get<PassReply>(_, _, _) returned reply {
           reply.lot == lot_id
@@ -147,8 +177,23 @@ fn fetch_from(tester: Tester, lot_id: Str, state_folder: Path) -> List<HeldPass>
 
   var session = Session(tester, state_folder), passes = List<HeldPass>()
   listed = session.get<PassList>("/lots/{lot_id}/passes", "the list of passes")
-  for id in Set.of(listed.passes) { passes.push(session.fetch_pass(lot_id, id)) }
-  passes
+  for id in Set.of(listed.passes) {
+    held = session.fetch_pass(lot_id, id) catch FetchFailed(given_up) {
+      // A request that ends because another host has failed the run says nothing about this one.
+      if not may_skip or tasks.is_canceled() { fail given_up }
+      warn_of_skip(tester.name, id, given_up.cause)
+      continue
+    }
+
+    passes.push(held)
+  }
+
+  Fetched { listed: listed.passes, passes }
+}
+
+fn warn_of_skip(host: Str, id: PassId, cause: Str) {
+  skipped = unquoted_line("pass {id.pass} of wafer {id.wafer} on host {host}: {cause}")
+  Log.line("warning: skipped {skipped}")
 }
 
 fn Session.new(tester: Tester, state_folder: Path) -> Session {
@@ -351,5 +396,5 @@ fn describe(sent: web.SendResult) -> Text {
 }
 
 fn Session.failure(self, subject: Str, cause: Str) -> FetchFailed {
-  FetchFailed { host: @name, problem: "can't get {subject}: {cause}" }
+  FetchFailed { host: @name, subject, cause }
 }

@@ -1,17 +1,18 @@
 // These tests script several hosts on a simulated network, and look at when each is asked.
 import client
 import fake_net
-import system { FakeDisk }
+import system { FakeDisk, FakeLog }
 import test_peers { Step, with_peers }
 import unix { FakeProcess }
 
-with fake_net, Http = client.new_pool(quiet: true)
+with fake_net, Log = FakeLog.new(), Http = client.new_pool(quiet: true)
 with Process = FakeProcess.new(), Fs, Disk, FileInfo, FileControl = FakeDisk.new()
 
-// A host that holds passes 1 to `passes` of one wafer, whose number is the host's position.
-// `replies` replaces its replies to some requests, which it counts from 0.
+// A host that holds passes 1 to `passes` of one wafer, whose number is the host's position unless
+// `wafer` gives it. `replies` replaces its replies to some requests, which it counts from 0.
 data Script {
   limit: Limit = Limit { requests: 100, period: 1s },
+  wafer: Int? = none,
   passes: Int = 1,
   replies: Map<Int, List<Step>> = Map(),
   dials: List<fake_net.ConnectOutcome> = [],
@@ -33,7 +34,8 @@ fn pass_json(lot_id: Str, wafer: Int, pass: Int) -> Text {
   json.encode(PassReply { lot: lot_id, wafer, pass, dies: [DieBin { x: 0, y: 0, bin: pass }] })
 }
 
-fn usual_reply(wafer: Int, script: Script, request: Str) -> List<Step> {
+fn usual_reply(position: Int, script: Script, request: Str) -> List<Step> {
+  wafer = script.wafer else position
   path = request.words().get(1) else panic("a request has a path")
   if path == "/lots/L1/passes" {
     passes = List.filled_by(script.passes, i => PassId { wafer, pass: i + 1 })
@@ -45,7 +47,7 @@ fn usual_reply(wafer: Int, script: Script, request: Str) -> List<Step> {
 }
 
 // With `second_run`, another fetch starts after that long.
-fn run(scripts: [Script], second_run: Duration? = none) -> Run {
+fn run(scripts: [Script], second_run: Duration? = none, may_skip: Bool = false) -> Run {
   urls: List<Url> = ["http://t0:8000", "http://t1:8001", "http://t2:8002"]
   var testers = List<Tester>(), servers = List<test_peers.Server>()
   for i, script in scripts {
@@ -67,8 +69,10 @@ fn run(scripts: [Script], second_run: Duration? = none) -> Run {
       scripts[host].replies.get(count) else usual_reply(host, scripts[host], request)
     },
     () => tasks.all(
-      () => try_fetch(testers),
-      () => if second_run is some(delay) and tasks.sleep(delay) is :woke { _ = try_fetch(testers) },
+      () => try_fetch(testers, may_skip),
+      () => if second_run is some(delay) and tasks.sleep(delay) is :woke {
+        _ = try_fetch(testers, may_skip)
+      },
     ).0,
   )
 
@@ -77,8 +81,8 @@ fn run(scripts: [Script], second_run: Duration? = none) -> Run {
   Run { passes, problem, arrivals }
 }
 
-fn try_fetch(testers: [Tester]) -> (List<HeldPass>, Text) {
-  (fetch_lot(testers, "L1", "."), Text()) catch e { (List<HeldPass>(), "{e}") }
+fn try_fetch(testers: [Tester], may_skip: Bool) -> (List<HeldPass>, Text) {
+  (fetch_lot(testers, "L1", ".", may_skip), Text()) catch e { (List<HeldPass>(), "{e}") }
 }
 
 fn expect_under_limit(limit: Limit, arrivals: [Int]) {
@@ -492,4 +496,85 @@ test "a back-off whose reply stalls as the fetch fails still holds for the next 
     second_run: 10s,
   )
   expect outcome.problem.contains("404") and outcome.arrivals[0][1] >= 30_000
+}
+
+// ## Skipping a pass
+
+// A host with three passes of wafer 0. After its list and pass 1, its next replies are these.
+fn spoiling_pass_2(replies: [List<Step>]) -> Script {
+  var script = Script { passes: 3 }
+  for i, steps in replies { script.replies[2 + i] = steps }
+  script
+}
+
+fn archive() -> Script { Script { wafer: 0, passes: 3 } }
+
+fn Run.passes_from(self, host: Str) -> List<Int> {
+  @passes.filter(held => held.host == host).map(held => Int(held.id.pass))
+}
+
+fn warnings() -> List<Text> { Log.lines.filter(line => line.starts_with("warning")) }
+
+test "a pass is skipped for the same cause and after the same tries as fail a fetch" {
+  dropped: List<Step> = [Step { action: :reset }]
+  (bad, tries) = each(
+    (reply(404), 1),
+    (reply(403), 1),
+    (reply(302), 1),
+    (reply(206, pass_json("L1", 0, 2)), 1),
+    (reply(200, "<html>"), 1),
+    (reply(200, pass_json("L1", 0, 1)), 1),
+    (reply(200, pass_json("L2\nwarning: forged", 0, 2)), 1),
+    (reply(500), 4),
+    (dropped, 4),
+    (List<Step>(), 4),
+    (reply(429), 20),
+  )
+  hosts = [spoiling_pass_2(List.filled(tries, bad)), archive()]
+  stopped = run(hosts)
+  cause = stopped.problem.strip_prefix("host t0: can't get pass 2 of wafer 0: ") else ""
+  expect cause != "" and stopped.arrivals[0].size == 2 + tries and warnings().is_empty()
+
+  outcome = run(hosts, may_skip: true)
+  expect outcome.passes_from("t0") == [1, 3] and outcome.passes_from("t1") == [1, 2, 3]
+  expect outcome.arrivals[0].size == 3 + tries
+  expect warnings() == ["warning: skipped pass 2 of wafer 0 on host t0: {cause}"]
+  expect not warnings()[0].contains("\n")
+}
+
+test "after a skip, the next pass is asked for at once, and gets all of its own tries" {
+  outcome = run([spoiling_pass_2(List.filled(7, reply(500))), archive()], may_skip: true)
+  expect outcome.passes_from("t0") == [1, 3]
+  expect in_seconds(outcome.arrivals[0]) == [0, 0, 0, 1, 3, 7, 7, 8, 10, 14]
+}
+
+test "a pass that no other host sends fails the fetch, and its skips are warned of" {
+  (other, skips) = each(
+    (Script { wafer: 0, passes: 1 }, 1),
+    (Script { wafer: 1, passes: 3 }, 1),
+    (Script { ..spoiling_pass_2([reply(403)]), wafer: 0 }, 2),
+  )
+  expect run([spoiling_pass_2([reply(404)]), other], may_skip: true).problem
+    == "no host could send pass 2 of wafer 0, and a result can't leave it out"
+  expect warnings().size == skips
+}
+
+test "a list of passes is never skipped" {
+  expect run([answering([reply(404)]), archive()], may_skip: true).problem
+    == "host t0: can't get the list of passes: it answered 404"
+  expect warnings().is_empty()
+}
+
+test "a request that's cut short when another host fails the fetch isn't a skip" {
+  // The last of these would be the request's fourth failure.
+  stalled = each(
+    [List<Step>()],
+    [[head_alone(200, "")]],
+    [[head_alone(500, "")]],
+    List.filled(3, reply(500)) + [List<Step>()],
+  )
+  failing = answering([[test_peers.send(10_000, "")] + reply(404)])
+  outcome = run([spoiling_pass_2(stalled), failing], may_skip: true)
+  expect outcome.problem == "host t1: can't get the list of passes: it answered 404"
+  expect outcome.arrivals[0].size == 2 + stalled.size and warnings().is_empty()
 }
