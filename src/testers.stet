@@ -75,7 +75,12 @@ data Unusable { cause: Text }
 type Setback = back_off | failure | fatal
 
 // The state of our dealings with one host. Hosts share nothing, so none can hold up another.
-type Session { name: Text, api: web.Client, pacer: Pacer }
+type Session {
+  name: Text,
+  api: web.Client,
+  pacer: Pacer,
+  may_be_backing_off: Bool = false,  // for a time that we couldn't read, so no wait is safe
+}
   claim @api.retry is none and @api.network is some(network) and network.reuse is :never
 
 // Asks all the hosts at once. If any pass can't be fetched it fails, since one missing pass can
@@ -223,11 +228,16 @@ fn Session.get<T: Json + Owned>(edit self, path: Url, subject: Str) -> T {
       and response.status is 200 | 203
   }
 
+  if @may_be_backing_off {
+    fail @failure(subject, "it wasn't asked, since an earlier reply may have hidden a back-off")
+  }
+
   var failures = 0, back_offs = 0
   loop {
     tries = failures + back_offs + 1
     retry_delay = backoff.delay_after(tries, first_retry_delay, max_retry_delay)
     (sent, headers) = @ask(path, retry_delay)
+    if hides_headers(sent) { @may_be_backing_off = true }
     if sent is :invalid(_) { fail BadAddress { host: @name } }
 
     cause = { return decode_reply<T>(sent) } catch unusable { unusable.cause }
@@ -258,8 +268,7 @@ fn classify(sent: web.SendResult, headers: web.Headers) -> Setback {
   // No wait mends a wrong URL or a body that's too large.
   if sent.status() is some(300..=399 | 404) or sent is :too_large(_, :body) { return :fatal }
 
-  // The client hides these headers from us, so a retry could break a Retry-After that's among them.
-  if sent is :too_large(_, :headers) | :lost(:bad_headers) { return :fatal }
+  if hides_headers(sent) { return :fatal }
 
   // The verdict only heeds this header with a few statuses.
   if headers.has("retry-after") { return :back_off }
@@ -271,6 +280,12 @@ fn classify(sent: web.SendResult, headers: web.Headers) -> Setback {
     :busy(_) => :back_off
     :retry(_) | :outcome_unknown(_) => :failure
   }
+}
+
+// The client hides these replies' headers from us, so any further request could break a Retry-After
+// that's among them.
+fn hides_headers(sent: web.SendResult) -> Bool {
+  sent is :too_large(_, :headers) | :lost(:bad_headers) | :truncated(300..=399, _)
 }
 
 // The start of a reply. Only a 2xx comes with its body still to be read.
@@ -322,12 +337,12 @@ fn Session.ask(edit self, path: Url, retry_delay: Duration) -> (web.SendResult, 
   })
 
   headers = opened.headers()
+  saved_back_off = back_off(opened, wanted, retry_delay)
   sent = read_body(opened)
-  if wanted is some(pause) {
-    Log.line("host {@name} asks us to wait {pause}")
-    @pacer.pause(pause)
-  }
+  if wanted is some(pause) { Log.line("host {@name} asks us to wait {pause}") }
 
+  // Even if this request is given up, the next mustn't take the back-off for an earlier run's.
+  @pacer.pause(saved_back_off)
   (sent, headers)
 }
 

@@ -211,9 +211,13 @@ test "a host isn't asked during a back-off that came with two different lengths"
 }
 
 // `rest` is all that comes after a reply's first two headers, until the connection closes.
-fn expect_back_off_is_kept(status: Int, rest: [u8]) {
+fn back_off_and_then(status: Int, rest: [u8]) -> List<Step> {
   start = "HTTP/1.1 {status} X\r\n{retry_after("30")}server: t0\r\n"
-  steps: List<Step> = [Step { action: :send(concat([start, rest])) }, Step { action: :close }]
+  [Step { action: :send(concat([start, rest])) }, Step { action: :close }]
+}
+
+fn expect_back_off_is_kept(status: Int, rest: [u8]) {
+  steps = back_off_and_then(status, rest)
   expect run([answering([steps])]).arrivals[0].count(at => at < 30_000) == 1
 }
 
@@ -577,4 +581,53 @@ test "a request that's cut short when another host fails the fetch isn't a skip"
   outcome = run([spoiling_pass_2(stalled), failing], may_skip: true)
   expect outcome.problem == "host t1: can't get the list of passes: it answered 404"
   expect outcome.arrivals[0].size == 2 + stalled.size and warnings().is_empty()
+}
+
+test "a back-off that comes with a skipped reply holds for the next pass" {
+  bad = each(
+    reply(404, headers: retry_after("30")),
+    reply(302, headers: retry_after("30")),
+    reply(200, pass_json("L1", 0, 1), retry_after("30")),
+    [head_alone(404, retry_after("30")), Step { action: :close }],
+  )
+  outcome = run([spoiling_pass_2([bad]), archive()], may_skip: true)
+  expect outcome.passes_from("t0") == [1, 3] and in_seconds(outcome.arrivals[0]) == [0, 0, 0, 30]
+}
+
+test "a skipped request's last 429 is waited out, and isn't put down to an earlier run" {
+  times = run([spoiling_pass_2(List.filled(20, reply(429))), archive()], may_skip: true).arrivals[0]
+  expect (times[22] - times[21]) / 1000 == 60
+  expect Log.lines
+    == ["warning: skipped pass 2 of wafer 0 on host t0: it answered 429 (tried 20 times)"]
+}
+
+test "a host whose reply may hide a back-off has its other passes skipped, unasked" {
+  (status, rest) = each(
+    (200, "content-len"),
+    (429, "content-length: x\r\n\r\n"),
+    (503, "a: b\r\n".repeat(2000) + "\r\n"),
+    (302, "content-length: 50\r\n\r\n"),
+  )
+  host = spoiling_pass_2([back_off_and_then(status, rest)])
+  outcome = run([host, archive()], may_skip: true)
+  expect outcome.arrivals[0].size == 3
+  expect outcome.passes_from("t0") == [1] and outcome.passes_from("t1") == [1, 2, 3]
+  expect warnings().size == 2
+    and warnings()[1]
+      == "warning: skipped pass 3 of wafer 0 on host t0: it wasn't asked, "
+        + "since an earlier reply may have hidden a back-off"
+
+  expect run([host, Script { ..archive(), passes: 2 }], may_skip: true).problem
+    .starts_with("no host could send pass 3 of wafer 0")
+}
+
+test "whatever follows a Retry-After, skipping its pass doesn't get the host asked sooner" (
+  status: AnyStatus,
+  rest: List<u8>,
+  ends_headers: Bool,
+) {
+  start = if ends_headers { "content-length: 5\r\n\r\n" } else { "" }
+  host = spoiling_pass_2([back_off_and_then(status, concat([start, rest]))])
+  outcome = run([host, archive()], may_skip: true)
+  expect outcome.problem == "" and outcome.arrivals[0].count(at => at < 30_000) == 3
 }
