@@ -1,4 +1,5 @@
 // collect-passes LOT --hosts FILE --product FILE [--state DIR] [--summary] [--json]
+//   [--skip-unreadable]
 //
 // Fetches a lot's probe passes from the tester hosts, and prints the merged map of each wafer, or a
 // summary of them.
@@ -29,12 +30,13 @@ claim never uses files except [files.read, io.make_folders, state.lock, state.Le
 
 // Fetches a lot's probe passes from the tester hosts, and merges them into a map of each wafer.
 data Options {
-  lot: LotId,         // the lot's id, as the hosts know it
-  hosts: cli.File,    // a JSON file with each host's name, URL and request limit
-  product: cli.File,  // a JSON file with the product's grid and bin table
-  state: cli.File?,   // the folder where runs share each host's count and back-off
-  summary: Bool,      // print each wafer's yield and holds in place of its dies
-  json: Bool,         // print JSON in place of tables
+  lot: LotId,             // the lot's id, as the hosts know it
+  hosts: cli.File,        // a JSON file with each host's name, URL and request limit
+  product: cli.File,      // a JSON file with the product's grid and bin table
+  state: cli.File?,       // the folder where runs share each host's count and back-off
+  summary: Bool,          // print each wafer's yield and holds in place of its dies
+  json: Bool,             // print JSON in place of tables
+  skip_unreadable: Bool,  // warn of a pass that a host can't send, and go on if another sends it
 }
 
 Options is cli.Cli { lot as "LOT", state as "--state DIR" }
@@ -88,13 +90,13 @@ fn print(text: Str) {
 
 // Returns the exit code of a run that printed its result.
 fn run(options: Options) -> u8 {
-  // Every host is asked.
-  claim before testers.fetch_lot(hosts, _, _, _) {
-    any load_testers returned listed { hosts == listed }
+  // Every host is asked, and a pass may only be skipped if the user says so.
+  claim before testers.fetch_lot(hosts, _, _, may_skip) {
+    may_skip == options.skip_unreadable and any load_testers returned listed { hosts == listed }
   }
 
-  // All that's printed is the report or the summary of every pass that was fetched, and only if no
-  // host failed.
+  // All that's printed is the report or the summary of every pass that was fetched, and only if the
+  // fetch succeeded.
   claim never uses Stdout except [io.write_stdout]
   claim io.write_stdout.calls.size <= 1
   claim if succeeds { io.write_stdout returned _ }
@@ -138,7 +140,7 @@ fn run(options: Options) -> u8 {
   folder = state_folder(options) catch e { fail Failure.bad_state("{e}") }
   io.make_folders(folder) catch e { fail state_failure(folder, "{e}") }
 
-  passes = testers.fetch_lot(hosts, options.lot, folder, may_skip: false) catch e {
+  passes = testers.fetch_lot(hosts, options.lot, folder, options.skip_unreadable) catch e {
     fail match e {
       testers.BadAddress(_) => Failure.bad_input("{e}")
       io.Error(_) | state.Damaged(_) => state_failure(folder, "{e}")

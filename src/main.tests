@@ -24,8 +24,9 @@ data BackOff { start: MonotonicTime, length: Duration }
 
 shared type Floor {
   lots: List<Text> = ["L1"],
-  passes: List<HeldPass> = [],                      // Each of those lots has these.
-  replies: Map<(Text, Int), FakeResponse> = Map(),  // for a host's nth request, counted from 0
+  passes: List<HeldPass> = [],                         // Each of those lots has these.
+  replies: Map<(Text, Int), FakeResponse> = Map(),     // for a host's nth request, counted from 0
+  damaged: Map<(Host, PassId), FakeResponse> = Map(),  // for every request for that pass
   arrivals: List<(Text, MonotonicTime)> = [],
   back_offs: Map<Host, BackOff> = Map(),  // each host's latest
 }
@@ -56,6 +57,7 @@ Floor is Peers {
       ["GET", "lots", lot_id, "wafers", wafer, "passes", number] if @lots.has(lot_id) => {
         pass = held.first_where(each => "{each.id.wafer}/{each.id.pass}" == "{wafer}/{number}")
           else return FakeResponse { status: 404 }
+        if @damaged.get((host, pass.id)) is some(reply) { return reply }
         head =
           json.object().put("lot", lot_id).put("wafer", pass.id.wafer).put("pass", pass.id.pass)
         FakeResponse { body: head.put("dies", pass.dies).finish() }
@@ -471,6 +473,183 @@ test "a summary needs a state folder too" {
     write_file("taken", "This is a file, not a folder.\n")
     outcome = run_command("L1 {files} --summary --state taken")
     expect outcome.exit_code == 2 and outcome.stdout == "" and outcome.stderr.contains("taken")
+  })
+}
+
+// ## Skipping a pass
+
+const skipping = "L1 {files} --skip-unreadable"
+const t1 = Host.fast
+const t2 = Host.medium
+
+const two_die_product = `
+  {"grid": {"min_x": 0, "max_x": 1, "min_y": 0, "max_y": 0},
+   "bins": [{"bin": 1, "retestable": false, "good": true}, {"bin": 7, "retestable": true}]}
+  `
+
+// Both hosts hold wafer 1, and only t1 holds wafer 2. `t2_retest` is t2's copy of wafer 1's pass 2.
+fn with_copied_lot(t2_retest: Str = ". 1", scene: fn()) {
+  Peers.passes = [
+    sample_pass(1, 1, "1 7", t1.name),
+    sample_pass(1, 2, ". 1", t1.name),
+    sample_pass(2, 1, "1 7", t1.name),
+    sample_pass(1, 1, "1 7", t2.name),
+    sample_pass(1, 2, t2_retest, t2.name),
+  ]
+
+  with_product(two_die_product, () => {
+    write_file("hosts.json", hosts_json([(t1, "t1"), (t2, "t2")]))
+    scene()
+  })
+}
+
+fn damage(host: Host, wafer: Int, pass: Int, reply: FakeResponse = FakeResponse { status: 404 }) {
+  Peers.damaged[(host, PassId { wafer, pass })] = reply
+}
+
+const skip_warning = "warning: skipped pass 2 of wafer 1 on host t1: it answered 404\n"
+
+const tables_after_skip = """
+  Lot L1
+
+  Wafer 1: pass 1 from t1 and t2, pass 2 from t2
+
+  Final bins: 2
+  x  y  bin  pass
+  0  0    1     1
+  1  0    1     2
+
+  Refused retests: 0
+
+  Outside the grid: 0
+
+  Wafer 2: pass 1 from t1
+
+  Final bins: 2
+  x  y  bin  pass
+  0  0    1     1
+  1  0    7     1
+
+  Refused retests: 0
+
+  Outside the grid: 0
+
+  """
+
+test "a pass that one host can't send is taken from another, but only with the option" {
+  damage(t1, 1, 2)
+  with_copied_lot(() => {
+    expect run_command(skipping)
+      == CommandResult { stdout: tables_after_skip, stderr: skip_warning }
+
+    summed = run_command("{skipping} --summary")
+    expect summed.exit_code == 0 and summed.stderr == skip_warning
+    expect summed.stdout.contains("75.00  0 of 2 held\n")
+
+    expect run_command("L1 {files}")
+      == failed(1, "host t1: can't get pass 2 of wafer 1: it answered 404")
+  })
+}
+
+const json_after_skips = `
+  {"lot":"L1","wafers":[
+  {"wafer":1,"passes":[{"pass":1,"hosts":["t2"]},{"pass":2,"hosts":["t1"]}],"missing_passes":[],
+  "dies":[{"x":0,"y":0,"bin":1,"pass":1},{"x":1,"y":0,"bin":1,"pass":2}],
+  "refused":[],"outside_grid":[]},
+  {"wafer":2,"passes":[{"pass":1,"hosts":["t1"]}],"missing_passes":[],
+  "dies":[{"x":0,"y":0,"bin":1,"pass":1},{"x":1,"y":0,"bin":7,"pass":1}],
+  "refused":[],"outside_grid":[]}]}
+  `
+
+test "two hosts make up for each other's skips, and a wrong pass isn't merged" {
+  first_pass = `
+    {"lot": "L1", "wafer": 1, "pass": 1,
+     "dies": [{"x": 0, "y": 0, "bin": 1}, {"x": 1, "y": 0, "bin": 7}]}
+    `
+  damage(t1, 1, 1, FakeResponse { status: 500 })
+  damage(t2, 1, 2, FakeResponse { body: first_pass })
+  with_copied_lot(() => {
+    outcome = run_command("{skipping} --json")
+    expect outcome.exit_code == 0 and outcome.stdout == "{json_after_skips.replace("\n", "")}\n"
+    expect outcome.stderr.lines().sorted() == [
+      "warning: skipped pass 1 of wafer 1 on host t1: it answered 500 (tried 4 times)",
+      "warning: skipped pass 2 of wafer 1 on host t2: it sent pass 1 of wafer 1 in lot L1",
+    ]
+  })
+}
+
+test "a pass that comes on a later try isn't skipped" {
+  Peers.replies[(t1.name, 2)] = FakeResponse { status: 500 }
+  with_copied_lot(() => {
+    outcome = run_command(skipping)
+    expect outcome.exit_code == 0 and outcome.stderr == "" and seconds_asked(t1).size == 5
+    expect outcome.stdout.contains("\nWafer 1: pass 1 from t1 and t2, pass 2 from t1 and t2\n")
+    expect outcome == run_command("L1 {files}")
+  })
+}
+
+test "with the option, there's still no map without a host's list of passes" {
+  Peers.replies[(t2.name, 0)] = FakeResponse { status: 404 }
+  with_copied_lot(() => {
+    expect run_command(skipping)
+      == failed(1, "host t2: can't get the list of passes: it answered 404")
+  })
+}
+
+test "with the option, there's still no map if two copies disagree" {
+  with_copied_lot(". 7", () => {
+    expect run_command(skipping)
+      == failed(1, "t1 and t2 hold different results for pass 2 of wafer 1")
+  })
+}
+
+test "there's no result without a wafer's first, last or only pass, and skips are still warned of" {
+  (wafer, pass) = each((1, 1), (1, 2), (2, 1))
+  holders = if wafer == 1 { ["t1", "t2"] } else { ["t1"] }
+  for host in [t1, t2] { damage(host, wafer, pass) }
+  with_copied_lot(() => {
+    named = "pass {pass} of wafer {wafer}"
+    warnings = holders.map(host => "warning: skipped {named} on host {host}: it answered 404\n")
+    stopped = failed(1, "no host could send {named}, and a result can't leave it out")
+    expect run_command("{skipping} {each("", "--json", "--summary")}")
+      == CommandResult { ..stopped, stderr: warnings.join("") + stopped.stderr }
+  })
+}
+
+test "a state folder that fails between two passes isn't a skip" {
+  with_copied_lot(() => {
+    process = start_command("{skipping} --state shared")
+    wait(2s)  // Host t2's limit holds its last pass back until after this.
+    write_file(ledger_of(t2), "garbage")
+    expect process.wait_for_exit(1m) == 2 and process.stdout() == ""
+    expect process.stderr()
+      == "collect-passes: can't use the state folder shared: {ledger_of(t2)} is damaged\n"
+  })
+}
+
+test "with the option, a mistake in the product or the state folder still asks no host" {
+  (arguments, valid, bad, message) = each(
+    ("{skipping} --state taken", "]", "]", "can't use the state folder"),
+    ("{skipping} --summary", `, "good": true`, "", "no good bin"),
+    (
+      "--skip-unreadable L1 {files} --json",
+      "]",
+      `, {"bin": 7, "retestable": false}]`,
+      "lists a bin twice",
+    ),
+    ("{skipping} --summary", "]", `], "wafers_per_lot": 25`, "isn't allowed here"),
+  )
+  with_product(two_die_product.replace(valid, bad), () => {
+    write_file("taken", "This is a file, not a folder.\n")
+    outcome = run_command(arguments)
+    expect outcome.exit_code == 2 and outcome.stdout == "" and outcome.stderr.contains(message)
+    expect Peers.arrivals.is_empty()
+  })
+}
+
+test "the help describes the option" {
+  with_tool(() => {
+    expect run_command("--help").stdout.contains("--skip-unreadable  warn of a pass that a host")
   })
 }
 
