@@ -56,7 +56,7 @@ A wafer may lack passes below its highest, as when the hosts file leaves a host 
 | Exit code | Meaning |
 |-|-|
 | 0 | The result was printed. A map may list refused retests and rejected dies. A summary holds no wafer |
-| 1 | There's no result: a host failed, two hosts disagree about a pass, or no host has a pass for the lot |
+| 1 | There's no result: a host failed, two hosts disagree about a pass, or no host has a pass for the lot. With `--skip-unreadable`, a host that fails to send a pass only counts if no other host sends it |
 | 2 | There's a mistake in the command line or in one of the two files, or the state folder can't be used |
 | 3 | The output couldn't be written, whether or not a wafer is held |
 | 4 | The whole summary was printed, and it holds at least one wafer |
@@ -124,6 +124,23 @@ A wafer is held for each of these reasons that applies, in this order:
 | `doubtful_die` | `doubtful` is above 0 |
 | `low_yield` | It has a yield, and that's below a `min_yield` that's given. Equal isn't below |
 
+## Skipping a pass that a host can't send
+A run ends with no result when a request is given up. If your hosts hold copies of each other's passes, `--skip-unreadable` lets it go on:
+
+    tmp/main L1 --hosts hosts.json --product product.json --skip-unreadable
+
+When the request for a listed pass is given up, after the usual tries, the run skips that pass on that host and goes on with the host's other passes. Each skip puts one line on standard error:
+
+```text
+warning: skipped pass 1 of wafer 1 on host t2: it answered 404
+```
+
+Nothing from a skipped reply is used, and that host isn't named among that pass's hosts. The result and the exit code are otherwise the same, in the tables, with `--json` and with `--summary`.
+
+- **Another host has to send the pass.** If none does, the run prints no result and exits with 1, since a missing pass can change the bin of any die.
+- **A host's back-off is still kept.** A reply whose headers can't be read, or a redirect that breaks off, may hide one. So that host is asked nothing more, and its remaining passes are skipped too, each with a warning.
+- **Nothing else is skipped.** The run still ends if a host's list of passes can't be had, if two copies that did come disagree, or if the state folder can't be used.
+
 ## The state folder
 Runs that use the same state folder share each host's count and its back-off, whether they follow each other, overlap or are killed. A run that waits out an earlier run's back-off says so on standard error, with the time that's left.
 
@@ -144,9 +161,10 @@ Both replies have the status 200, or 203 from a proxy. Each wafer's passes are n
 ## Limits
 - Names aren't looked up. So a machine that's listed under two names, such as `localhost` and `127.0.0.1`, gets its limit under each.
 - A wafer's missing last pass leaves no gap in the numbers, so it isn't noticed. Nor is a wafer that no host has a pass for, so a summary can't hold it.
-- A `Retry-After` isn't seen if it's on a 1xx reply, or in headers that stall until the request times out. Headers that can't be read stop their own run, but set no back-off for others.
+- A `Retry-After` isn't seen if it's on a 1xx reply, or in headers that stall until the request times out. Headers that can't be read stop their own run from asking that host, but set no back-off for others.
 - A back-off is lost if its run is killed, or the disk fails, before it's saved. That's done as soon as a 2xx's headers have come, but for any other status only once the body has too.
 - A run waits for another run's reply from the same host, even if the limit has room, since that reply may hold a back-off. It doesn't wait for the body of a 2xx. If the host stalls, that can take the 2 minutes until the request times out, and a run that's suspended during a request holds the host until it's resumed or killed.
+- With `--skip-unreadable`, a host that goes down after sending its list is still tried for each pass. That's 7 seconds of waits a pass, and 8 minutes more if its requests time out.
 - A state folder is for one machine. Machines that shared one would misread each other's times.
 
 ## What's proved, and what's tested
@@ -197,8 +215,8 @@ The tests script hosts that have different limits, delay and break their replies
 
 | Script | What it runs |
 |-|-|
-| test/run.py | A lot of 25 wafers on three hosts, as maps and as a summary |
+| test/run.py | A lot of 25 wafers on three hosts, as maps and as a summary, and again with one host's passes damaged and an archive |
 | test/several_runs.py | Runs that share a state folder: in a row, at once, and after a kill |
-| test/reply_size.py | Replies at and over the size limit |
+| test/reply_size.py | Replies at and over the size limit, and skipping one that's over |
 | test/bin_table.py | A table of 32,768 bins, which has to be about as fast as a small one |
 | test/readme.py | The examples above, as they're written here |

@@ -10,9 +10,9 @@ import subprocess
 import support
 
 readme = (pathlib.Path(__file__).parent.parent / "README.md").read_text()
-[map_arguments, summary_arguments] = re.findall(r"^    tmp/main (.*)$", readme, re.M)
+[map_arguments, summary_arguments, skip_arguments] = re.findall(r"^    tmp/main (.*)$", readme, re.M)
 [hosts_json, product_json, summary_json] = re.findall(r"^```json\n(.*?)^```", readme, re.M | re.S)
-[map_tables, summary_tables] = re.findall(r"^```text\n(.*?)^```", readme, re.M | re.S)
+[map_tables, summary_tables, warning] = re.findall(r"^```text\n(.*?)^```", readme, re.M | re.S)
 
 first_pass = [{"x": 0, "y": 0, "bin": 1}, {"x": 1, "y": 0, "bin": 7}, {"x": 2, "y": 0, "bin": 1}]
 replies_by_port = {
@@ -27,6 +27,8 @@ replies_by_port = {
 
 class Handler(support.Handler):
     def do_GET(self):
+        if self.path not in self.server.replies:
+            return self.reply(404, b"")
         self.reply(200, self.server.replies[self.path].encode())
 
 
@@ -46,3 +48,10 @@ for arguments, code, output in [
     command = [os.environ["PROGRAM"], *arguments.split()]
     run = subprocess.run(command, capture_output=True, text=True, timeout=60)
     assert (run.returncode, run.stderr, run.stdout) == (code, "", output), run
+
+# Host t2 now lists pass 1 too, but doesn't have it.
+both_passes = [{"wafer": 1, "pass": 1}, {"wafer": 1, "pass": 2}]
+replies_by_port[8002]["/lots/L1/passes"] = json.dumps({"passes": both_passes})
+command = [os.environ["PROGRAM"], *skip_arguments.split()]
+run = subprocess.run(command, capture_output=True, text=True, timeout=60)
+assert (run.returncode, run.stderr, run.stdout) == (0, warning, map_tables), run

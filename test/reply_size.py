@@ -45,15 +45,20 @@ class Handler(support.Handler):
             pass  # The program has stopped reading.
 
 
-def collect(framing, size):
+def start_host(name, framing, size):
     host = support.serve(Handler)
     host.framing, host.size, host.pass_requests, host.bytes_sent = framing, size, 0, 0
     url = f"http://127.0.0.1:{host.server_port}"
-    support.save("hosts.json", {
-        "hosts": [{"name": "t1", "url": url, "limit": {"requests": 9, "per_seconds": 1}}],
-    })
+    host.entry = {"name": name, "url": url, "limit": {"requests": 9, "per_seconds": 1}}
+    return host
+
+
+def collect(framing, size, other_hosts=[], options=[]):
+    host = start_host("t1", framing, size)
+    support.save("hosts.json", {"hosts": [each.entry for each in [host, *other_hosts]]})
     command = [os.environ["PROGRAM"], "L1", "--hosts", "hosts.json", "--product", "product.json"]
-    run = subprocess.run([*command, "--json"], capture_output=True, text=True, timeout=300)
+    command += ["--json", *options]
+    run = subprocess.run(command, capture_output=True, text=True, timeout=300)
     assert host.pass_requests == 1, (framing, size, host.pass_requests)
 
     # It stops reading at the limit. The rest allows for what the sockets can hold.
@@ -73,3 +78,8 @@ for framing in ["length", "chunks", "close"]:
     for size in [LIMIT + 1, 8 * LIMIT]:
         run = collect(framing, size)
         assert (run.returncode, run.stdout, run.stderr) == (1, "", refusal), (framing, size, run)
+
+run = collect("length", LIMIT + 1, [start_host("t2", "length", LIMIT)], ["--skip-unreadable"])
+warning = "warning: skipped pass 1 of wafer 1 on host t1: its reply is over 256 MiB\n"
+assert (run.returncode, run.stderr) == (0, warning), run
+assert json.loads(run.stdout)["wafers"][0]["passes"] == [{"pass": 1, "hosts": ["t2"]}]

@@ -1,6 +1,6 @@
 #!/usr/bin/env python3
 # Runs the built program, $PROGRAM, on a full lot that three hosts serve over real sockets,
-# for its maps and then for its summary.
+# for its maps, for its summary, and then with one host's passes damaged.
 # An argument sets the side of the grid, for trying a larger lot by hand.
 import json
 import os
@@ -37,6 +37,8 @@ class Handler(support.Handler):
 
         _, _, lot, _, wafer, _, number = self.path.split("/")
         dies = dies_by_pass[int(number)]
+        if host.is_damaged:
+            dies = [*dies, "damaged"]
         self.reply(200, {"lot": lot, "wafer": int(wafer), "pass": int(number), "dies": dies})
 
     def reply(self, status, value, headers={}):
@@ -46,19 +48,24 @@ class Handler(support.Handler):
 def start_host(index, requests):
     host = support.serve(Handler)
     host.requests, host.backs_off, host.arrivals = requests, index == 2, []
+    host.is_damaged = False
     host.passes = [(w, p) for w in WAFERS for p in dies_by_pass if (w + p) % 3 == index]
     return host
 
 
+def save_hosts(hosts):
+    support.save("hosts.json", {"hosts": [
+        {
+            "name": f"t{index}",
+            "url": f"http://127.0.0.1:{host.server_port}",
+            "limit": {"requests": host.requests, "per_seconds": PERIOD},
+        }
+        for index, host in enumerate(hosts)
+    ]})
+
+
 hosts = [start_host(index, requests) for index, requests in enumerate([3, 8, 100])]
-support.save("hosts.json", {"hosts": [
-    {
-        "name": f"t{index}",
-        "url": f"http://127.0.0.1:{host.server_port}",
-        "limit": {"requests": host.requests, "per_seconds": PERIOD},
-    }
-    for index, host in enumerate(hosts)
-]})
+save_hosts(hosts)
 support.save("product.json", {
     "grid": {"min_x": 0, "max_x": SIDE - 1, "min_y": 0, "max_y": SIDE - 1},
     "bins": [
@@ -107,3 +114,23 @@ assert json.loads(run.stdout) == {
     "wafers": [{"wafer": wafer, **figures(1), "holds": holds} for wafer in WAFERS],
     "total": {**figures(len(WAFERS)), "held": len(WAFERS)},
 }
+
+# Each of t1's passes now goes wrong at its very end, and an archive, t3, has them whole.
+damaged, archive = hosts[1], start_host(3, 100)
+damaged.is_damaged, archive.passes = True, damaged.passes
+save_hosts([*hosts, archive])
+skipping = [*command, "--json", "--skip-unreadable"]
+run = subprocess.run(skipping, capture_output=True, text=True, timeout=300)
+assert run.returncode == 0, run.stderr
+assert [line.split(": its reply is invalid: ")[0] for line in run.stderr.splitlines()] == [
+    f"warning: skipped pass {p} of wafer {w} on host t1" for w, p in damaged.passes
+], run.stderr
+
+for wafer in wafers:
+    for source in wafer["passes"]:
+        if source["hosts"] == ["t1"]:
+            source["hosts"] = ["t3"]
+assert json.loads(run.stdout)["wafers"] == wafers
+
+times = damaged.arrivals
+assert all(later - earlier > PERIOD for earlier, later in zip(times, times[damaged.requests:]))
