@@ -902,6 +902,34 @@ test "whatever fails, runs that overlap or follow keep each host's limit" {
   })
 }
 
+// The fake hosts check their limits and back-offs at each request.
+test "runs that skip at the same time each warn, and keep a skipped reply's back-off" {
+  damage(t1, 1, 2, reply_for(:missing_and_busy))
+  with_copied_lot(() => {
+    for outcome in tasks.map_index(3, _ => run_command(skipping)) {
+      expect outcome.exit_code == 0 and outcome.stdout == tables_after_skip
+      expect outcome.stderr.count("warning") == 1 and outcome.stderr.contains(skip_warning)
+    }
+  })
+}
+
+test "whatever fails, a run that may skip prints every die's right bin, or nothing" {
+  damage(t1, 1, 2)
+  with_copied_lot(() => {
+    outcome = simulate(() => run_command(skipping))
+
+    // A fault may cost either host its copy of the one pass that both can send.
+    var expected = copy tables_after_skip
+    for (skipped, other) in [("t1", "t2"), ("t2", "t1")] {
+      if outcome.stderr.contains("skipped pass 1 of wafer 1 on host {skipped}") {
+        expected = expected.replace("t1 and t2", other)
+      }
+    }
+
+    expect outcome.stdout == if outcome.exit_code == 0 { expected } else { "" }
+  })
+}
+
 // ## A model
 
 type Coordinate = Int where 0 <= it <= 2  // 2 is outside the grid.
@@ -981,5 +1009,69 @@ test "the result matches a simple model" (touches: Touches, holders: [Host; 6], 
     }
 
     expect actual == expected
+  })
+}
+
+// What a host has of one pass.
+type Holding = unlisted | whole | missing | failing | garbled | of_another_lot
+
+const copied_passes: List<(Int, Int, Text)> = [
+  (1, 1, "1 7 7 7"),
+  (1, 2, "2 1 3 ."),
+  (2, 1, "1 1 1 7"),
+]
+
+// Returns the host's reply, and the cause that its skip has to give.
+fn Holding.fault(self, wafer: Int, pass: Int) -> (FakeResponse, Text)? {
+  head = json.object().put("lot", "L2").put("wafer", wafer).put("pass", pass)
+  match self {
+    :unlisted | :whole => none
+    :missing => (FakeResponse { status: 404 }, "it answered 404")
+    :failing => (FakeResponse { status: 500 }, "it answered 500 (tried 4 times)")
+    :garbled => (FakeResponse { body: "<html>" }, "its reply is invalid")
+    :of_another_lot => (
+      FakeResponse { body: head.put("dies", [DieBin { x: 0, y: 0, bin: 9 }]).finish() },
+      "it sent pass {pass} of wafer {wafer} in lot L2",
+    )
+  }
+}
+
+test "skipping is like the hosts never having had their bad copies, unless a pass has no other" (
+  holdings: [[Holding; 3]; 3],
+  archived: [Bool; 3],
+  is_summary: Bool,
+) {
+  var warnings = List<Text>(), whole_copies = List<HeldPass>(), is_pass_lost = false
+  for i, (wafer, pass, bins) in copied_passes {
+    var of_pass = copy holdings[i]
+    if archived[i] { of_pass[i] = :whole }
+    if not of_pass.has(:whole) and of_pass.any(one => one is not :unlisted) { is_pass_lost = true }
+
+    for at, host in Host.all {
+      held = sample_pass(wafer, pass, bins, host.name)
+      if of_pass[at] is not :unlisted { Peers.passes.push(held) }
+      if of_pass[at] is :whole { whole_copies.push(held) }
+      if of_pass[at].fault(wafer, pass) is some((reply, cause)) {
+        damage(host, wafer, pass, reply)
+        warnings.push("warning: skipped pass {pass} of wafer {wafer} on host {host.name}: {cause}")
+      }
+    }
+  }
+
+  form = if is_summary { "--summary" } else { "--json" }
+  with_product(() => {
+    outcome = run_command("{skipping} {form}")
+    skips = outcome.stderr.lines().filter(line => line.starts_with("warning: skipped"))
+    expect skips.size == warnings.size
+    expect warnings.all(warning => skips.any(line => line.starts_with(warning)))
+
+    Peers.passes = whole_copies
+    plain = if is_pass_lost {
+      CommandResult { exit_code: 1 }
+    } else {
+      run_command("L1 {files} {form}")
+    }
+
+    expect (outcome.exit_code, outcome.stdout) == (plain.exit_code, plain.stdout)
   })
 }
