@@ -173,15 +173,17 @@ The proofs follow a pass from its decoded reply to the printed result. They rely
 **Limits and back-offs** (src/ledger.stet, src/state.stet, src/pacer.stet, src/testers.stet and src/main.stet)
 - A request is only sent once it's been saved in its host's ledger, and only if that ledger has room under the host's limit and no back-off running. There's no other way to send one.
 - A wait that was read from a `Retry-After` is saved in that ledger, or else the save has failed and the request fails with it.
+- A run sends a host nothing more after a reply of a kind whose headers the HTTP client hides. Which kinds those are is only tested.
 - No save forgets a back-off that's still running, or a request whose period, plus 1%, isn't over. That includes a killed run's request, and a save after a restart.
 - So runs that give a host the same limit, and save its ledger one after another, never send it more than that in any period between two restarts. The proof assumes that a request reaches the host within 3 minutes, and not after it's been given up or its run has died.
 - Only tested: that the lock makes runs take turns from reading a ledger to noting the reply, that a ledger reads back as it was saved, and that damage is noticed. So are the limit across a restart, the rule for different limits, and the size of the folder.
 - Only tested too: getting the wait out of a reply, the waits between retries, that no run waits without need, that no host holds up another, and that one address is always known as one host. That the HTTP client sends each request once is only tested, though its retries, redirects and reuse of connections are proved to be off.
 
 **Fetching** (src/testers.stet)
-- A fetch only succeeds with every pass that every host listed, and no other. Each has the dies of a reply that names that lot, wafer and pass.
+- A fetch only succeeds with a copy of every pass that any host listed, and no other pass. That's checked on every run, and the check never reports a pass that a host did send. Each copy has the dies of a reply that names that lot, wafer and pass.
+- In a fetch that succeeds, each pass that a host listed is either fetched from that host or warned of as skipped, and never both. Without `--skip-unreadable`, none is skipped.
 - A reply is only used if its status is 200 or 203, so never one that says it's partial or not ready.
-- Only tested: the addresses that are asked for, which failures are tried again, decoding the replies, and the limits on their size and time.
+- Only tested: the addresses that are asked for, which failures are tried again or skipped, the words of a skip's warning, the warnings of a run that fails, decoding the replies, and the limits on their size and time.
 
 **Sorting passes into wafers** (src/lot.stet)
 - Each wafer that has a pass appears once. Its map is the merge of one whole copy of each of its passes, in pass order, and of nothing else. The hosts that are named for a pass are those that hold it.
@@ -211,7 +213,7 @@ The proofs follow a pass from its decoded reply to the printed result. They rely
 
 Reading the command line and the two files, the messages and which failure gets which exit code are only tested.
 
-The tests script hosts that have different limits, delay and break their replies, and compare the whole command with a simple model. The summary has a model of its own. Five scripts run the built program over real sockets:
+The tests script hosts that have different limits, delay and break their replies, and compare the whole command with a simple model. The summary and skipping each have a model of their own. Five scripts run the built program over real sockets:
 
 | Script | What it runs |
 |-|-|

@@ -93,6 +93,7 @@ pub fn fetch_lot(
 ) -> List<HeldPass> {
   // Each host has one session.
   claim fetch_from.calls.size <= testers.size
+  claim before fetch_from(_, _, _, skips) { skips == may_skip }
 
   // It only succeeds if every host's session does, and it returns their passes and no others.
   claim if succeeds {
@@ -111,6 +112,23 @@ pub fn fetch_lot(
     }
   }
 
+  // Whatever was skipped, it has every pass that any host listed.
+  claim if succeeds {
+    every fetch_from(_, _, _, _) returned fetched {
+      every id in fetched.listed {
+        any held in result { held.id == id }
+      }
+    }
+  }
+
+  // It only reports that a pass has no copy if a host listed it and none sent it.
+  claim if fails NoCopy(lost) {
+    (any fetch_from(_, _, _, _) returned fetched { fetched.listed.has(lost.id) })
+      and every fetch_from(_, _, _, _) returned fetched {
+        every held in fetched.passes { held.id != lost.id }
+      }
+  }
+
   var passes = List<HeldPass>(), listed = List<PassId>()
   by_host = tasks.map(testers, tester => fetch_from(tester, lot_id, state_folder, may_skip))
   spec all = by_host
@@ -120,9 +138,16 @@ pub fn fetch_lot(
     }
   }
 
+  prove every fetch_from(_, _, _, _) returned fetched { all.has(fetched) }
+
   for at, fetched in take by_host {
+    invariant every id in listed {
+      any earlier in all[..at] { earlier.listed.has(id) }
+    }
+
     invariant every earlier in all[..at] {
-      every held in earlier.passes { passes.has(held) }
+      (every held in earlier.passes { passes.has(held) })
+        and every id in earlier.listed { listed.has(id) }
     }
 
     listed.append(fetched.listed)
@@ -134,6 +159,14 @@ pub fn fetch_lot(
 }
 
 fn first_without_copy(listed: [PassId], passes: [HeldPass]) -> PassId? {
+  claim if result is some(id) {
+    listed.has(id) and every held in passes { held.id != id }
+  } else {
+    every id in listed {
+      any held in passes { held.id == id }
+    }
+  }
+
   sent = Set.of(passes.map(held => held.id))
   listed.first_where(id => not sent.has(id))
 }
@@ -147,6 +180,11 @@ fn fetch_from(tester: Tester, lot_id: Str, state_folder: Path, may_skip: Bool) -
       and session.pacer.files == HostFiles(state_folder, tester.address)
   }
 
+  // No request follows a reply whose headers we couldn't see.
+  claim before Session.ask(_, _, _) {
+    every Session.ask returned earlier { not hides_headers(earlier.0) }
+  }
+
   // The client makes no further requests of its own, which the pacer wouldn't count.
   claim before web.Client.open(api, _, call, _) {
     api.retry is none
@@ -155,15 +193,23 @@ fn fetch_from(tester: Tester, lot_id: Str, state_folder: Path, may_skip: Bool) -
       and network.reuse is :never
   }
 
-  // Each pass that the host lists is fetched, once, unless it may be skipped.
+  // Each pass that the host lists is fetched, once, unless it's warned of as skipped.
   claim if succeeds {
     any Session.get<PassList>(_, _, _) returned listed {
       result.listed == listed.passes
         and result.passes.all_distinct(held => held.id)
         and (every id in listed.passes {
-          may_skip or any held in result.passes { held.id == id }
+          warn_of_skip(tester.name, id, _) called or any held in result.passes { held.id == id }
         })
         and every held in result.passes { listed.passes.has(held.id) }
+    }
+  }
+
+  // It only skips if it may, and it returns no pass that it said it skipped.
+  claim if not may_skip { warn_of_skip never called }
+  claim if succeeds {
+    every held in result.passes {
+      every warn_of_skip(_, skipped, _) returned _ { skipped != held.id }
     }
   }
 
@@ -182,7 +228,21 @@ fn fetch_from(tester: Tester, lot_id: Str, state_folder: Path, may_skip: Bool) -
 
   var session = Session(tester, state_folder), passes = List<HeldPass>()
   listed = session.get<PassList>("/lots/{lot_id}/passes", "the list of passes")
-  for id in Set.of(listed.passes) {
+  ids = Set.of(listed.passes).keys()
+  for at, id in ids {
+    invariant session.may_be_backing_off
+      or every Session.ask returned earlier { not hides_headers(earlier.0) }
+    invariant passes.all_distinct(held => held.id)
+    invariant every held in passes { ids[..at].has(held.id) }
+    invariant every warn_of_skip(_, skipped, _) returned _ { ids[..at].has(skipped) }
+    invariant every held in passes {
+      every warn_of_skip(_, skipped, _) returned _ { skipped != held.id }
+    }
+
+    invariant every done in ids[..at] {
+      warn_of_skip(tester.name, done, _) called or any held in passes { held.id == done }
+    }
+
     held = session.fetch_pass(lot_id, id) catch FetchFailed(given_up) {
       // A request that ends because another host has failed the run says nothing about this one.
       if not may_skip or tasks.is_canceled() { fail given_up }
@@ -197,6 +257,8 @@ fn fetch_from(tester: Tester, lot_id: Str, state_folder: Path, may_skip: Bool) -
 }
 
 fn warn_of_skip(host: Str, id: PassId, cause: Str) {
+  claim Log.line.calls.size == 1
+
   skipped = unquoted_line("pass {id.pass} of wafer {id.wafer} on host {host}: {cause}")
   Log.line("warning: skipped {skipped}")
 }
@@ -234,6 +296,9 @@ fn Session.get<T: Json + Owned>(edit self, path: Url, subject: Str) -> T {
 
   var failures = 0, back_offs = 0
   loop {
+    invariant not @may_be_backing_off
+    invariant every Session.ask returned earlier { not hides_headers(earlier.0) }
+
     tries = failures + back_offs + 1
     retry_delay = backoff.delay_after(tries, first_retry_delay, max_retry_delay)
     (sent, headers) = @ask(path, retry_delay)
