@@ -168,26 +168,30 @@ Both replies have the status 200, or 203 from a proxy. Each wafer's passes are n
 - A state folder is for one machine. Machines that shared one would misread each other's times.
 
 ## What's proved, and what's tested
-The proofs follow a pass from its decoded reply to the printed result. They rely on the claims of Stet's own libraries, and don't say that a run ends, or that a healthy host's passes do come.
+The proofs follow a pass from its decoded reply to the result's rows and figures. They rely on the claims of Stet's own libraries. They don't say that a run ends, or that a healthy host's passes do come.
 
 **Limits and back-offs** (src/ledger.stet, src/state.stet, src/pacer.stet, src/testers.stet and src/main.stet)
-- A request is only sent once it's been saved in its host's ledger, and only if that ledger has room under the host's limit and no back-off running. There's no other way to send one.
-- A wait that was read from a `Retry-After` is saved in that ledger, or else the save has failed and the request fails with it.
-- A run sends a host nothing more after a reply of a kind whose headers the HTTP client hides. Which kinds those are is only tested.
+
+A host's ledger is its file in the state folder, which holds its recent requests and its back-off.
+- No request is sent until it's been saved in a ledger that has room under the host's limit and no back-off running.
+- A wait that was read from a `Retry-After` is saved in the ledger. If it can't be saved, the request fails.
+- Once a run finds that a reply's headers can't be read, it sends that host nothing more. That doesn't stop other runs, and headers that stall are tried again (see Limits).
 - No save forgets a back-off that's still running, or a request whose period, plus 1%, isn't over. That includes a killed run's request, and a save after a restart.
-- So runs that give a host the same limit, and save its ledger one after another, never send it more than that in any period between two restarts. The proof assumes that a request reaches the host within 3 minutes, and not after it's been given up or its run has died.
-- Only tested: that the lock makes runs take turns from reading a ledger to noting the reply, that a ledger reads back as it was saved, and that damage is noticed. So are the limit across a restart, the rule for different limits, and the size of the folder.
-- Only tested too: getting the wait out of a reply, the waits between retries, that no run waits without need, that no host holds up another, and that one address is always known as one host. That the HTTP client sends each request once is only tested, though its retries, redirects and reuse of connections are proved to be off.
+- So runs that take turns with a host's ledger, and give it the same limit, never send it more than that while the machine stays up. The proof assumes that a request reaches the host within 3 minutes, and not after it's been given up or its run has died.
+- The HTTP client's own retries, redirects and reuse of connections are off. That it then sends each request once is only tested.
+- Only tested, for the state folder: that all runs open the same ledger for a host, that they take turns with it, that it reads back as it was saved, that damage is noticed, and that it stays small. So are the limit across a restart, and the rule for different limits.
+- Only tested, for waits: reading a `Retry-After`, backing off after a 429 that has none, finding that headers can't be read, the waits between retries, that no run waits without need, and that no host holds up another.
 
 **Fetching** (src/testers.stet)
-- A fetch only succeeds with a copy of every pass that any host listed, and no other pass. That's checked on every run, and the check never reports a pass that a host did send. Each copy has the dies of a reply that names that lot, wafer and pass.
+- A fetch only succeeds with a copy of every pass that any host listed, and no other pass. That's checked on every run, and the check only fails if some listed pass has no copy.
+- Each copy has the dies of a reply that names that lot, wafer and pass.
 - In a fetch that succeeds, each pass that a host listed is either fetched from that host or warned of as skipped, and never both. Without `--skip-unreadable`, none is skipped.
-- A reply is only used if its status is 200 or 203, so never one that says it's partial or not ready.
-- Only tested: the addresses that are asked for, which failures are tried again or skipped, the words of a skip's warning, the warnings of a run that fails, decoding the replies, and the limits on their size and time.
+- A reply is only used if its status is 200 or 203, and so never a 202 (not ready) or a 206 (partial). A 200 or 203 is taken to be whole, even if an extra key in its JSON says that it isn't.
+- Only tested: the addresses that are asked for, which failures are tried again or skipped, the words of a skip's warning, the warnings of a run that fails, reading and decoding the replies, and the limits on their size and time.
 
 **Sorting passes into wafers** (src/lot.stet)
-- Each wafer that has a pass appears once. Its map is the merge of one whole copy of each of its passes, in pass order, and of nothing else. The hosts that are named for a pass are those that hold it.
-- A copy that's left out has the same readings as the one that's merged. A conflict is only reported if the two hosts that it names hold different lists of dies for that pass.
+- Each wafer that has a pass appears once. Its map is the merge of one whole copy of each of its passes, in pass order, and of nothing else. The hosts that are named for a pass are those that it was fetched from.
+- There's only a result if all the fetched copies of a pass have the same readings. Two hosts are only said to disagree if they sent different lists of dies for that pass.
 - Only tested: that copies may list their dies in different orders, and the warning about a gap.
 
 **Merging a wafer** (src/wafer_map.stet), for every grid, bin table and list of readings
@@ -197,7 +201,7 @@ The proofs follow a pass from its decoded reply to the printed result. They rely
 - No final bin on the grid vanishes: it's on the map, or it's listed as refused.
 
 **The summary** (src/figures.stet, src/holds.stet, src/summary.stet and src/main.stet)
-- Each wafer has one row, whose counts and bins are those that the table of figures gives for its map. Each die on the map counts once, under its final bin, and the bins are in the order given there.
+- Each wafer has one row, whose counts and bins follow from its map as the table of figures above says. Each die on the map counts once, under its final bin.
 - A yield is the share of the map's dies whose final bin is good, rounded down to two decimals. So no refused retest or die outside the grid changes it.
 - The lot's counts and bins are the sums of its wafers', its yield comes from those sums, and `held` is the number of wafers that have a hold.
 - A wafer has each of the six holds exactly when that reason applies. Rounding never lets one through whose exact yield is below `min_yield`.
@@ -205,7 +209,7 @@ The proofs follow a pass from its decoded reply to the printed result. They rely
 - Only tested: writing the summary as tables and as JSON, the bins' names, the order of a wafer's holds, and the refusal of a product with no good bin.
 
 **Printing** (src/report.stet and src/main.stet)
-- A run prints at most one result, and only once the fetch has succeeded. It's the report, or with `--summary` the summary, of all the passes that were fetched.
+- A run prints at most one result, and only once the fetch has succeeded. It's made from all the passes that were fetched. The rest of this list is about the report, which is the result without `--summary`.
 - The report has one row for each die on a map, each refusal and each rejected die, with none lost, doubled or changed.
 - A wafer's missing passes in the report are exactly the numbers below its highest pass that no host holds.
 - The JSON reads back as that report. For the tables, each row's numbers go to the table formatter unchanged, under the right section's title.
