@@ -309,6 +309,35 @@ test "the command line" {
   })
 }
 
+test "an option that's given two values is a mistake, even if they're the same" {
+  (option, more) = each(
+    ("--hosts", "--hosts other.json"),
+    ("--hosts", "--hosts=hosts.json"),
+    ("--product", "--product other.json"),
+    ("--product", "--product product.json"),
+    ("--state", "--state a --state b"),
+    ("--state", "--state state --state=state"),
+  )
+  hold_sample_lot()
+  with_product(() => {
+    write_file("other.json", hosts_json([(:fast, "t2")]))
+    outcome = run_command("L1 {more} {files} {each("", "--summary")}")
+    expect outcome.exit_code == 2 and outcome.stdout == "" and outcome.stderr.contains(option)
+    expect Peers.arrivals.is_empty()
+  })
+}
+
+test "a second lot is a mistake, but a flag may be repeated" {
+  hold_sample_lot()
+  with_product(() => {
+    expect run_command("L2 L1 {files}").exit_code == 2 and Peers.arrivals.is_empty()
+
+    flag = each("--summary", "--json", "--skip-unreadable")
+    once = run_command("L1 {files} {flag}")
+    expect once.stdout != "" and run_command("L1 {flag} {files} {flag}") == once
+  })
+}
+
 test "a lot id that would name another address is a mistake on the command line" {
   with_tool(() => {
     expect run_command("{each("..", "a/../b")} {files}").exit_code == 2
