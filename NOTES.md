@@ -15,6 +15,7 @@
 8. The summary agrees with the map of the same passes. Each die on the map counts once, under its final bin, and no refused retest or die outside the grid ever changes a yield.
 9. A wafer is held exactly when one of the six reasons applies, and a summary with a held wafer never exits with 0.
 10. A pass is only skipped with `--skip-unreadable`. Every skip is warned of, and nothing from a skipped reply gets into a result.
+11. Nothing that I give on the command line is dropped for a later value.
 
 ## Other rules
 - A bin that the bin table doesn't list is final. A table that lists a bin twice is refused.

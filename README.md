@@ -7,6 +7,8 @@ Build it with `stet build`, which writes tmp/main. Then:
 
     tmp/main L1 --hosts hosts.json --product product.json
 
+Giving `--hosts`, `--product` or `--state` twice is a mistake, even with the same value.
+
 hosts.json gives each host's limit, as a number of requests in any period of that many seconds:
 
 ```json

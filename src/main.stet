@@ -174,7 +174,9 @@ fn main() -> u8 {
   claim every run(_) returned code { result == code }
   claim if run failed _ { 1 <= result <= 3 }
 
-  options = cli.read<Options>("collect-passes") catch e { return cli.report(e) }
+  options = cli.read<Options>("collect-passes", reject_repeats: true) catch e {
+    return cli.report(e)
+  }
 
   // The pool is quiet because we report a request's failure ourselves, once its retries are over.
   with Http = client.new_pool(quiet: true) {
