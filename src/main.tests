@@ -682,6 +682,90 @@ test "the help describes the option" {
   })
 }
 
+// ## A wafer whose failing retest is on another host
+
+const retest_product = `
+  {"grid": {"min_x": 0, "max_x": 1, "min_y": 0, "max_y": 0}, "min_yield": 90,
+   "bins": [{"bin": 1, "retestable": true, "good": true}, {"bin": 9, "retestable": false}]}
+  `
+
+const summing = "L1 {files} --summary"
+const empty_list = `{"passes": []}`
+
+const t1s_pass = `
+  {"lot": "L1", "wafer": 1, "pass": 1,
+   "dies": [{"x": 0, "y": 0, "bin": 1}, {"x": 1, "y": 0, "bin": 1}]}
+  `
+
+fn with_failed_retest(scene: fn()) {
+  Peers.passes = [sample_pass(1, 1, "1 1", t1.name), sample_pass(1, 2, "9 9", t2.name)]
+  with_product(retest_product, () => {
+    write_file("hosts.json", hosts_json([(t1, "t1"), (t2, "t2")]))
+    scene()
+  })
+}
+
+fn busy_200(body: Str) -> FakeResponse { FakeResponse { ..busy("2"), status: 200, body } }
+
+fn expect_true_yield_after_a_wait(outcome: CommandResult) {
+  expect outcome.exit_code == 4 and outcome.stdout.contains(" 0.00  low_yield\n")
+  expect outcome.stderr == "host t2 asks us to wait 2s\n"
+}
+
+test "a busy host's empty list is asked for again" {
+  Peers.replies[(t2.name, 0)] = busy_200(empty_list)
+  with_failed_retest(() => {
+    expect_true_yield_after_a_wait(run_command(summing))
+    expect seconds_asked(t2) == [0, 2, 5]  // The pass waits for the host's limit.
+  })
+}
+
+test "there's no result if a host only ever sends a busy empty list" {
+  for i in 0..25 { Peers.replies[(t2.name, i)] = busy_200(empty_list) }
+  with_failed_retest(() => {
+    process = start_command("{summing} {each("", "--skip-unreadable")}")
+    expect process.wait_for_exit(1h) == 1 and process.stdout() == ""
+    expect process.stderr().ends_with(
+      "host t2: can't get the list of passes: it asked us to wait, and listed none (tried 20 times)\n"
+    )
+    expect seconds_asked(t2).size == 20
+  })
+}
+
+test "a busy host's list is used if it has a pass" {
+  Peers.replies[(t2.name, 0)] = busy_200(`{"passes": [{"wafer": 1, "pass": 2}]}`)
+  with_failed_retest(() => {
+    expect_true_yield_after_a_wait(run_command(summing))
+    expect seconds_asked(t2) == [0, 2]
+  })
+}
+
+test "an empty list with no Retry-After is believed" {
+  Peers.replies[(t2.name, 0)] = FakeResponse { body: empty_list }
+  with_failed_retest(() => {
+    outcome = run_command(summing)
+    expect outcome.exit_code == 0 and outcome.stdout.contains(" 100.00  -\n")
+    expect seconds_asked(t2) == [0]
+  })
+}
+
+test "a busy host's wrong pass is asked for again, and isn't skipped" {
+  Peers.replies[(t2.name, 1)] = busy_200(t1s_pass)
+  with_failed_retest(() => {
+    expect_true_yield_after_a_wait(run_command("{summing} {each("", "--skip-unreadable")}"))
+    expect seconds_asked(t2) == [0, 0, 5]
+  })
+}
+
+test "a wrong pass with no Retry-After is given up at once" {
+  Peers.replies[(t2.name, 1)] = FakeResponse { body: t1s_pass }
+  with_failed_retest(() => {
+    expect run_command(summing)
+      == failed(1, "host t2: can't get pass 2 of wafer 1: it sent pass 1 of wafer 1 in lot L1")
+    expect seconds_asked(t2) == [0, 0]
+  })
+}
+
 // ## The state folder
 
 fn has_folder(path: Str) -> Bool { main_host().edit_disk(disk => disk.is_folder(path)) }
