@@ -205,6 +205,11 @@ fn fetch_from(tester: Tester, lot_id: Str, state_folder: Path, may_skip: Bool) -
     }
   }
 
+  // A host is only taken to hold no passes if it wasn't asking us to wait when it said so.
+  claim if succeeds and result.listed.is_empty() {
+    last Session.ask returned (_, headers) and not headers.has("retry-after")
+  }
+
   // It only skips if it may, and it returns no pass that it said it skipped.
   claim if not may_skip { warn_of_skip never called }
   claim if succeeds {

@@ -382,6 +382,40 @@ test "whatever its status, a Retry-After is waited out up to 19 times" (
   expect in_seconds(outcome.arrivals[0])[..=repeats] == List.filled_by(repeats + 1, i => 120 * i)
 }
 
+// What a busy host may send in place of its answer. Pass 2 of wafer 0 in lot L1 would be right.
+type Filler = no_passes | pass(is_same_lot: Bool, wafer: Small, pass: Small) | junk(Text)
+data BusyReply { filler: Filler, is_proxied: Bool, wording: Wording }
+type BusyReplies = List<BusyReply> where it.size <= 19
+
+fn BusyReply.steps(self) -> List<Step> {
+  body = match @filler {
+    :no_passes => json.encode(PassList { passes: [] })
+    :pass(is_same_lot, wafer, pass) => {
+      is_right = is_same_lot and (wafer, pass) == (1, 2)
+      pass_json(if is_same_lot and not is_right { "L1" } else { "L2" }, wafer - 1, pass)
+    }
+    :junk(text) => text
+  }
+
+  reply(if @is_proxied { 203 } else { 200 }, body, two_minutes(@wording))
+}
+
+test "whatever a busy host sends in place of its answers, the same passes come" (
+  for_list: BusyReplies,
+  for_pass_2: BusyReplies,
+  may_skip: Bool,
+) {
+  var host = Script { passes: 3 }
+  for i, busy in for_list { host.replies[i] = busy.steps() }
+  for i, busy in for_pass_2 { host.replies[for_list.size + 2 + i] = busy.steps() }
+
+  outcome = run([host], may_skip: may_skip)
+  times = outcome.arrivals[0]
+  expect outcome.passes == run([Script { passes: 3 }]).passes and warnings().is_empty()
+  expect times.size == 4 + host.replies.size
+  for at, _ in host.replies { expect times[at + 1] - times[at] >= 120_000 }
+}
+
 test "a redirect or a 404 ends the fetch, even with a Retry-After" {
   status = each(301, 307, 404)
   expect run([answering([reply(status, headers: retry_after("30"))])]).problem
