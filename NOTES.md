@@ -38,7 +38,7 @@
 - Two hosts can't have the same name, or the same port at one host name or IP address.
 - A `Retry-After` is obeyed in full, even if it's for years (a number of seconds is cut to 31 years), and is announced on standard error. That holds even if its reply's body breaks off. Of several, the longest counts, even on one line. A date may be in HTTP's style or e-mail's. If none of a reply's values can be read, the wait is 60 seconds.
 - After a reply whose headers are malformed, cut off or too large, or a redirect whose body breaks off, the request is given up and the run asks that host nothing more, since the reply may hide a `Retry-After`. A request that times out before its headers end is tried again.
-- A retry waits at least 1 s, and that doubles each time, up to a minute. A request is given up at its 4th failure or its 20th back-off. That stops the whole run, unless it's for a pass and the run has `--skip-unreadable`. An unusable reply with a `Retry-After` is a back-off, unless it's a redirect, a 404 or too large.
+- A retry waits at least 1 s, and that doubles each time, up to a minute. A request is given up at its 4th failure or its 20th back-off. That stops the whole run, unless it's for a pass and the run has `--skip-unreadable`. An unusable reply with a `Retry-After` is a back-off, unless it's a redirect, a 404 or too large. An empty list with one counts as unusable, so a host that holds no passes and sends one with every reply fails the run.
 - A skip is warned of when it happens, even if the run fails later. A request that's cut short because another host has failed the run isn't a skip.
 - After a skip, the host's next pass waits only for the host's limit and for any back-off, and gets all of its own tries.
 - A pass that no host sends fails the run once every host is done. If there are several, the message names one.

@@ -158,11 +158,12 @@ Runs that use the same state folder share each host's count and its back-off, wh
 | `GET /lots/L1/passes` | `{"passes": [{"wafer": 1, "pass": 2}]}`. The list is empty if it holds none |
 | `GET /lots/L1/wafers/1/passes/2` | `{"lot": "L1", "wafer": 1, "pass": 2, "dies": [{"x": 0, "y": 0, "bin": 7}, {"x": 1, "y": 0, "bin": 1}]}` |
 
-Both replies have the status 200, or 203 from a proxy. Each wafer's passes are numbered from 1, across all hosts. A host asks the collector to back off with a 429, or with a `Retry-After` header.
+Both replies have the status 200, or 203 from a proxy. Each wafer's passes are numbered from 1, across all hosts. A host asks the collector to back off with a 429, or with a `Retry-After` header. If a reply that has one is an empty list, or is for another lot, wafer or pass, the collector waits and asks again. Any other usable reply is used, and the wait comes before the next request.
 
 ## Limits
 - Names aren't looked up. So a machine that's listed under two names, such as `localhost` and `127.0.0.1`, gets its limit under each.
 - A wafer's missing last pass leaves no gap in the numbers, so it isn't noticed. Nor is a wafer that no host has a pass for, so a summary can't hold it.
+- A list of passes that's only short can't be told from a whole one, so it's believed, even with a `Retry-After`. So is an empty list that has none.
 - A `Retry-After` isn't seen if it's on a 1xx reply, or in headers that stall until the request times out. Headers that can't be read stop their own run from asking that host, but set no back-off for others.
 - A back-off is lost if its run is killed, or the disk fails, before it's saved. That's done as soon as a 2xx's headers have come, but for any other status only once the body has too.
 - A run waits for another run's reply from the same host, even if the limit has room, since that reply may hold a back-off. It doesn't wait for the body of a 2xx. If the host stalls, that can take the 2 minutes until the request times out, and a run that's suspended during a request holds the host until it's resumed or killed.

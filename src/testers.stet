@@ -195,7 +195,7 @@ fn fetch_from(tester: Tester, lot_id: Str, state_folder: Path, may_skip: Bool) -
 
   // Each pass that the host lists is fetched, once, unless it's warned of as skipped.
   claim if succeeds {
-    any Session.get<PassList>(_, _, _) returned listed {
+    any Session.get<PassList> returned listed {
       result.listed == listed.passes
         and result.passes.all_distinct(held => held.id)
         and (every id in listed.passes {
@@ -222,7 +222,7 @@ fn fetch_from(tester: Tester, lot_id: Str, state_folder: Path, may_skip: Bool) -
   claim if succeeds {
     every held in result.passes {
       held.host == tester.name
-        and any Session.get<PassReply>(_, _, _) returned reply {
+        and any Session.get<PassReply> returned reply {
           reply.lot == lot_id
             and reply.wafer == held.id.wafer
             and reply.pass == held.id.pass
@@ -232,7 +232,10 @@ fn fetch_from(tester: Tester, lot_id: Str, state_folder: Path, may_skip: Bool) -
   }
 
   var session = Session(tester, state_folder), passes = List<HeldPass>()
-  listed = session.get<PassList>("/lots/{lot_id}/passes", "the list of passes")
+  listed = session.get<PassList>("/lots/{lot_id}/passes", "the list of passes", list => {
+    if list.passes.is_empty() { "it asked us to wait, and listed none" } else { none }
+  })
+
   ids = Set.of(listed.passes).keys()
   for at, id in ids {
     invariant session.may_be_backing_off
@@ -278,21 +281,34 @@ fn Session.new(tester: Tester, state_folder: Path) -> Session {
 
 fn Session.fetch_pass(edit self, lot_id: Str, id: PassId) -> HeldPass {
   subject = "pass {id.pass} of wafer {id.wafer}"
-  reply = @get<PassReply>("/lots/{lot_id}/wafers/{id.wafer}/passes/{id.pass}", subject)
-  if reply.lot != lot_id or reply.wafer != id.wafer or reply.pass != id.pass {
-    sent = "pass {reply.pass} of wafer {reply.wafer} in lot {reply.lot}"
-    fail @failure(subject, "it sent {sent}")
-  }
-
+  path: Url = "/lots/{lot_id}/wafers/{id.wafer}/passes/{id.pass}"
+  reply = @get<PassReply>(path, subject, sent => sent.mismatch(lot_id, id))
+  if reply.mismatch(lot_id, id) is some(cause) { fail @failure(subject, cause) }
   HeldPass { id, host: @name, dies: reply.dies }
 }
 
-fn Session.get<T: Json + Owned>(edit self, path: Url, subject: Str) -> T {
+fn PassReply.mismatch(self, lot_id: Str, id: PassId) -> Text? {
+  if @lot == lot_id and @wafer == id.wafer and @pass == id.pass { return none }
+  "it sent pass {@pass} of wafer {@wafer} in lot {@lot}"
+}
+
+// A busy host may send a stand-in for its answer. So a reply that has a Retry-After is a back-off
+// if `doubt` gives a cause not to believe it.
+fn Session.get<T: Json + Owned>(
+  edit self,
+  path: Url,
+  subject: Str,
+  doubt: pure fn(T) -> Text?,
+) -> T {
   // It only uses a reply whose status says that it's all of what was asked for.
   claim if succeeds {
     last Session.ask returned (sent, _)
       and sent is :response(response)
       and response.status is 200 | 203
+  }
+
+  claim if succeeds and doubt(result) is not none {
+    last Session.ask returned (_, headers) and not headers.has("retry-after")
   }
 
   if @may_be_backing_off {
@@ -310,7 +326,14 @@ fn Session.get<T: Json + Owned>(edit self, path: Url, subject: Str) -> T {
     if hides_headers(sent) { @may_be_backing_off = true }
     if sent is :invalid(_) { fail BadAddress { host: @name } }
 
-    cause = { return decode_reply<T>(sent) } catch unusable { unusable.cause }
+    cause = {
+      reply = decode_reply<T>(sent)
+      if not headers.has("retry-after") { return reply }
+      doubt(reply) else return reply
+    } catch unusable {
+      unusable.cause
+    }
+
     match classify(sent, headers) {
       :back_off => back_offs += 1
       :failure => failures += 1

@@ -618,14 +618,20 @@ test "a request that's cut short when another host fails the fetch isn't a skip"
 }
 
 test "a back-off that comes with a skipped reply holds for the next pass" {
-  bad = each(
-    reply(404, headers: retry_after("30")),
-    reply(302, headers: retry_after("30")),
-    reply(200, pass_json("L1", 0, 1), retry_after("30")),
-    [head_alone(404, retry_after("30")), Step { action: :close }],
-  )
+  bad = each(reply(404, headers: retry_after("30")), reply(302, headers: retry_after("30")), [
+    head_alone(404, retry_after("30")),
+    Step { action: :close },
+  ])
   outcome = run([spoiling_pass_2([bad]), archive()], may_skip: true)
   expect outcome.passes_from("t0") == [1, 3] and in_seconds(outcome.arrivals[0]) == [0, 0, 0, 30]
+}
+
+test "a busy host's wrong pass is skipped at its 20th try, and that back-off holds too" {
+  wrong = reply(200, pass_json("L1", 0, 1), retry_after("90"))
+  outcome = run([spoiling_pass_2(List.filled(20, wrong)), archive()], may_skip: true)
+  times = outcome.arrivals[0]
+  expect outcome.passes_from("t0") == [1, 3] and (times[22] - times[21]) / 1000 == 90
+  expect warnings().size == 1 and warnings()[0].ends_with("in lot L1 (tried 20 times)")
 }
 
 test "a skipped request's last 429 is waited out, and isn't put down to an earlier run" {
