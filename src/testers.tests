@@ -508,6 +508,8 @@ test "through any few troubles, every pass comes and every host is respected" (p
 
 // ## A second run
 
+fn failing_after(ms: Int) -> Script { answering([[test_peers.send(ms, "")] + reply(404)]) }
+
 test "another run doesn't wait for a slow body, but does heed a back-off in its headers" {
   (headers, turn) = each(("", 1), (retry_after("30"), 30))
   stalled: List<Step> = [head_alone(200, headers)]
@@ -534,6 +536,24 @@ test "a back-off whose reply stalls as the fetch fails still holds for the next 
     second_run: 10s,
   )
   expect outcome.problem.contains("404") and outcome.arrivals[0][1] >= 30_000
+}
+
+test "a back-off that's slow to come as the fetch fails holds in full for the next run" {
+  (seconds, is_body_slow) = (each(7, 100), each(false, true))
+  head = test_peers.send(5, "HTTP/1.1 429 X\r\ncontent-length: 2\r\n{retry_after("600")}\r\n")
+  slow: List<Step> = if is_body_slow {
+    [head, test_peers.send(1000 * seconds, "no")]
+  } else {
+    [test_peers.send(1000 * seconds, ""), head, test_peers.send(5, "no")]
+  }
+
+  outcome = run([answering([slow]), failing_after(1000)], second_run: 1s * seconds + 500ms)
+  expect outcome.problem == "host t1: can't get the list of passes: it answered 404"
+  expect in_seconds(outcome.arrivals[0]) == [0, seconds + 600, seconds + 600]
+  expect Log.lines == [
+    "host t0 asks us to wait 600s",
+    "host t0 asked an earlier run to back off, which has 600s left",
+  ]
 }
 
 // ## Skipping a pass

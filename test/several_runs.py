@@ -3,7 +3,9 @@
 import json
 import os
 import pathlib
+import re
 import subprocess
+import threading
 import time
 
 import support
@@ -85,3 +87,43 @@ for _ in range(30):
     files = pathlib.Path("home/.local/state/collect-passes").iterdir()
     sizes.append(sorted(file.stat().st_size for file in files))
 assert all(len(each) == 3 and sum(each) < 200 for each in sizes), sizes
+
+
+# A 429's headers, or its body, take 7 s to come. Meanwhile another host fails the run.
+class Slow(support.Handler):
+    def do_GET(self):
+        host = self.server
+        host.arrivals.append(time.monotonic())
+        head = b"HTTP/1.1 429 X\r\nContent-Length: 2\r\nRetry-After: 600\r\n\r\n"
+        early, late = (head, b"no") if host.is_body_slow else (b"", head + b"no")
+        self.wfile.write(early)
+        host.asked.set()
+        time.sleep(7)
+        self.wfile.write(late)
+
+
+class Missing(support.Handler):
+    def do_GET(self):
+        self.server.after.wait(60)
+        self.reply(404, b"")
+
+
+for is_body_slow in [False, True]:
+    t1, t2 = support.serve(Slow), support.serve(Missing)
+    t1.arrivals, t1.is_body_slow = [], is_body_slow
+    t1.asked = t2.after = threading.Event()
+    list_hosts(9, 1, t1=t1, t2=t2)
+    first = start("L1")
+    output, errors = first.communicate(timeout=120)
+    assert (first.returncode, output, errors.splitlines()) == (1, "", [
+        "host t1 asks us to wait 600s",
+        "collect-passes: host t2: can't get the list of passes: it answered 404",
+    ]), (output, errors)
+
+    list_hosts(9, 1, t1=t1)
+    second = start("L1")
+    notice = second.stderr.readline()
+    second.kill()
+    second.wait()
+    assert re.fullmatch(r"host t1 asked an earlier run .* has (600|59\d)s left\n", notice), notice
+    assert len(t1.arrivals) == 1
