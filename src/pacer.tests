@@ -1,9 +1,10 @@
 import sim
-import system { FakeDisk }
+import system { FakeDisk, FakeLog }
 import unix { FakeProcess }
 import ./ledger { Period, RequestCount }
 
 with Process = FakeProcess.new(), Fs, Disk, FileInfo, FileControl = FakeDisk.new()
+with Log = FakeLog.new()
 
 // Each pacer stands for a run. They're all for one host.
 fn new_pacer(limit: Limit) -> Pacer { Pacer("t1", limit, HostFiles(".", "t1:80")) }
@@ -63,6 +64,21 @@ test "nothing is sent if the wait is canceled" {
   var pacer = new_pacer(Limit { requests: 1, period: 1s })
   pacer.pause(1h)
   expect tasks.limit_waits(1s, () => pacer.in_turn(2m, () => (0, 0s))) fails Canceled {}
+}
+
+test "wherever a cancel falls in a turn, no request begins after it" {
+  (pacer, waits) = (new_pacer(Limit { requests: 9, period: 1s }), each(0..30))
+  simulate(
+    () => tasks.cancel_when(
+      () => pacer.in_turn(2m, () => (Log.line("sent"), 0s)) catch _ {},
+      () => {
+        for _ in 0..waits { _ = tasks.sleep(0s) }
+        Log.line("canceled")
+      },
+    )
+  )
+
+  expect Log.lines.last() == "canceled"
 }
 
 // The time that a request takes to reach the host, and that its reply takes to come back.

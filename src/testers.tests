@@ -556,6 +556,37 @@ test "a back-off that's slow to come as the fetch fails holds in full for the ne
   ]
 }
 
+// Two of these in a row are still within a request's time limit.
+type Lag = Int where 0 <= it <= 59_000
+
+// A body that has no lag never comes.
+data SlowReply { status: AnyStatus, seconds: u16, head_ms: Lag, body_ms: Lag? }
+
+fn SlowReply.steps(self) -> List<Step> {
+  head = "HTTP/1.1 {@status} X\r\ncontent-length: 2\r\n{retry_after("{@seconds}")}\r\n"
+  body = if @body_ms is some(ms) { [test_peers.send(ms, "no")] } else { List<Step>() }
+  [test_peers.send(@head_ms, head)] + body
+}
+
+test "whenever another host fails, a back-off is kept in full and no request is begun" (
+  slow: SlowReply,
+  is_for_pass: Bool,
+  failure_ms: Lag,
+  may_skip: Bool,
+) {
+  // README.md's limits say that a redirect which breaks off sets no back-off for other runs.
+  if slow.status / 100 == 3 and slow.body_ms is none { return }
+
+  at = if is_for_pass { 1 } else { 0 }
+  host = Script { passes: 2, replies: Map.of_pairs([(at, slow.steps())]) }
+  outcome = run([host, failing_after(1000 + failure_ms)], second_run: 3m, may_skip: may_skip)
+  times = outcome.arrivals[0]
+  expect outcome.problem != "" and not Log.lines.any(line => line.contains("cleanup"))
+  expect times[at + 1..].all(time => time >= times[at] + slow.head_ms + 1000 * Int(slow.seconds))
+  expect times.last() is some(last) and last >= 180_000
+  expect not times.any(time => 1100 + failure_ms < time < 180_000)
+}
+
 // ## Skipping a pass
 
 // A host with three passes of wafer 0. After its list and pass 1, its next replies are these.
