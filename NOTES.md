@@ -16,6 +16,7 @@
 9. A wafer is held exactly when one of the six reasons applies, and a summary with a held wafer never exits with 0.
 10. A pass is only skipped with `--skip-unreadable`. Every skip is warned of, and nothing from a skipped reply gets into a result.
 11. Nothing that I give on the command line is dropped for a later value.
+12. Another host's failure never loses or shortens a host's back-off.
 
 ## Other rules
 - A bin that the bin table doesn't list is final. A table that lists a bin twice is refused.
@@ -33,7 +34,7 @@
 - A request whose run was killed counts from when the next run finds it, or from 3 minutes after it was sent if that's earlier.
 - Under a limit of over 64 requests, each may count for up to a 64th of the period longer, which keeps the host's ledger small.
 - A 429 with no `Retry-After` holds other runs off for as long as its own run waits to retry. The wait after a failure is that run's alone.
-- When one host fails a run, the requests that are out to the others get 5 seconds more, in case they bring a back-off. An error whose body still hasn't ended hides its headers, so it's taken as a back-off of 60 seconds.
+- A request is out from when it starts to connect. If the run fails just before that, the request isn't sent, but may count as a killed run's does.
 - A damaged ledger only stops the runs that list its host. Their other hosts may already have been asked, and those requests count.
 - Two hosts can't have the same name, or the same port at one host name or IP address.
 - A `Retry-After` is obeyed in full, even if it's for years (a number of seconds is cut to 31 years), and is announced on standard error. That holds even if its reply's body breaks off. Of several, the longest counts, even on one line. A date may be in HTTP's style or e-mail's. If none of a reply's values can be read, the wait is 60 seconds.

@@ -167,6 +167,7 @@ Both replies have the status 200, or 203 from a proxy. Each wafer's passes are n
 - A `Retry-After` isn't seen if it's on a 1xx reply, or in headers that stall until the request times out. Headers that can't be read stop their own run from asking that host, but set no back-off for others.
 - A back-off is lost if its run is killed, or the disk fails, before it's saved. That's done as soon as a 2xx's headers have come, but for any other status only once the body has too.
 - A run waits for another run's reply from the same host, even if the limit has room, since that reply may hold a back-off. It doesn't wait for the body of a 2xx. If the host stalls, that can take the 2 minutes until the request times out, and a run that's suspended during a request holds the host until it's resumed or killed.
+- When one host fails a run, the run begins no new request, but waits for those that are out to the others, since their replies may hold back-offs. It doesn't wait for the body of a 2xx. So it can take up to 2 minutes more to end and give its message.
 - With `--skip-unreadable`, a host that goes down after sending its list is still tried for each pass. That's 7 seconds of waits a pass, and 8 minutes more if its requests time out.
 - A state folder is for one machine. Machines that shared one would misread each other's times.
 

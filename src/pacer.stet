@@ -45,8 +45,10 @@ pub fn Pacer.in_turn<T>(self, time_limit: Duration, send: fn() -> (T, Duration))
     ledger.begin_request(@limit, time_limit + 1m)
     file.save(ledger)
 
-    // If the run is canceled meanwhile, the reply still gets 5 s to bring its back-off.
-    (reply, back_off) = as_cleanup(() => send())
+    // A canceled run begins no request. But one that's begun gets all of its own time limit, since
+    // its reply may bring a back-off.
+    if tasks.is_canceled() { fail Canceled {} }
+    (reply, back_off) = tasks.uncanceled(forever, () => send())
     ledger.end_request(read_clock(), back_off)
     tasks.uncanceled(forever, () => file.save(ledger))
     return reply

@@ -441,12 +441,7 @@ fn Session.ask(edit self, path: Url, retry_delay: Duration) -> (web.SendResult, 
 
 // How long every run has to leave a host alone.
 fn back_off(opened: Opened, requested: Duration?, retry_delay: Duration) -> Duration {
-  requested else match opened {
-    // The client hides the headers of an error whose body we stopped waiting for.
-    :over(:canceled(some(_))) => default_pause
-    :over(sent) if sent.status() == 429 => retry_delay
-    else => 0s
-  }
+  requested else if opened is :over(sent) and sent.status() == 429 { retry_delay } else { 0s }
 }
 
 // It doesn't call `send`, which drops the headers of a 2xx whose body breaks off, and any

@@ -523,10 +523,10 @@ test "a back-off that's on its way when another host ends the fetch still holds 
   expect outcome.problem.contains("404") and in_seconds(outcome.arrivals[0]) == [0, 31, 31]
 }
 
-test "a host that stalls only holds up a fetch that has failed for five seconds" {
+test "a host that stalls only holds up a fetch that has failed until its request times out" {
   start = Clock.monotonic()
   expect run([answering([[]]), answering([reply(404)])]).problem.contains("404")
-  expect (Clock.monotonic() - start).seconds() == 5
+  expect (Clock.monotonic() - start).seconds() == 120
 }
 
 test "a back-off whose reply stalls as the fetch fails still holds for the next run" {
