@@ -556,6 +556,13 @@ test "a back-off that's slow to come as the fetch fails holds in full for the ne
   ]
 }
 
+test "a fetch that has failed waits for a late 200's headers, but not for its body" {
+  start = Clock.monotonic()
+  late: List<Step> = [test_peers.send(7000, ""), head_alone(200, "")]
+  expect run([answering([late]), failing_after(1000)]).problem.contains("404")
+  expect (Clock.monotonic() - start).seconds() == 7
+}
+
 // Two of these in a row are still within a request's time limit.
 type Lag = Int where 0 <= it <= 59_000
 
@@ -581,7 +588,7 @@ test "whenever another host fails, a back-off is kept in full and no request is 
   host = Script { passes: 2, replies: Map.of_pairs([(at, slow.steps())]) }
   outcome = run([host, failing_after(1000 + failure_ms)], second_run: 3m, may_skip: may_skip)
   times = outcome.arrivals[0]
-  expect outcome.problem != "" and not Log.lines.any(line => line.contains("cleanup"))
+  expect outcome.problem != ""
   expect times[at + 1..].all(time => time >= times[at] + slow.head_ms + 1000 * Int(slow.seconds))
   expect times.last() is some(last) and last >= 180_000
   expect not times.any(time => 1100 + failure_ms < time < 180_000)

@@ -89,12 +89,12 @@ for _ in range(30):
 assert all(len(each) == 3 and sum(each) < 200 for each in sizes), sizes
 
 
-# A 429's headers, or its body, take 7 s to come. Meanwhile another host fails the run.
+# A back-off's headers, or its body, take 7 s to come. Meanwhile another host fails the run.
 class Slow(support.Handler):
     def do_GET(self):
         host = self.server
         host.arrivals.append(time.monotonic())
-        head = b"HTTP/1.1 429 X\r\nContent-Length: 2\r\nRetry-After: 600\r\n\r\n"
+        head = b"HTTP/1.1 %d X\r\nContent-Length: 2\r\nRetry-After: 600\r\n\r\n" % host.status
         early, late = (head, b"no") if host.is_body_slow else (b"", head + b"no")
         self.wfile.write(early)
         host.asked.set()
@@ -108,9 +108,9 @@ class Missing(support.Handler):
         self.reply(404, b"")
 
 
-for is_body_slow in [False, True]:
+for status, is_body_slow in [(429, False), (429, True), (200, False)]:
     t1, t2 = support.serve(Slow), support.serve(Missing)
-    t1.arrivals, t1.is_body_slow = [], is_body_slow
+    t1.arrivals, t1.status, t1.is_body_slow = [], status, is_body_slow
     t1.asked = t2.after = threading.Event()
     list_hosts(9, 1, t1=t1, t2=t2)
     first = start("L1")
