@@ -48,10 +48,12 @@ pub fn Pacer.in_turn<T>(self, time_limit: Duration, send: fn() -> (T, Duration))
     // A canceled run begins no request. But one that's begun gets all of its own time limit, since
     // its reply may bring a back-off.
     if tasks.is_canceled() { fail Canceled {} }
-    (reply, back_off) = tasks.uncanceled(forever, () => send())
-    ledger.end_request(read_clock(), back_off)
-    tasks.uncanceled(forever, () => file.save(ledger))
-    return reply
+    return tasks.uncanceled(forever, () => {
+      (reply, back_off) = send()
+      ledger.end_request(read_clock(), back_off)
+      file.save(ledger)
+      reply
+    })
   }
 }
 

@@ -459,6 +459,14 @@ fn read_body(take opened: Opened) -> web.SendResult {
     :over(sent) => return sent
   }
 
+  // The cancel may be over 5 s old, and then a plain drop would be logged as a failed cleanup.
+  if tasks.is_canceled() {
+    status = call.response.status
+    var unread: web.Call? = call
+    tasks.uncanceled(request_timeout, () => drop(unread.take()))
+    return :canceled(status)
+  }
+
   var body = List<u8>(), piece = List<u8>()
   while call.next(edit piece) catch sent { return sent } { body.extend(piece) }
   :response(web.Response { ..call.response, body })
