@@ -816,6 +816,22 @@ test "a mistake in either file is reported before one in the state folder" {
   })
 }
 
+test "a hosts file in a state folder is refused, with the reason" {
+  (file, option) = each(
+    ("hosts.json", "--state ."),
+    ("shared/cfg/hosts.json", "--state shared"),
+    ("/xdg/collect-passes/hosts.json", ""),
+    ("/xdg/collect-passes/hosts.json", "--state shared"),
+    ("/home/ann/.local/state/collect-passes/hosts.json", "--state shared"),
+  )
+  with_tool(settings: ["HOME=/home/ann", "XDG_STATE_HOME=/xdg"], () => {
+    write_file(file, hosts_json([(:fast, "t1")]))
+    outcome = run_command("L1 --hosts {file} --product product.json {option}")
+    expect outcome.exit_code == 2 and outcome.stdout == "" and Peers.arrivals.is_empty()
+    expect outcome.stderr.contains("the hosts file can't be kept in a state folder")
+  })
+}
+
 test "a host isn't asked if its ledger is damaged, until that's removed" {
   hold(:fast, 1, 1, [])
   with_tool([:fast], () => {
