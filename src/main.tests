@@ -1,4 +1,5 @@
 // These tests run the real main against fake hosts, on a simulated machine.
+import file_details
 import json
 import tasks
 import server/scenarios {
@@ -829,6 +830,53 @@ test "a hosts file in a state folder is refused, with the reason" {
     outcome = run_command("L1 --hosts {file} --product product.json {option}")
     expect outcome.exit_code == 2 and outcome.stdout == "" and Peers.arrivals.is_empty()
     expect outcome.stderr.contains("the hosts file can't be kept in a state folder")
+  })
+}
+
+// Where a hosts file is, with respect to a folder.
+type Place = inside | deeper | linked_from_outside | link_to_outside | in_linked_folder | beside
+
+// Returns the name to give for a hosts file that's been put there.
+fn Place.put_hosts(self, folder: Path) -> Text {
+  for file in ["{folder}/h.json", "{folder}/a/b/h.json", "{folder}2/h.json", "/etc/cfg/h.json"] {
+    write_file(file, hosts_json([(:fast, "t1")]))
+  }
+
+  main_host().edit_disk(disk => with Fs, Disk, FileInfo, FileControl = edit disk {
+    file_details.make_symlink("{folder}/h.json", "/etc/in.json")
+    file_details.make_symlink("/etc/cfg/h.json", "{folder}/out.json")
+    file_details.make_symlink("/etc/cfg", "{folder}/cfg")
+  })
+
+  match self {
+    :inside => "{folder}/h.json"
+    :deeper => "{folder}/a/b/h.json"
+    :linked_from_outside => "/etc/in.json"
+    :link_to_outside => "{folder}/out.json"
+    :in_linked_folder => "{folder}/cfg/h.json"
+    :beside => "{folder}2/h.json"
+  }
+}
+
+test "a hosts file is either used, or said to be in a state folder, however it's reached" {
+  folders: List<Path> = ["/given", "/xdg/collect-passes", "/home/ann/.local/state/collect-passes"]
+  (folder, place) = (folders[each(0..3)], each(Place.all))
+  hold(:fast, 1, 1, [])
+  with_tool(settings: ["HOME=/home/ann", "XDG_STATE_HOME=/xdg"], () => {
+    file = place.put_hosts(folder)
+    outcome = run_command("L1 --hosts {file} --product product.json --state /given")
+    expect (outcome.exit_code, outcome.stderr.contains("kept in a state folder"))
+      == if place is :beside { (0, false) } else { (2, true) }
+  })
+}
+
+test "a hosts file that's unreadable for another reason isn't put down to a state folder" {
+  (file, message) = each(("gone.json", "no such file"), ("hosts.json", "access is denied"))
+  with_tool(() => {
+    main_host().edit_disk(disk => { disk.denied = ["hosts.json"] })
+    outcome = run_command("L1 --hosts {file} --product product.json --state shared")
+    expect outcome.exit_code == 2 and outcome.stderr.contains(message)
+    expect not outcome.stderr.contains("state folder")
   })
 }
 
