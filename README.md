@@ -148,6 +148,7 @@ Runs that use the same state folder share each host's count and its back-off, wh
 
 `--state DIR` gives the folder. The default is collect-passes in `$XDG_STATE_HOME`, or else in `$HOME/.local/state`. It's made if it's missing. A host is known by its address and port, and has a small file there such as `localhost:8001.ledger`, with empty lock files beside it. If the folder can't be made, read or written, or a ledger is damaged, the run sends nothing that it can't count, prints no result and exits with 2.
 
+- **The hosts file can't be kept in a state folder,** at any depth or through a link, since the program shouldn't be able to rewrite it. That goes for both default folders too, even if `--state` names another. The run says so, asks no host and exits with 2.
 - **If hosts files give one host different limits,** each run keeps to the number of requests in its own file. It counts every run's requests, each for the period in the file that it was sent under.
 - **If the clock is reset or the machine is restarted,** no wait gets shorter. Waits go by the time since the machine started, so the date makes no difference. After a restart, a wait that was running when the host was last used may start again.
 - **To clear a back-off that a host sent by mistake,** stop the runs that are waiting for it, and delete that host's `.ledger` file. That forgets its count too, so first let one period of its limit pass since the back-off came. The same clears a damaged ledger.
