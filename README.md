@@ -222,12 +222,13 @@ A host's ledger is its file in the state folder, which holds its recent requests
 
 Reading the command line and the two files, the messages and which failure gets which exit code are only tested.
 
-The tests script hosts that have different limits, delay and break their replies, and compare the whole command with a simple model. The summary and skipping each have a model of their own. Five scripts run the built program over real sockets:
+The tests script hosts that have different limits, delay and break their replies, and compare the whole command with a simple model. The summary and skipping each have a model of their own. Six scripts run the built program, with real sockets and files:
 
 | Script | What it runs |
 |-|-|
 | test/run.py | A lot of 25 wafers on three hosts, as maps and as a summary, and again with one host's passes damaged and an archive |
-| test/several_runs.py | Runs that share a state folder: in a row, at once, and after a kill |
+| test/several_runs.py | Runs that share a state folder: in a row, at once, after a kill, and after a run that failed while a back-off was on its way |
+| test/hosts_file.py | A hosts file that's in a state folder, or is missing |
 | test/reply_size.py | Replies at and over the size limit, and skipping one that's over |
 | test/bin_table.py | A table of 32,768 bins, which has to be about as fast as a small one |
 | test/readme.py | The examples above, as they're written here |

@@ -77,6 +77,8 @@ fn home_state_folder() -> Path? { settings.path("HOME/.local/state/collect-passe
 // The limits in package.stet let the program edit all three state folders, whichever a run uses. So
 // they refuse a hosts file in any of them, but its failure only says that access is denied.
 fn hosts_failure(options: Options, cause: LogLine) -> Failure {
+  if not "{cause}".ends_with("access is denied") { return :bad_input(cause) }
+
   file = options.hosts.path()
   folders = [
     options.state?.path(),

@@ -1,0 +1,28 @@
+#!/usr/bin/env python3
+# Gives the built program, $PROGRAM, hosts files that it can't use. Only here can a test see the lines
+# that the runtime itself prints when the program's limits deny it a file.
+import os
+import subprocess
+
+import support
+
+
+def refusal(hosts, state):
+    command = [os.environ["PROGRAM"], "L1", "--hosts", hosts, "--product", "p.json", "--state", state]
+    run = subprocess.run(command, capture_output=True, text=True, timeout=60)
+    assert (run.returncode, run.stdout) == (2, ""), run
+    return run.stderr.splitlines()
+
+
+limit = {"requests": 1, "per_seconds": 1}
+support.save("hosts.json", {"hosts": [{"name": "t1", "url": "http://127.0.0.1:1", "limit": limit}]})
+os.mkdir("work")
+os.chdir("work")
+os.symlink("../hosts.json", "link.json")
+
+for hosts, state in [("../hosts.json", ".."), ("link.json", ".")]:
+    reason = f"the hosts file can't be kept in a state folder, so move {hosts} out of {state}"
+    assert refusal(hosts, state)[-1] == f"collect-passes: {reason}"
+
+missing = """collect-passes: "gone/hosts.json" can't be read: no such file or folder"""
+assert refusal("gone/hosts.json", "state") == [missing]
