@@ -346,6 +346,18 @@ test "a lot id that would name another address is a mistake on the command line"
   })
 }
 
+test "a lot id that could forge a line or clear the screen is a mistake on the command line" {
+  lot_id = each("L1\n\nWafer 9: pass 1 from t1", "L1\u{1b}[2J", "L1\u{2028}", "\u{202e}1L")
+  Peers.lots = [lot_id]
+  hold(:fast, 1, 1, [])
+  with_product(() => {
+    outcome =
+      run_command("'{lot_id}' {files} {each("", "--json", "--summary", "--summary --json")}")
+    expect outcome.exit_code == 2 and outcome.stdout == "" and outcome.stderr.contains("LOT")
+    expect Peers.arrivals.is_empty()
+  })
+}
+
 test "a lot id that the HTTP client won't send isn't blamed on a host" {
   with_tool(() => {
     expect run_command("{each("%2e%2e", "a%00", "50%C0")} {files}").exit_code == 2
