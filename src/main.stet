@@ -158,6 +158,11 @@ fn run(options: Options) -> u8 {
     }
   }
 
+  // The lot id in a result has nothing that could start a line or control a terminal.
+  claim before io.write_stdout(_) {
+    every char in options.lot.char_list() { not char.is_unsafe_to_print() }
+  }
+
   // A summary ends with 4 exactly when it holds a wafer. Any other result ends with 0.
   claim if succeeds {
     (options.summary or result == 0)

@@ -358,6 +358,21 @@ test "a lot id that could forge a line or clear the screen is a mistake on the c
   })
 }
 
+test "a lot id may have just the characters that a host's name may" (char: Char) {
+  lot_id = "L{char}1"
+  expect (LotId.of(lot_id) is none) == (hosts_file.HostName.of(lot_id) is none)
+}
+
+test "a lot id with spaces, or in any alphabet, is printed as it is" {
+  lot_id = each(" ", "Los 7/ü", "批次1")
+  Peers.lots = [lot_id]
+  hold(:fast, 1, 1, [])
+  with_product(() => {
+    outcome = run_command("'{lot_id}' {files} {each("", "--summary")}")
+    expect outcome.stdout.starts_with("Lot {lot_id}\n\n")
+  })
+}
+
 test "a lot id that the HTTP client won't send isn't blamed on a host" {
   with_tool(() => {
     expect run_command("{each("%2e%2e", "a%00", "50%C0")} {files}").exit_code == 2
