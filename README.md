@@ -7,7 +7,7 @@ Build it with `stet build`, which writes tmp/main. Then:
 
     tmp/main L1 --hosts hosts.json --product product.json
 
-Giving `--hosts`, `--product` or `--state` twice is a mistake, even with the same value.
+Giving `--hosts`, `--product` or `--state` twice is a mistake, even with the same value. So is a lot id with a character that a host's name can't have: a control character, a line or paragraph separator, a mark that changes the direction of text, or a byte that isn't UTF-8.
 
 hosts.json gives each host's limit, as a number of requests in any period of that many seconds:
 

@@ -24,8 +24,10 @@ pub InvalidHosts is Shown {
   }
 }
 
-fn is_printable(name: Str) -> Bool {
-  not name.is_blank() and not name.chars.any(char => char.is_unsafe_to_print())
+fn is_printable(name: Str) -> Bool { not name.is_blank() and is_safe_to_print(name) }
+
+pub fn is_safe_to_print(text: Str) -> Bool {
+  not text.char_list().any(char => char.is_unsafe_to_print())
 }
 
 pub fn HostsFile.testers(self) -> List<Tester> {

@@ -10,7 +10,7 @@ import json
 import settings
 import system { unquoted_line }
 import web
-import ./hosts_file { HostsFile }
+import ./hosts_file { HostsFile, is_safe_to_print }
 import ./lot { Wafer }
 import ./pacer
 import ./product { Product }
@@ -41,7 +41,9 @@ data Options {
 
 Options is cli.Cli { lot as "LOT", state as "--state DIR" }
 
-type LotId = Text where fits_in_url(it), "can't be empty, or have . or .. as a whole part"
+type LotId = Text
+  where fits_in_url(it), "can't be empty, or have . or .. as a whole part",
+    is_safe_to_print(it), "can't have a control character, or any other that's unsafe to print"
 
 fn fits_in_url(lot_id: Str) -> Bool {
   path: Url = "/lots/{lot_id}/passes"
