@@ -1,8 +1,7 @@
 # Notes
 
 ## Open questions about the spec
-1. **Should `--skip-unreadable` give a result when no host sends a pass that was listed?** Its ticket says to go on, but doesn't lift rule 6, and a result without that pass could show wrong bins, or leave a wafer out, with nothing in it to say so. So the run warns of its skips, prints nothing and exits with 1.
-2. **Should `--skip-unreadable` go on asking a host after a reply whose headers can't be read?** Its ticket says to go on with the host's other passes, but those headers may hold a `Retry-After` of any length, so that could break rule 5. So the run skips that host's remaining passes too, without asking for them.
+None.
 
 ## Rules that must always hold
 1. A final bin is never overwritten. Only a later pass replaces a die's bin, and only if that bin is retestable.

@@ -165,7 +165,7 @@ Both replies have the status 200, or 203 from a proxy. Each wafer's passes are n
 - Names aren't looked up. So a machine that's listed under two names, such as `localhost` and `127.0.0.1`, gets its limit under each.
 - A wafer's missing last pass leaves no gap in the numbers, so it isn't noticed. Nor is a wafer that no host has a pass for, so a summary can't hold it.
 - A list of passes that's only short can't be told from a whole one, so it's believed, even with a `Retry-After`. So is an empty list that has none.
-- A `Retry-After` isn't seen if it's on a 1xx reply, or in headers that stall until the request times out. Headers that can't be read stop their own run from asking that host, but set no back-off for others.
+- A `Retry-After` isn't seen if it's on a 1xx reply, or in headers that stall until the request times out. Headers that can't be read, as on a redirect that breaks off, stop their own run from asking that host, but set no back-off for others.
 - A back-off is lost if its run is killed, or the disk fails, before it's saved. That's done as soon as a 2xx's headers have come, but for any other status only once the body has too.
 - A run waits for another run's reply from the same host, even if the limit has room, since that reply may hold a back-off. It doesn't wait for the body of a 2xx. If the host stalls, that can take the 2 minutes until the request times out, and a run that's suspended during a request holds the host until it's resumed or killed.
 - When one host fails a run, the run begins no new request, but waits for those that are out to the others, since their replies may hold back-offs. It doesn't wait for the body of a 2xx. So it can take up to 2 minutes more to end and give its message.
@@ -185,13 +185,14 @@ A host's ledger is its file in the state folder, which holds its recent requests
 - So runs that take turns with a host's ledger, and give it the same limit, never send it more than that while the machine stays up. The proof assumes that a request reaches the host within 3 minutes, and not after it's been given up or its run has died.
 - The HTTP client's own retries, redirects and reuse of connections are off. That it then sends each request once is only tested.
 - Only tested, for the state folder: that all runs open the same ledger for a host, that they take turns with it, that it reads back as it was saved, that damage is noticed, and that it stays small. So are the limit across a restart, and the rule for different limits.
-- Only tested, for waits: reading a `Retry-After`, backing off after a 429 that has none, finding that headers can't be read, the waits between retries, that no run waits without need, and that no host holds up another.
+- Only tested, for waits: reading a `Retry-After`, backing off after a 429 that has none, finding that headers can't be read, the waits between retries, that no run waits without need, and that no host holds up another. So is that a run which has failed begins no request, and waits for the back-offs of those that are out.
 
 **Fetching** (src/testers.stet)
 - A fetch only succeeds with a copy of every pass that any host listed, and no other pass. That's checked on every run, and the check only fails if some listed pass has no copy.
 - Each copy has the dies of a reply that names that lot, wafer and pass.
 - In a fetch that succeeds, each pass that a host listed is either fetched from that host or warned of as skipped, and never both. Without `--skip-unreadable`, none is skipped.
 - A reply is only used if its status is 200 or 203, and so never a 202 (not ready) or a 206 (partial). A 200 or 203 is taken to be whole, even if an extra key in its JSON says that it isn't.
+- A host is only taken to hold no passes if its empty list came without a `Retry-After`.
 - Only tested: the addresses that are asked for, which failures are tried again or skipped, the words of a skip's warning, the warnings of a run that fails, reading and decoding the replies, and the limits on their size and time.
 
 **Sorting passes into wafers** (src/lot.stet)
@@ -214,6 +215,7 @@ A host's ledger is its file in the state folder, which holds its recent requests
 - Only tested: writing the summary as tables and as JSON, the bins' names, the order of a wafer's holds, and the refusal of a product with no good bin.
 
 **Printing** (src/report.stet and src/main.stet)
+- No result is printed for a lot id that has a character that's unsafe to print.
 - A run prints at most one result, and only once the fetch has succeeded. It's made from all the passes that were fetched. The rest of this list is about the report, which is the result without `--summary`.
 - The report has one row for each die on a map, each refusal and each rejected die, with none lost, doubled or changed.
 - A wafer's missing passes in the report are exactly the numbers below its highest pass that no host holds.

@@ -404,6 +404,11 @@ fn Session.ask(edit self, path: Url, retry_delay: Duration) -> (web.SendResult, 
       and last pacer.read_clock returned saved.now
   }
 
+  // The headers that it returns are the reply's own.
+  claim if succeeds {
+    any exchange returned start { result.1 == start.headers() }
+  }
+
   // It counts from a time after the reply came, and so does any back-off, unless that save fails.
   claim if succeeds { LedgerFile.save never failed }
   claim before requested_pause(seen, _) {
