@@ -303,6 +303,22 @@ test "a mistake in either file stops the run before any request" {
   })
 }
 
+test "a host that's listed twice is a mistake, by its name or by its address" {
+  (name, url, message) = each(
+    ("t1", "http://127.0.0.1:2", "two hosts are named t1"),
+    ("t2", "http://[::ffff:127.0.0.1]:1/api", "hosts t1 and t2 have the same address and port"),
+  )
+  twice = `
+    {"hosts": [
+      {"name": "t1", "url": "http://127.0.0.1:1", "limit": {"requests": 20, "per_seconds": 1}},
+      {"name": "NAME", "url": "URL", "limit": {"requests": 20, "per_seconds": 1}}]}
+    `
+  with_tool(() => {
+    write_file("hosts.json", twice.replace("NAME", name).replace("URL", url))
+    expect run_command("L1 {files}") == failed(2, message)
+  })
+}
+
 test "the command line" {
   with_tool(() => {
     expect run_command(each("L1", "'' {files}", "L1 --hosts x --product x")).exit_code == 2
@@ -375,7 +391,10 @@ test "a lot id with spaces, or in any alphabet, is printed as it is" {
 
 test "a lot id that the HTTP client won't send isn't blamed on a host" {
   with_tool(() => {
-    expect run_command("{each("%2e%2e", "a%00", "50%C0")} {files}").exit_code == 2
+    (lot_id, option) = (each("%2e%2e", "a%00", "50%C0"), each("", "--skip-unreadable"))
+    outcome = run_command("{lot_id} {files} {option}")
+    expect outcome.exit_code == 2 and outcome.stdout == ""
+    expect outcome.stderr.contains("don't make a valid address")
   })
 }
 
@@ -512,6 +531,7 @@ test "a bad value names its key, with or without a summary" {
   (key, valid, bad) = each(
     ("min_yield", "75", "85.125"),
     ("min_yield", "75", "101"),
+    ("min_yield", "75", "null"),
     ("min_yield", "75", `"75"`),
     ("dies_per_wafer", "4", "0"),
     ("good", "false", "0"),
@@ -794,6 +814,33 @@ test "a wrong pass with no Retry-After is given up at once" {
   })
 }
 
+test "the wait between tries doubles over back-offs and failures together" {
+  for pass in [1, 2] { hold(:fast, 1, pass, [(0, 0, 7)]) }
+  for i, reply in [busy_200(empty_list), FakeResponse { status: 500 }, busy_200(empty_list)] {
+    Peers.replies[("fast", i)] = reply
+  }
+
+  with_tool([:fast], () => {
+    outcome = run_command("L1 {files}")
+    expect seconds_asked(:fast) == [0, 2, 4, 8, 8, 8]
+    expect outcome.stderr == "host fast asks us to wait 2s\n".repeat(2)
+    expect outcome.exit_code == 0 and outcome.stdout.contains("pass 1 from fast, pass 2 from fast")
+  })
+}
+
+test "a wrong pass is given up as soon as it comes with no Retry-After, with no count of tries" {
+  for pass in [1, 2] { hold(:fast, 1, pass, [(0, 0, 1), (1, 0, 1)]) }
+  Peers.replies[("fast", 2)] = busy_200(t1s_pass)
+  Peers.replies[("fast", 3)] = FakeResponse { body: t1s_pass }
+  with_tool([:fast], () => {
+    stopped =
+      failed(1, "host fast: can't get pass 2 of wafer 1: it sent pass 1 of wafer 1 in lot L1")
+    expect run_command("L1 {files}")
+      == CommandResult { ..stopped, stderr: "host fast asks us to wait 2s\n{stopped.stderr}" }
+    expect seconds_asked(:fast) == [0, 0, 0, 2]
+  })
+}
+
 // ## The state folder
 
 fn has_folder(path: Str) -> Bool { main_host().edit_disk(disk => disk.is_folder(path)) }
@@ -898,11 +945,12 @@ test "a hosts file is either used, or said to be in a state folder, however it's
 }
 
 test "a hosts file that's unreadable for another reason isn't put down to a state folder" {
-  (file, message) = each(("gone.json", "no such file"), ("hosts.json", "access is denied"))
+  (file, message) =
+    each(("gone.json", "no such file or folder"), ("hosts.json", "access is denied"))
   with_tool(() => {
     main_host().edit_disk(disk => { disk.denied = ["hosts.json"] })
     outcome = run_command("L1 --hosts {file} --product product.json --state shared")
-    expect outcome.exit_code == 2 and outcome.stderr.contains(message)
+    expect outcome.exit_code == 2 and outcome.stdout == "" and outcome.stderr.contains(message)
     expect not outcome.stderr.contains("state folder")
   })
 }
@@ -912,7 +960,7 @@ test "a host isn't asked if its ledger is damaged, until that's removed" {
   with_tool([:fast], () => {
     expect run_command("L1 {files} --state shared").exit_code == 0
     write_file(ledger_of(:fast), each("", "garbage"))
-    expect run_command("L1 {files} --state shared")
+    expect run_command("L1 {files} --state shared {each("", "--skip-unreadable")}")
       == failed(2, "can't use the state folder shared: {ledger_of(:fast)} is damaged")
     expect Peers.arrivals.size == 2
 

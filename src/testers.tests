@@ -445,6 +445,14 @@ test "a reply that has no length is asked for again if it breaks off" {
   expect outcome.problem == "" and outcome.passes.size == 1
 }
 
+test "a wrong pass that has no length isn't taken to have broken off" {
+  wrong = Framing.closing.cut_reply(pass_json("L1", 0, 2), 1000)
+  outcome = run([Script { replies: Map.of_pairs([(1, wrong)]) }])
+  expect outcome.problem
+    == "host t0: can't get pass 1 of wafer 0: it sent pass 2 of wafer 0 in lot L1"
+  expect outcome.arrivals[0].size == 2
+}
+
 // How a reply marks the end of its body.
 type Framing = length | chunks | closing
 
