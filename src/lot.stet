@@ -12,8 +12,8 @@ pub type PassNumber = Int where it >= 1
 pub data PassId is Json { wafer: Int, pass: PassNumber }
 pub data DieBin is Json { x: Int, y: Int, bin: Int }
 
-// A pass, as one host holds it.
-pub data HeldPass { id: PassId, host: Text, dies: List<DieBin> }
+// One host's copy of a pass.
+pub data PassCopy { id: PassId, host: Text, dies: List<DieBin> }
 
 // The hosts that hold a pass. There's more than one if it was copied.
 pub data Source is Json { pass: PassNumber, hosts: List<Text> }
@@ -31,15 +31,15 @@ pub Conflict is Shown {
 }
 
 // Returns the wafers in order of their numbers.
-pub fn assemble(product: Product, take passes: List<HeldPass>) -> List<Wafer> {
+pub fn assemble(product: Product, take passes: List<PassCopy>) -> List<Wafer> {
   // Every pass reaches its own wafer's merge exactly once.
   claim if succeeds { is_lot_of(result, product, old passes) }
 
   // It only fails if the two hosts that it names hold different copies of that pass.
   claim if fails Conflict(conflict) { conflict.is_among(old passes) }
 
-  passes.sort_by(held => (held.id.wafer, held.id.pass))
-  by_wafer = passes.chunks_by(held => held.id.wafer)
+  passes.sort_by(pass_copy => (pass_copy.id.wafer, pass_copy.id.pass))
+  by_wafer = passes.chunks_by(pass_copy => pass_copy.id.wafer)
   proof runs_are_wafers(passes)
   spec given = old passes
   wafers = by_wafer.map(of_wafer => {
@@ -51,7 +51,7 @@ pub fn assemble(product: Product, take passes: List<HeldPass>) -> List<Wafer> {
   wafers
 }
 
-fn assemble_wafer(product: Product, passes: [HeldPass]) -> Wafer {
+fn assemble_wafer(product: Product, passes: [PassCopy]) -> Wafer {
   proved require is_one_wafer_in_order(passes)
   claim if succeeds {
     result.number == passes[0].id.wafer and result.is_made_from(product, passes)
@@ -60,7 +60,7 @@ fn assemble_wafer(product: Product, passes: [HeldPass]) -> Wafer {
   claim if fails Conflict(conflict) { conflict.is_among(passes) }
 
   var sources = List<Source>(), readings = List<Reading>()
-  by_pass = passes.chunks_by(held => Int(held.id.pass))
+  by_pass = passes.chunks_by(pass_copy => Int(pass_copy.id.pass))
   for at, copies in by_pass {
     invariant readings == by_pass[..at].flat_map(each => first_readings(each))
 
@@ -70,7 +70,7 @@ fn assemble_wafer(product: Product, passes: [HeldPass]) -> Wafer {
     }
 
     pass = first.id.pass
-    sources.push(Source { pass, hosts: copies.map(held => held.host) })
+    sources.push(Source { pass, hosts: copies.map(pass_copy => pass_copy.host) })
     spec earlier = readings
     for done, tested in first.dies {
       invariant readings == earlier + first.readings()[..done]
@@ -88,7 +88,7 @@ fn assemble_wafer(product: Product, passes: [HeldPass]) -> Wafer {
 
 // Hosts may list the dies in different orders. The sort is stable, so the order of one die's
 // readings still counts, as it does in the merge.
-fn HeldPass.agrees_with(self, other: HeldPass) -> Bool {
+fn PassCopy.agrees_with(self, other: PassCopy) -> Bool {
   claim if result { @has_same_results(other) }
   claim if @dies == other.dies { result }
 
@@ -130,10 +130,10 @@ pub fn Wafer.gaps(self) -> List<Gap> {
 // ## What the wafers have to be
 
 // There's one wafer for each number that a pass has, in order, and no other.
-pub spec fn is_lot_of(wafers: [Wafer], product: Product, passes: [HeldPass]) -> Bool {
+pub spec fn is_lot_of(wafers: [Wafer], product: Product, passes: [PassCopy]) -> Bool {
   wafers.strictly_sorted((a, b) => a.number < b.number)
-    and (every held in passes {
-      any wafer in wafers { wafer.number == held.id.wafer }
+    and (every pass_copy in passes {
+      any wafer in wafers { wafer.number == pass_copy.id.wafer }
     })
     and every wafer in wafers { wafer.is_made_from(product, passes) }
 }
@@ -141,23 +141,28 @@ pub spec fn is_lot_of(wafers: [Wafer], product: Product, passes: [HeldPass]) -> 
 // The wafer's sources list each of its passes once, in order, with the hosts that hold it. Its map
 // is the merge of one whole copy of each, and of nothing else. The other copies have the same
 // results.
-spec fn Wafer.is_made_from(self, product: Product, passes: [HeldPass]) -> Bool {
+spec fn Wafer.is_made_from(self, product: Product, passes: [PassCopy]) -> Bool {
   opaque
   not @sources.is_empty()
     and @sources.strictly_sorted((a, b) => a.pass < b.pass)
-    and (every held in passes {
-      if held.id.wafer == @number {
-        any source in @sources { source.pass == held.id.pass and source.hosts.has(held.host) }
+    and (every pass_copy in passes {
+      if pass_copy.id.wafer == @number {
+        any source in @sources {
+          source.pass == pass_copy.id.pass and source.hosts.has(pass_copy.host)
+        }
       }
     })
     and (every source in @sources {
       not source.hosts.is_empty() and every host in source.hosts {
-        any held in passes { held.is_pass(@number, source.pass) and held.host == host }
+        any pass_copy in passes {
+          pass_copy.is_pass(@number, source.pass) and pass_copy.host == host
+        }
       }
     })
-    and (every held in passes {
-      if held.id.wafer == @number {
-        first_copy(passes, @number, held.id.pass) is some(merged) and merged.has_same_results(held)
+    and (every pass_copy in passes {
+      if pass_copy.id.wafer == @number {
+        first_copy(passes, @number, pass_copy.id.pass) is some(merged)
+          and merged.has_same_results(pass_copy)
       }
     })
     and @map.follows_rule(product, history(passes, @number, @sources))
@@ -179,28 +184,28 @@ pub spec fn is_missing(pass: Int, sources: [Source]) -> Bool {
     and any source in sources { source.pass > pass }
 }
 
-spec fn history(passes: [HeldPass], wafer: Int, sources: [Source]) -> [Reading] {
+spec fn history(passes: [PassCopy], wafer: Int, sources: [Source]) -> [Reading] {
   sources.flat_map(source => readings_in(passes, wafer, source.pass))
 }
 
-spec fn readings_in(passes: [HeldPass], wafer: Int, pass: Int) -> [Reading] {
-  if first_copy(passes, wafer, pass) is some(held) { held.readings() } else { [] }
+spec fn readings_in(passes: [PassCopy], wafer: Int, pass: Int) -> [Reading] {
+  if first_copy(passes, wafer, pass) is some(pass_copy) { pass_copy.readings() } else { [] }
 }
 
-spec fn first_copy(passes: [HeldPass], wafer: Int, pass: Int) -> HeldPass? {
-  passes.first_where(held => held.is_pass(wafer, pass))
+spec fn first_copy(passes: [PassCopy], wafer: Int, pass: Int) -> PassCopy? {
+  passes.first_where(pass_copy => pass_copy.is_pass(wafer, pass))
 }
 
-spec fn HeldPass.is_pass(self, wafer: Int, pass: Int) -> Bool {
+spec fn PassCopy.is_pass(self, wafer: Int, pass: Int) -> Bool {
   @id.wafer == wafer and @id.pass == pass
 }
 
-spec fn HeldPass.readings(self) -> [Reading] {
+spec fn PassCopy.readings(self) -> [Reading] {
   @dies.map(each => Reading { die: Die { x: each.x, y: each.y }, pass: @id.pass, bin: each.bin })
 }
 
 // They have the same readings, and if they list a die twice, the same one comes first.
-spec fn HeldPass.has_same_results(self, other: HeldPass) -> Bool {
+spec fn PassCopy.has_same_results(self, other: PassCopy) -> Bool {
   opaque
   is_permutation(@dies, other.dies)
     and every die: Die { first_at(@dies, die) == first_at(other.dies, die) }
@@ -210,7 +215,7 @@ spec fn first_at(dies: [DieBin], die: Die) -> DieBin? {
   dies.first_where(each => each.x == die.x and each.y == die.y)
 }
 
-spec fn Conflict.is_among(self, passes: [HeldPass]) -> Bool {
+spec fn Conflict.is_among(self, passes: [PassCopy]) -> Bool {
   opaque
   any one in passes {
     one.id == @id and one.host == @host and any other in passes {

@@ -6,8 +6,8 @@ const sample = Product {
 }
 
 // Each die is given as its x and its bin.
-fn held(host: Str, wafer: Int, pass: PassNumber, dies: [(Int, Int)] = []) -> HeldPass {
-  HeldPass {
+fn copy_on(host: Str, wafer: Int, pass: PassNumber, dies: [(Int, Int)] = []) -> PassCopy {
+  PassCopy {
     id: PassId { wafer, pass },
     host,
     dies: dies.map(((x, bin)) => DieBin { x, y: 0, bin }),
@@ -15,10 +15,10 @@ fn held(host: Str, wafer: Int, pass: PassNumber, dies: [(Int, Int)] = []) -> Hel
 }
 
 test "each wafer is merged from its own passes, whichever hosts hold them" {
-  passes: List<HeldPass> = [
-    held("a", 10, 2, [(0, 1)]),
-    held("a", 9, 1, [(0, 1)]),
-    held("b", 10, 1, [(0, 7)]),
+  passes: List<PassCopy> = [
+    copy_on("a", 10, 2, [(0, 1)]),
+    copy_on("a", 9, 1, [(0, 1)]),
+    copy_on("b", 10, 1, [(0, 7)]),
   ]
   wafers = assemble(sample, passes)
   expect wafers.map(wafer => wafer.number) == [9, 10]
@@ -28,7 +28,8 @@ test "each wafer is merged from its own passes, whichever hosts hold them" {
 }
 
 test "a pass that two hosts hold is merged once, in whatever order they list its dies" {
-  wafers = assemble(sample, [held("a", 1, 1, [(0, 1), (1, 7)]), held("b", 1, 1, [(1, 7), (0, 1)])])
+  wafers =
+    assemble(sample, [copy_on("a", 1, 1, [(0, 1), (1, 7)]), copy_on("b", 1, 1, [(1, 7), (0, 1)])])
   expect wafers[0].sources == [Source { pass: 1, hosts: ["a", "b"] }]
   expect wafers[0].map.dies.size == 2 and wafers[0].map.refused.is_empty()
 }
@@ -36,17 +37,18 @@ test "a pass that two hosts hold is merged once, in whatever order they list its
 test "copies of a pass that differ are a conflict" {
   dies: List<(Int, Int)> = [(0, 7), (0, 1)]
   different: List<(Int, Int)> = each([(0, 7), (0, 2)], [(0, 1), (0, 7)], [(0, 7)], [])
-  passes: List<HeldPass> = [
-    held("a", 3, 2, dies),
-    held("b", 3, 2, dies),
-    held("c", 3, 2, different),
+  passes: List<PassCopy> = [
+    copy_on("a", 3, 2, dies),
+    copy_on("b", 3, 2, dies),
+    copy_on("c", 3, 2, different),
   ]
   expect assemble(sample, passes) fails Conflict { host: "a", other_host: "c", .. }
 }
 
 test "gaps in a wafer's pass numbers are found" {
   last = Int.max_value()
-  wafers = assemble(sample, [2, 3, 5, last].map(pass => held("a", 1, pass)) + [held("a", 2, 1)])
+  wafers =
+    assemble(sample, [2, 3, 5, last].map(pass => copy_on("a", 1, pass)) + [copy_on("a", 2, 1)])
   expect wafers[0].gaps().map(gap => (gap.first, gap.last)) == [(1, 1), (4, 4), (6, last - 1)]
   expect wafers[1].gaps().is_empty()
 }

@@ -6,7 +6,7 @@ import server/scenarios {
   CommandResult, FakeResponse, HostProcess, PeerRequest, Peers, main_host, move_clock, peer_address,
   power_loss, remove_file, run_command, set_disk_fault, set_peer, start_command, wait, write_file,
 }
-import ./lot { DieBin, HeldPass, PassId }
+import ./lot { DieBin, PassCopy, PassId }
 import ./samples { sample_pass, sample_product_json }
 
 with scenarios
@@ -25,7 +25,7 @@ data BackOff { start: MonotonicTime, length: Duration }
 
 shared type Floor {
   lots: List<Text> = ["L1"],
-  passes: List<HeldPass> = [],                         // Each of those lots has these.
+  passes: List<PassCopy> = [],                         // Each of those lots has these.
   replies: Map<(Text, Int), FakeResponse> = Map(),     // for a host's nth request, counted from 0
   damaged: Map<(Host, PassId), FakeResponse> = Map(),  // for every request for that pass
   arrivals: List<(Text, MonotonicTime)> = [],
@@ -49,14 +49,14 @@ Floor is Peers {
       return reply
     }
 
-    held = @passes.filter(pass => pass.host == host.name)
+    copies = @passes.filter(pass => pass.host == host.name)
     match request.route {
       ["GET", "lots", lot_id, "passes"] => {
-        ids = held.filter(_ => @lots.has(lot_id)).map(pass => pass.id)
+        ids = copies.filter(_ => @lots.has(lot_id)).map(pass => pass.id)
         FakeResponse { body: json.object().put("passes", ids).finish() }
       }
       ["GET", "lots", lot_id, "wafers", wafer, "passes", number] if @lots.has(lot_id) => {
-        pass = held.first_where(each => "{each.id.wafer}/{each.id.pass}" == "{wafer}/{number}")
+        pass = copies.first_where(each => "{each.id.wafer}/{each.id.pass}" == "{wafer}/{number}")
           else return FakeResponse { status: 404 }
         if @damaged.get((host, pass.id)) is some(reply) { return reply }
         head =
@@ -76,15 +76,15 @@ fn wait_asked_by(reply: FakeResponse) -> Duration? {
 }
 
 // Each die is given as its x, y and bin.
-fn hold(host: Host, wafer: Int, pass: Int, dies: [(Int, Int, Int)]) {
+fn add_pass(host: Host, wafer: Int, pass: Int, dies: [(Int, Int, Int)]) {
   tested = dies.map(((x, y, bin)) => DieBin { x, y, bin })
-  Peers.passes.push(HeldPass { id: PassId { wafer, pass }, host: host.name, dies: tested })
+  Peers.passes.push(PassCopy { id: PassId { wafer, pass }, host: host.name, dies: tested })
 }
 
-fn hold_sample_lot() {
-  hold(:fast, 1, 3, [(0, 0, 7), (0, 1, 1)])
-  hold(:slow, 1, 1, [(0, 0, 1), (1, 0, 7), (0, 1, 7), (2, 0, 1)])
-  hold(:medium, 1, 2, [(1, 0, 2), (0, 1, 7)])
+fn add_sample_lot() {
+  add_pass(:fast, 1, 3, [(0, 0, 7), (0, 1, 1)])
+  add_pass(:slow, 1, 1, [(0, 0, 1), (1, 0, 7), (0, 1, 7), (2, 0, 1)])
+  add_pass(:medium, 1, 2, [(1, 0, 2), (0, 1, 7)])
 }
 
 fn busy(retry_after: Str) -> FakeResponse {
@@ -161,14 +161,14 @@ const sample_tables = """
   """
 
 test "a wafer's passes on three hosts become one map" {
-  hold_sample_lot()
+  add_sample_lot()
   with_tool(() => {
     expect run_command("L1 {files}") == CommandResult { stdout: sample_tables }
   })
 }
 
 test "there's no map if a host is down" {
-  hold_sample_lot()
+  add_sample_lot()
   with_tool(() => {
     set_peer("medium", :status(500))
     expect run_command("L1 {files}")
@@ -177,8 +177,8 @@ test "there's no map if a host is down" {
 }
 
 test "there's no map if two hosts disagree about a pass" {
-  hold_sample_lot()
-  hold(:fast, 1, 2, [(1, 0, 1), (0, 1, 7)])
+  add_sample_lot()
+  add_pass(:fast, 1, 2, [(1, 0, 1), (0, 1, 7)])
   with_tool(() => {
     expect run_command("L1 {files}")
       == failed(1, "medium and fast hold different results for pass 2 of wafer 1")
@@ -186,14 +186,14 @@ test "there's no map if two hosts disagree about a pass" {
 }
 
 test "there's no map of a lot that no host knows" {
-  hold_sample_lot()
+  add_sample_lot()
   with_tool(() => {
     expect run_command("L2 {files}") == failed(1, "no host holds a pass for lot L2")
   })
 }
 
 test "a back-off that can't be read is announced as a wait of a minute" {
-  hold(:fast, 1, 1, [])
+  add_pass(:fast, 1, 1, [])
   Peers.replies[("fast", 0)] = busy("30s")
   with_tool(() => {
     outcome = run_command("L1 {files}")
@@ -203,7 +203,7 @@ test "a back-off that can't be read is announced as a wait of a minute" {
 }
 
 test "a gap in the passes gets a warning" {
-  hold(:fast, 1, 2, [(0, 0, 1)])
+  add_pass(:fast, 1, 2, [(0, 0, 1)])
   with_tool(() => {
     outcome = run_command("L1 {files}")
     expect outcome.exit_code == 0 and outcome.stdout.contains("Final bins: 1")
@@ -212,7 +212,7 @@ test "a gap in the passes gets a warning" {
 }
 
 test "a result with gaps says so in both forms" {
-  for pass in [2, 5] { hold(:fast, 1, pass, [(0, 0, 7)]) }
+  for pass in [2, 5] { add_pass(:fast, 1, pass, [(0, 0, 7)]) }
   with_tool(() => {
     tables = run_command("L1 {files}")
     expect tables.exit_code == 0
@@ -228,7 +228,7 @@ test "a result with gaps says so in both forms" {
 }
 
 test "the warning about a wide gap names all of it" {
-  for pass in [1, 5] { hold(:fast, 1, pass, [(0, 0, 7)]) }
+  for pass in [1, 5] { add_pass(:fast, 1, pass, [(0, 0, 7)]) }
   with_tool(() => {
     expect run_command("L1 {files}").stderr
       == "warning: wafer 1 has a pass 5, but no host holds passes 2 to 4\n"
@@ -236,14 +236,14 @@ test "the warning about a wide gap names all of it" {
 }
 
 test "the warnings name each pass that's missing below the last, and no other" (
-  is_held: [Bool; 6],
+  is_present: [Bool; 6],
 ) {
   var missing = List<Int>(), named = List<Int>()
-  for i, held in is_held {
-    if held { hold(:fast, 1, i + 1, []) } else { missing.push(i + 1) }
+  for i, has_pass in is_present {
+    if has_pass { add_pass(:fast, 1, i + 1, []) } else { missing.push(i + 1) }
   }
 
-  hold(:fast, 1, 7, [])
+  add_pass(:fast, 1, 7, [])
   with_tool(() => {
     for line in run_command("L1 {files}").stderr.lines() {
       (_, some(gap)) = line.cut_text("no host holds") else panic("each line is about a gap")
@@ -259,19 +259,19 @@ test "each wafer's result names every run of passes that it lacks, and no other"
   wafers: [[Bool; 5]; 2],
 ) {
   var expected_json = List<Text>(), expected_lines = List<Text>()
-  for at, is_held in wafers {
+  for at, is_present in wafers {
     var runs = List<List<Int>>()
     for pass in 1..=5 {
-      if is_held[pass - 1] {
-        hold(:fast, at + 1, pass, [])
-      } else if pass == 1 or is_held[pass - 2] {
+      if is_present[pass - 1] {
+        add_pass(:fast, at + 1, pass, [])
+      } else if pass == 1 or is_present[pass - 2] {
         runs.push([pass])
       } else {
         runs[runs.size - 1].push(pass)
       }
     }
 
-    hold(:fast, at + 1, 6, [])
+    add_pass(:fast, at + 1, 6, [])
     ends = runs.map(passes => (passes[0], passes[passes.size - 1]))
     objects = ends.map(((first, last)) => "\{\"first\":{first},\"last\":{last}\}")
     words = ends.map(((a, b)) => if a == b { "pass {a}" } else { "passes {a} to {b}" })
@@ -335,7 +335,7 @@ test "an option that's given two values is a mistake, even if they're the same" 
     ("--state", "--state a --state b"),
     ("--state", "--state state --state=state"),
   )
-  hold_sample_lot()
+  add_sample_lot()
   with_product(() => {
     write_file("other.json", hosts_json([(:fast, "t2")]))
     outcome = run_command("L1 {more} {files} {each("", "--summary")}")
@@ -345,7 +345,7 @@ test "an option that's given two values is a mistake, even if they're the same" 
 }
 
 test "a second lot is a mistake, but a flag may be repeated" {
-  hold_sample_lot()
+  add_sample_lot()
   with_product(() => {
     expect run_command("L2 L1 {files}").exit_code == 2 and Peers.arrivals.is_empty()
 
@@ -365,7 +365,7 @@ test "a lot id that would name another address is a mistake on the command line"
 test "a lot id that could forge a line or clear the screen is a mistake on the command line" {
   lot_id = each("L1\n\nWafer 9: pass 1 from t1", "L1\u{1b}[2J", "L1\u{2028}", "\u{202e}1L")
   Peers.lots = [lot_id]
-  hold(:fast, 1, 1, [])
+  add_pass(:fast, 1, 1, [])
   with_product(() => {
     outcome =
       run_command("'{lot_id}' {files} {each("", "--json", "--summary", "--summary --json")}")
@@ -382,7 +382,7 @@ test "a lot id may have just the characters that a host's name may" (char: Char)
 test "a lot id with spaces, or in any alphabet, is printed as it is" {
   lot_id = each(" ", "Los 7/ü", "批次1")
   Peers.lots = [lot_id]
-  hold(:fast, 1, 1, [])
+  add_pass(:fast, 1, 1, [])
   with_product(() => {
     outcome = run_command("'{lot_id}' {files} {each("", "--summary")}")
     expect outcome.stdout.starts_with("Lot {lot_id}\n\n")
@@ -399,7 +399,7 @@ test "a lot id that the HTTP client won't send isn't blamed on a host" {
 }
 
 test "output that's lost is a failure" {
-  hold_sample_lot()
+  add_sample_lot()
   with_tool(() => {
     process = start_command("L1 {files}")
     process.close_output()
@@ -416,15 +416,15 @@ fn with_product(text: Str = sample_product_json, scene: fn()) {
   })
 }
 
-fn hold_passing_wafer() {
+fn add_passing_wafer() {
   Peers.passes.push(sample_pass(1, 1, "1 7 7 2", "fast"))
   for host in ["fast", "medium"] { Peers.passes.push(sample_pass(1, 2, ". 1 1 1", host)) }
 }
 
-fn hold_mixed_lot() {
+fn add_mixed_lot() {
   Peers.passes.push(sample_pass(2, 1, "1 3 1 .", "fast"))
   Peers.passes.push(sample_pass(2, 2, "2 7 . .", "fast"))
-  hold_passing_wafer()
+  add_passing_wafer()
 }
 
 const mixed_summary = """
@@ -457,7 +457,7 @@ const mixed_summary_json = `
   `
 
 test "a summary with a held wafer is printed whole in either form, and exits with 4" {
-  hold_mixed_lot()
+  add_mixed_lot()
   with_product(() => {
     expect run_command("L1 {files} --summary")
       == CommandResult { exit_code: 4, stdout: mixed_summary }
@@ -468,7 +468,7 @@ test "a summary with a held wafer is printed whole in either form, and exits wit
 
 test "a summary exits with 0 if no wafer is held" {
   (min_yield, code, holds, held) = each(("75", 0, "-", 0), ("75.01", 4, "low_yield", 1))
-  hold_passing_wafer()
+  add_passing_wafer()
   with_product(sample_product_json.replace("75", min_yield), () => {
     outcome = run_command("L1 {files} --summary")
     expect outcome.exit_code == code and outcome.stderr == ""
@@ -487,7 +487,7 @@ test "a summary still warns of a gap" {
 }
 
 test "there's no summary if a host fails" {
-  hold_mixed_lot()
+  add_mixed_lot()
   with_product(() => {
     set_peer("medium", :status(404))
     outcome = run_command("L1 {files} --summary")
@@ -496,7 +496,7 @@ test "there's no summary if a host fails" {
 }
 
 test "a summary that's lost exits with 3, even if a wafer is held" {
-  hold_mixed_lot()
+  add_mixed_lot()
   with_product(() => {
     process = start_command("L1 {files} --summary")
     process.close_output()
@@ -511,7 +511,7 @@ test "the summary's keys change no map" {
      "bins": [{"bin": 1, "retestable": false}, {"bin": 2, "retestable": false},
               {"bin": 3, "retestable": true}, {"bin": 7, "retestable": true}]}
     `
-  hold_mixed_lot()
+  add_mixed_lot()
   with_product(() => {
     outcome = run_command("L1 {files} {form}")
     write_file("product.json", plain)
@@ -815,7 +815,7 @@ test "a wrong pass with no Retry-After is given up at once" {
 }
 
 test "the wait between tries doubles over back-offs and failures together" {
-  for pass in [1, 2] { hold(:fast, 1, pass, [(0, 0, 7)]) }
+  for pass in [1, 2] { add_pass(:fast, 1, pass, [(0, 0, 7)]) }
   for i, reply in [busy_200(empty_list), FakeResponse { status: 500 }, busy_200(empty_list)] {
     Peers.replies[("fast", i)] = reply
   }
@@ -829,7 +829,7 @@ test "the wait between tries doubles over back-offs and failures together" {
 }
 
 test "a wrong pass is given up as soon as it comes with no Retry-After, with no count of tries" {
-  for pass in [1, 2] { hold(:fast, 1, pass, [(0, 0, 1), (1, 0, 1)]) }
+  for pass in [1, 2] { add_pass(:fast, 1, pass, [(0, 0, 1), (1, 0, 1)]) }
   Peers.replies[("fast", 2)] = busy_200(t1s_pass)
   Peers.replies[("fast", 3)] = FakeResponse { body: t1s_pass }
   with_tool([:fast], () => {
@@ -856,7 +856,7 @@ test "the state folder is the one that's given, or else XDG's, or else under HOM
     ("", "XDG_STATE_HOME=", "/home/ann/.local/state/collect-passes"),
     ("", "LANG=C", "/home/ann/.local/state/collect-passes"),
   )
-  hold(:fast, 1, 1, [])
+  add_pass(:fast, 1, 1, [])
   with_tool(settings: ["HOME=/home/ann", xdg], () => {
     expect run_command("L1 {files} {option}").exit_code == 0 and has_folder(folder)
     expect ["a", "/xdg", "/home/ann/.local"].count(path => has_folder(path)) == 1
@@ -935,7 +935,7 @@ fn Place.put_hosts(self, folder: Path) -> Text {
 test "a hosts file is either used, or said to be in a state folder, however it's reached" {
   folders: List<Path> = ["/given", "/xdg/collect-passes", "/home/ann/.local/state/collect-passes"]
   (folder, place) = (folders[each(0..3)], each(Place.all))
-  hold(:fast, 1, 1, [])
+  add_pass(:fast, 1, 1, [])
   with_tool(settings: ["HOME=/home/ann", "XDG_STATE_HOME=/xdg"], () => {
     file = place.put_hosts(folder)
     outcome = run_command("L1 --hosts {file} --product product.json --state /given")
@@ -956,7 +956,7 @@ test "a hosts file that's unreadable for another reason isn't put down to a stat
 }
 
 test "a host isn't asked if its ledger is damaged, until that's removed" {
-  hold(:fast, 1, 1, [])
+  add_pass(:fast, 1, 1, [])
   with_tool([:fast], () => {
     expect run_command("L1 {files} --state shared").exit_code == 0
     write_file(ledger_of(:fast), each("", "garbage"))
@@ -970,7 +970,7 @@ test "a host isn't asked if its ledger is damaged, until that's removed" {
 }
 
 test "no request is sent that can't be saved" {
-  hold_sample_lot()
+  add_sample_lot()
   with_tool(() => {
     expect run_command("L1 {files} --state shared").exit_code == 0
     before = Peers.arrivals.size
@@ -984,7 +984,7 @@ test "no request is sent that can't be saved" {
 // ## Several runs
 
 test "a run doesn't wait while the limit has room, or after its last request" {
-  hold(:medium, 1, 1, [])
+  add_pass(:medium, 1, 1, [])
   Peers.replies[("medium", 1)] = FakeResponse {
     headers: [("retry-after", "600")],
     body: `{"lot": "L1", "wafer": 1, "pass": 1, "dies": []}`,
@@ -994,7 +994,7 @@ test "a run doesn't wait while the limit has room, or after its last request" {
 }
 
 test "a request counts though its run is killed during it" {
-  hold(:slow, 1, 1, [])
+  add_pass(:slow, 1, 1, [])
   Peers.replies[("slow", 0)] = FakeResponse { delay_ms: 30_000 }
   with_tool([:slow], () => {
     first = start_command("L1 {files}")
@@ -1005,7 +1005,7 @@ test "a request counts though its run is killed during it" {
 }
 
 test "a run that waits for one host holds up no other run's host" {
-  hold(:fast, 1, 1, [])
+  add_pass(:fast, 1, 1, [])
   Peers.replies[("slow", 0)] = each(busy("600"), FakeResponse { delay_ms: 60_000 })
   with_tool([:slow], () => {
     first = start_command("L1 {files}")
@@ -1019,7 +1019,7 @@ test "a run that waits for one host holds up no other run's host" {
 }
 
 test "a back-off is cleared by removing the host's ledger" {
-  hold(:fast, 1, 1, [])
+  add_pass(:fast, 1, 1, [])
   Peers.replies[("fast", 0)] = busy("999999")
   with_tool([:fast], () => {
     first = start_command("L1 {files} --state shared")
@@ -1034,7 +1034,7 @@ test "a back-off is cleared by removing the host's ledger" {
 test "four lots in a row, or at once, stay under a host's limit" {
   max_tasks = each(1, 4)
   Peers.lots = ["L1", "L2", "L3", "L4"]
-  hold(:medium, 1, 1, [(0, 0, 1)])
+  add_pass(:medium, 1, 1, [(0, 0, 1)])
   with_tool([:medium], () => {
     outcomes = tasks.map_index(4, max_tasks, i => run_command("L{i + 1} {files}"))
     for i, outcome in outcomes {
@@ -1047,7 +1047,7 @@ test "four lots in a row, or at once, stay under a host's limit" {
 }
 
 test "a back-off outlasts a killed run, under any name, and holds up no other host" {
-  hold(:fast, 1, 1, [])
+  add_pass(:fast, 1, 1, [])
   Peers.replies[("fast", 0)] = busy("5")
   with_tool([:fast], () => {
     first = start_command("L1 {files}")
@@ -1089,7 +1089,7 @@ test "however runs overlap and die, each host's limit and back-offs are kept" (
   events: Events,
   troubles: Troubles,
 ) {
-  hold_sample_lot()
+  add_sample_lot()
   for (host, number, trouble) in troubles {
     Peers.replies[(host.name, number)] = reply_for(trouble)
   }
@@ -1125,7 +1125,7 @@ test "however runs overlap and die, each host's limit and back-offs are kept" (
 // ## Faults
 
 test "whatever fails, the map is the right one or there's none" {
-  hold_sample_lot()
+  add_sample_lot()
   with_tool(() => {
     outcome = simulate(() => run_command("L1 {files}"))
     expect outcome.stdout == if outcome.exit_code == 0 { sample_tables } else { "" }
@@ -1133,7 +1133,7 @@ test "whatever fails, the map is the right one or there's none" {
 }
 
 test "whatever fails, a lot with a held wafer never exits with 0" {
-  hold_mixed_lot()
+  add_mixed_lot()
   with_product(() => {
     outcome = simulate(() => run_command("L1 {files} --summary"))
     expect outcome.exit_code != 0
@@ -1143,7 +1143,7 @@ test "whatever fails, a lot with a held wafer never exits with 0" {
 
 test "whatever fails, runs that overlap or follow keep each host's limit" {
   set_time_limit(120s)
-  hold_sample_lot()
+  add_sample_lot()
   with_tool(() => {
     outcomes = simulate(() => tasks.map_index(2, _ => run_command("L1 {files}")))
     for outcome in outcomes {
@@ -1239,8 +1239,8 @@ test "the result matches a simple model" (touches: Touches, holders: [Host; 6], 
   for (wafer, pass), of_pass in touches.group_by(touch => (touch.wafer, touch.pass)) {
     dies = of_pass.map(touch => (Int(touch.x), Int(touch.y), touch.bin.number))
     holder = holders[(wafer - 1) * 3 + pass - 1]
-    hold(holder, wafer, pass, dies)
-    if is_copied and holder is not :fast { hold(:fast, wafer, pass, dies) }
+    add_pass(holder, wafer, pass, dies)
+    if is_copied and holder is not :fast { add_pass(:fast, wafer, pass, dies) }
   }
 
   var expected = List<Text>()
@@ -1293,16 +1293,16 @@ test "skipping is like the hosts never having had their bad copies, unless a pas
   archived: [Bool; 3],
   is_summary: Bool,
 ) {
-  var warnings = List<Text>(), whole_copies = List<HeldPass>(), is_pass_lost = false
+  var warnings = List<Text>(), whole_copies = List<PassCopy>(), is_pass_lost = false
   for i, (wafer, pass, bins) in copied_passes {
     var of_pass = copy holdings[i]
     if archived[i] { of_pass[i] = :whole }
     if not of_pass.has(:whole) and of_pass.any(one => one is not :unlisted) { is_pass_lost = true }
 
     for at, host in Host.all {
-      held = sample_pass(wafer, pass, bins, host.name)
-      if of_pass[at] is not :unlisted { Peers.passes.push(held) }
-      if of_pass[at] is :whole { whole_copies.push(held) }
+      pass_copy = sample_pass(wafer, pass, bins, host.name)
+      if of_pass[at] is not :unlisted { Peers.passes.push(pass_copy) }
+      if of_pass[at] is :whole { whole_copies.push(pass_copy) }
       if of_pass[at].fault(wafer, pass) is some((reply, cause)) {
         damage(host, wafer, pass, reply)
         warnings.push("warning: skipped pass {pass} of wafer {wafer} on host {host.name}: {cause}")

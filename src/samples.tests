@@ -1,6 +1,6 @@
-// A product and some wafers for the tests of the summary. Every die has y = 0.
+// A product, and a short way to write passes and wafers, for any module's tests.
 import json
-import ./lot { DieBin, HeldPass, PassId, PassNumber, Wafer }
+import ./lot { DieBin, PassCopy, PassId, PassNumber, Wafer }
 import ./product { Product }
 
 pub const sample_product_json = `
@@ -17,18 +17,18 @@ pub fn sample_product() -> Product {
 }
 
 // `bins` has a word for each x from 0, which is a dot if the pass didn't test that die.
-pub fn sample_pass(wafer: Int, pass: PassNumber, bins: Str, host: Str = "t1") -> HeldPass {
+pub fn sample_pass(wafer: Int, pass: PassNumber, bins: Str, host: Str = "t1") -> PassCopy {
   var dies = List<DieBin>()
   for x, word in bins.words().list() {
     if word.to_int() is some(bin) { dies.push(DieBin { x, y: 0, bin }) }
   }
 
-  HeldPass { id: PassId { wafer, pass }, host, dies }
+  PassCopy { id: PassId { wafer, pass }, host, dies }
 }
 
 // Merges these passes, which are numbered from `first_pass`.
 pub fn sample_wafer(number: Int, passes: [Str], first_pass: PassNumber = 1) -> Wafer {
-  held = List.filled_by(passes.size, i => sample_pass(number, first_pass + i, passes[i]))
-  wafers = lot.assemble(sample_product(), held) catch _ { panic("each pass has one copy") }
+  copies = List.filled_by(passes.size, i => sample_pass(number, first_pass + i, passes[i]))
+  wafers = lot.assemble(sample_product(), copies) catch _ { panic("each pass has one copy") }
   wafers[0]
 }

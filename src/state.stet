@@ -35,9 +35,9 @@ pub unique type LedgerFile {
 pub fn HostFiles.open(self) -> LedgerFile {
   // Locks aren't served in order. Without the queue, a busy run would always win the ledger back.
   _next_in_line = lock("{@folder}/{@stem}.queue")
-  held = lock("{@folder}/{@stem}.lock")
+  locked = lock("{@folder}/{@stem}.lock")
   path: Path = "{@folder}/{@stem}.ledger"
-  LedgerFile { path, lock: held, ledger: load(path) }
+  LedgerFile { path, lock: locked, ledger: load(path) }
 }
 
 // Unlike `io.lock`, this doesn't keep a new file from the other users who share the folder.

@@ -1,4 +1,4 @@
-import ./lot { DieBin, HeldPass, PassId }
+import ./lot { DieBin, PassCopy, PassId }
 import ./product { MinYield, Percent }
 import ./samples { sample_product, sample_wafer }
 
@@ -158,11 +158,11 @@ fn model_holds(passes: Passes, limits: Limits) -> List<Text> {
 }
 
 fn summarize(wafers: [Passes], limits: Limits) -> Summary {
-  var held = List<HeldPass>()
+  var copies = List<PassCopy>()
   for wafer, passes in wafers {
     for at, pass in passes {
       dies = (pass else continue).map(touch => DieBin { x: touch.x, y: 0, bin: touch.bin.number })
-      held.push(HeldPass { id: PassId { wafer, pass: at + 1 }, host: "t1", dies })
+      copies.push(PassCopy { id: PassId { wafer, pass: at + 1 }, host: "t1", dies })
     }
   }
 
@@ -172,7 +172,7 @@ fn summarize(wafers: [Passes], limits: Limits) -> Summary {
     dies_per_wafer: limits.dies_per_wafer.map(count => Int(count)),
   }
 
-  Summary("L1", product, lot.assemble(product, held.reversed()))
+  Summary("L1", product, lot.assemble(product, copies.reversed()))
 }
 
 test "the summary matches a simple model" (wafers: [Passes; 3], limits: Limits) {

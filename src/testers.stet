@@ -7,7 +7,7 @@ import time
 import web
 import zone
 import ./ledger { Limit }
-import ./lot { DieBin, HeldPass, PassId }
+import ./lot { DieBin, PassCopy, PassId }
 import ./pacer { Pacer }
 import ./state { HostFiles, LedgerFile }
 
@@ -67,7 +67,7 @@ data PassList is Json { passes: List<PassId> }
 data PassReply is Json { lot: Text, wafer: Int, pass: Int, dies: List<DieBin> }
 
 // The passes that a host listed, and those of them that it sent.
-data Fetched { listed: List<PassId>, passes: List<HeldPass> }
+data Fetched { listed: List<PassId>, passes: List<PassCopy> }
 
 data Unusable { cause: Text }
 
@@ -90,7 +90,7 @@ pub fn fetch_lot(
   lot_id: Str,
   state_folder: Path,
   may_skip: Bool,
-) -> List<HeldPass> {
+) -> List<PassCopy> {
   // Each host has one session.
   claim fetch_from.calls.size <= testers.size
   claim before fetch_from(_, _, _, skips) { skips == may_skip }
@@ -101,14 +101,14 @@ pub fn fetch_lot(
       any fetch_from(asked, asked_lot, _, _) returned fetched {
         asked == tester
           and asked_lot == lot_id
-          and every held in fetched.passes { result.has(held) }
+          and every pass_copy in fetched.passes { result.has(pass_copy) }
       }
     }
   }
 
   claim if succeeds {
-    every held in result {
-      any fetch_from(_, _, _, _) returned fetched { fetched.passes.has(held) }
+    every pass_copy in result {
+      any fetch_from(_, _, _, _) returned fetched { fetched.passes.has(pass_copy) }
     }
   }
 
@@ -116,7 +116,7 @@ pub fn fetch_lot(
   claim if succeeds {
     every fetch_from(_, _, _, _) returned fetched {
       every id in fetched.listed {
-        any held in result { held.id == id }
+        any pass_copy in result { pass_copy.id == id }
       }
     }
   }
@@ -125,11 +125,11 @@ pub fn fetch_lot(
   claim if fails NoCopy(lost) {
     (any fetch_from(_, _, _, _) returned fetched { fetched.listed.has(lost.id) })
       and every fetch_from(_, _, _, _) returned fetched {
-        every held in fetched.passes { held.id != lost.id }
+        every pass_copy in fetched.passes { pass_copy.id != lost.id }
       }
   }
 
-  var passes = List<HeldPass>(), listed = List<PassId>()
+  var passes = List<PassCopy>(), listed = List<PassId>()
   by_host = tasks.map(testers, tester => fetch_from(tester, lot_id, state_folder, may_skip))
   spec all = by_host
   prove every i, tester in testers {
@@ -146,7 +146,7 @@ pub fn fetch_lot(
     }
 
     invariant every earlier in all[..at] {
-      (every held in earlier.passes { passes.has(held) })
+      (every pass_copy in earlier.passes { passes.has(pass_copy) })
         and every id in earlier.listed { listed.has(id) }
     }
 
@@ -158,16 +158,16 @@ pub fn fetch_lot(
   passes
 }
 
-fn first_without_copy(listed: [PassId], passes: [HeldPass]) -> PassId? {
+fn first_without_copy(listed: [PassId], passes: [PassCopy]) -> PassId? {
   claim if result is some(id) {
-    listed.has(id) and every held in passes { held.id != id }
+    listed.has(id) and every pass_copy in passes { pass_copy.id != id }
   } else {
     every id in listed {
-      any held in passes { held.id == id }
+      any pass_copy in passes { pass_copy.id == id }
     }
   }
 
-  sent = Set.of(passes.map(held => held.id))
+  sent = Set.of(passes.map(pass_copy => pass_copy.id))
   listed.first_where(id => not sent.has(id))
 }
 
@@ -197,11 +197,12 @@ fn fetch_from(tester: Tester, lot_id: Str, state_folder: Path, may_skip: Bool) -
   claim if succeeds {
     any Session.get<PassList> returned listed {
       result.listed == listed.passes
-        and result.passes.all_distinct(held => held.id)
+        and result.passes.all_distinct(pass_copy => pass_copy.id)
         and (every id in listed.passes {
-          warn_of_skip(tester.name, id, _) called or any held in result.passes { held.id == id }
+          warn_of_skip(tester.name, id, _) called
+            or any pass_copy in result.passes { pass_copy.id == id }
         })
-        and every held in result.passes { listed.passes.has(held.id) }
+        and every pass_copy in result.passes { listed.passes.has(pass_copy.id) }
     }
   }
 
@@ -213,25 +214,25 @@ fn fetch_from(tester: Tester, lot_id: Str, state_folder: Path, may_skip: Bool) -
   // It only skips if it may, and it returns no pass that it said it skipped.
   claim if not may_skip { warn_of_skip never called }
   claim if succeeds {
-    every held in result.passes {
-      every warn_of_skip(_, skipped, _) returned _ { skipped != held.id }
+    every pass_copy in result.passes {
+      every warn_of_skip(_, skipped, _) returned _ { skipped != pass_copy.id }
     }
   }
 
   // Each has the dies of a reply that's for that lot, wafer and pass.
   claim if succeeds {
-    every held in result.passes {
-      held.host == tester.name
+    every pass_copy in result.passes {
+      pass_copy.host == tester.name
         and any Session.get<PassReply> returned reply {
           reply.lot == lot_id
-            and reply.wafer == held.id.wafer
-            and reply.pass == held.id.pass
-            and reply.dies == held.dies
+            and reply.wafer == pass_copy.id.wafer
+            and reply.pass == pass_copy.id.pass
+            and reply.dies == pass_copy.dies
         }
     }
   }
 
-  var session = Session(tester, state_folder), passes = List<HeldPass>()
+  var session = Session(tester, state_folder), passes = List<PassCopy>()
   listed = session.get<PassList>("/lots/{lot_id}/passes", "the list of passes", list => {
     if list.passes.is_empty() { "it asked us to wait, and listed none" } else { none }
   })
@@ -240,25 +241,25 @@ fn fetch_from(tester: Tester, lot_id: Str, state_folder: Path, may_skip: Bool) -
   for at, id in ids {
     invariant session.may_be_backing_off
       or every Session.ask returned earlier { not hides_headers(earlier.0) }
-    invariant passes.all_distinct(held => held.id)
-    invariant every held in passes { ids[..at].has(held.id) }
+    invariant passes.all_distinct(pass_copy => pass_copy.id)
+    invariant every pass_copy in passes { ids[..at].has(pass_copy.id) }
     invariant every warn_of_skip(_, skipped, _) returned _ { ids[..at].has(skipped) }
-    invariant every held in passes {
-      every warn_of_skip(_, skipped, _) returned _ { skipped != held.id }
+    invariant every pass_copy in passes {
+      every warn_of_skip(_, skipped, _) returned _ { skipped != pass_copy.id }
     }
 
     invariant every done in ids[..at] {
-      warn_of_skip(tester.name, done, _) called or any held in passes { held.id == done }
+      warn_of_skip(tester.name, done, _) called or any pass_copy in passes { pass_copy.id == done }
     }
 
-    held = session.fetch_pass(lot_id, id) catch FetchFailed(given_up) {
+    pass_copy = session.fetch_pass(lot_id, id) catch FetchFailed(given_up) {
       // A request that ends because another host has failed the run says nothing about this one.
       if not may_skip or tasks.is_canceled() { fail given_up }
       warn_of_skip(tester.name, id, given_up.cause)
       continue
     }
 
-    passes.push(held)
+    passes.push(pass_copy)
   }
 
   Fetched { listed: listed.passes, passes }
@@ -279,12 +280,12 @@ fn Session.new(tester: Tester, state_folder: Path) -> Session {
   Session { name: tester.name, api, pacer: Pacer(tester.name, tester.limit, files) }
 }
 
-fn Session.fetch_pass(edit self, lot_id: Str, id: PassId) -> HeldPass {
+fn Session.fetch_pass(edit self, lot_id: Str, id: PassId) -> PassCopy {
   subject = "pass {id.pass} of wafer {id.wafer}"
   path: Url = "/lots/{lot_id}/wafers/{id.wafer}/passes/{id.pass}"
   reply = @get<PassReply>(path, subject, sent => sent.mismatch(lot_id, id))
   if reply.mismatch(lot_id, id) is some(cause) { fail @failure(subject, cause) }
-  HeldPass { id, host: @name, dies: reply.dies }
+  PassCopy { id, host: @name, dies: reply.dies }
 }
 
 fn PassReply.mismatch(self, lot_id: Str, id: PassId) -> Text? {

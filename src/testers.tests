@@ -19,7 +19,7 @@ data Script {
 }
 
 // `arrivals` has the times in ms at which each host got its requests.
-data Run { passes: List<HeldPass>, problem: Text, arrivals: List<List<Int>> }
+data Run { passes: List<PassCopy>, problem: Text, arrivals: List<List<Int>> }
 
 const first_port = 8000
 
@@ -81,8 +81,8 @@ fn run(scripts: [Script], second_run: Duration? = none, may_skip: Bool = false) 
   Run { passes, problem, arrivals }
 }
 
-fn try_fetch(testers: [Tester], may_skip: Bool) -> (List<HeldPass>, Text) {
-  (fetch_lot(testers, "L1", ".", may_skip), Text()) catch e { (List<HeldPass>(), "{e}") }
+fn try_fetch(testers: [Tester], may_skip: Bool) -> (List<PassCopy>, Text) {
+  (fetch_lot(testers, "L1", ".", may_skip), Text()) catch e { (List<PassCopy>(), "{e}") }
 }
 
 fn expect_under_limit(limit: Limit, arrivals: [Int]) {
@@ -102,8 +102,9 @@ fn answering(replies: [List<Step>]) -> Script {
 
 test "every pass is fetched from every host" {
   outcome = run([Script { passes: 2 }, Script { passes: 0 }, Script {}])
-  expect outcome.passes.map(held => (held.host, held.id.wafer, held.id.pass, held.dies[0].bin))
-    == [("t0", 0, 1, 1), ("t0", 0, 2, 2), ("t2", 2, 1, 1)]
+  expect outcome.passes.map(
+    pass_copy => (pass_copy.host, pass_copy.id.wafer, pass_copy.id.pass, pass_copy.dies[0].bin)
+  ) == [("t0", 0, 1, 1), ("t0", 0, 2, 2), ("t2", 2, 1, 1)]
 }
 
 test "each host is asked as fast as its own limit allows, whatever the others' are" {
@@ -472,7 +473,7 @@ test "wherever a body breaks off, and however it's framed, the same passes come"
   broken = each(Framing.all).cut_reply(body, each(0..body.size))
   outcome = run([Script { replies: Map.of_pairs([(at, broken)]) }])
   expect outcome.problem == "" and outcome.arrivals[0].size == 3
-  expect outcome.passes.map(held => held.dies) == [[DieBin { x: 0, y: 0, bin: 1 }]]
+  expect outcome.passes.map(pass_copy => pass_copy.dies) == [[DieBin { x: 0, y: 0, bin: 1 }]]
 }
 
 type Trouble = busy | broken | dropped | silent | cut_off | busy_and_cut_off
@@ -614,7 +615,7 @@ fn spoiling_pass_2(replies: [List<Step>]) -> Script {
 fn archive() -> Script { Script { wafer: 0, passes: 3 } }
 
 fn Run.passes_from(self, host: Str) -> List<Int> {
-  @passes.filter(held => held.host == host).map(held => Int(held.id.pass))
+  @passes.filter(pass_copy => pass_copy.host == host).map(pass_copy => Int(pass_copy.id.pass))
 }
 
 fn warnings() -> List<Text> { Log.lines.filter(line => line.starts_with("warning")) }

@@ -45,8 +45,8 @@ proof fn runs_are_groups<T: Exact>(items: [T], key: fn(T) -> Int) {
 }
 
 // What's true of a wafer and its own passes is true of it and the whole lot's.
-proof fn ignores_other_wafers(wafer: Wafer, product: Product, passes: [HeldPass]) {
-  spec own = passes.filter(held => held.id.wafer == wafer.number)
+proof fn ignores_other_wafers(wafer: Wafer, product: Product, passes: [PassCopy]) {
+  spec own = passes.filter(pass_copy => pass_copy.id.wafer == wafer.number)
 
   require wafer.is_made_from(product, own)
 
@@ -60,7 +60,7 @@ proof fn ignores_other_wafers(wafer: Wafer, product: Product, passes: [HeldPass]
 }
 
 // A stable sort leaves the same copy of each pass first.
-proof fn ignores_order(wafer: Wafer, product: Product, sorted: [HeldPass], passes: [HeldPass]) {
+proof fn ignores_order(wafer: Wafer, product: Product, sorted: [PassCopy], passes: [PassCopy]) {
   require wafer.is_made_from(product, sorted), is_permutation(sorted, passes)
   require every wafer_number: Int {
     every pass: Int {
@@ -77,12 +77,12 @@ proof fn ignores_order(wafer: Wafer, product: Product, sorted: [HeldPass], passe
 proof fn wafers_make_lot(
   wafers: [Wafer],
   product: Product,
-  sorted: [HeldPass],
-  passes: [HeldPass],
+  sorted: [PassCopy],
+  passes: [PassCopy],
 ) {
-  spec groups = sorted.chunks_by(held => held.id.wafer)
+  spec groups = sorted.chunks_by(pass_copy => pass_copy.id.wafer)
 
-  require is_ascending(sorted, held => held.id.wafer), is_permutation(sorted, passes)
+  require is_ascending(sorted, pass_copy => pass_copy.id.wafer), is_permutation(sorted, passes)
   require every wafer_number: Int {
     every pass: Int {
       first_copy(sorted, wafer_number, pass) == first_copy(passes, wafer_number, pass)
@@ -96,7 +96,7 @@ proof fn wafers_make_lot(
 
   claim is_lot_of(wafers, product, passes)
 
-  runs_are_groups(sorted, held => held.id.wafer)
+  runs_are_groups(sorted, pass_copy => pass_copy.id.wafer)
   prove every wafer in wafers { wafer.is_made_from(product, sorted) } by {
     ignores_other_wafers(wafer, product, sorted)
   }
@@ -106,45 +106,45 @@ proof fn wafers_make_lot(
   }
 }
 
-spec fn is_one_wafer_in_order(passes: [HeldPass]) -> Bool {
+spec fn is_one_wafer_in_order(passes: [PassCopy]) -> Bool {
   not passes.is_empty()
-    and is_ascending(passes, held => held.id.pass)
-    and every held in passes { held.id.wafer == passes[0].id.wafer }
+    and is_ascending(passes, pass_copy => pass_copy.id.pass)
+    and every pass_copy in passes { pass_copy.id.wafer == passes[0].id.wafer }
 }
 
 // Each group is the copies of one pass, which agree, and has its own source.
-spec fn describes(sources: [Source], groups: [[HeldPass]]) -> Bool {
+spec fn describes(sources: [Source], groups: [[PassCopy]]) -> Bool {
   sources.size == groups.size and every i, copies in groups {
     copies.size > 0
       and sources[i].pass == copies[0].id.pass
-      and sources[i].hosts == copies.map(held => held.host)
-      and every held in copies { copies[0].has_same_results(held) }
+      and sources[i].hosts == copies.map(pass_copy => pass_copy.host)
+      and every pass_copy in copies { copies[0].has_same_results(pass_copy) }
   }
 }
 
-spec fn first_readings(copies: [HeldPass]) -> [Reading] {
+spec fn first_readings(copies: [PassCopy]) -> [Reading] {
   if copies.size == 0 { [] } else { copies[0].readings() }
 }
 
 // Once the passes are sorted, each wafer's run is in pass order.
-proof fn runs_are_wafers(passes: [HeldPass]) {
+proof fn runs_are_wafers(passes: [PassCopy]) {
   require passes.sorted(
     (a, b) => a.id.wafer < b.id.wafer or (a.id.wafer == b.id.wafer and a.id.pass < b.id.pass)
   )
   decreases passes.size
 
-  spec groups = passes.chunks_by(held => held.id.wafer)
+  spec groups = passes.chunks_by(pass_copy => pass_copy.id.wafer)
   claim every group in groups { is_one_wafer_in_order(group) }
 
   if passes.size > 0 { runs_are_wafers(passes[groups[0].size..]) }
 }
 
-spec fn pass_of(copies: [HeldPass]) -> Int {
+spec fn pass_of(copies: [PassCopy]) -> Int {
   if copies.size == 0 { 0 } else { copies[0].id.pass }
 }
 
 // The readings are already in pass order, so the merge's sort leaves them as they are.
-proof fn readings_are_in_order(groups: [[HeldPass]]) {
+proof fn readings_are_in_order(groups: [[PassCopy]]) {
   require is_ascending(groups, copies => pass_of(copies))
   decreases groups.size
 
@@ -161,39 +161,41 @@ proof fn readings_are_in_order(groups: [[HeldPass]]) {
 }
 
 // `copies` are all the copies of one of the wafer's passes, beginning with the one that's merged.
-spec fn are_all_copies(copies: [HeldPass], passes: [HeldPass], wafer: Int) -> Bool {
+spec fn are_all_copies(copies: [PassCopy], passes: [PassCopy], wafer: Int) -> Bool {
   opaque
   copies.size > 0
     and first_copy(passes, wafer, pass_of(copies)) == copies[0]
-    and (every held in copies { passes.has(held) and held.is_pass(wafer, pass_of(copies)) })
-    and every held in passes {
-      if held.id.pass == pass_of(copies) { copies.has(held) }
+    and (every pass_copy in copies {
+      passes.has(pass_copy) and pass_copy.is_pass(wafer, pass_of(copies))
+    })
+    and every pass_copy in passes {
+      if pass_copy.id.pass == pass_of(copies) { copies.has(pass_copy) }
     }
 }
 
-proof fn filter_gives_all_copies(copies: [HeldPass], passes: [HeldPass], wafer: Int, pass: Int) {
-  require copies.size > 0, identical(copies, passes.filter(held => held.id.pass == pass))
-  require every held in passes { held.id.wafer == wafer }
+proof fn filter_gives_all_copies(copies: [PassCopy], passes: [PassCopy], wafer: Int, pass: Int) {
+  require copies.size > 0, identical(copies, passes.filter(pass_copy => pass_copy.id.pass == pass))
+  require every pass_copy in passes { pass_copy.id.wafer == wafer }
   claim are_all_copies(copies, passes, wafer)
 }
 
-spec fn are_passes_of(groups: [[HeldPass]], passes: [HeldPass], wafer: Int) -> Bool {
+spec fn are_passes_of(groups: [[PassCopy]], passes: [PassCopy], wafer: Int) -> Bool {
   groups.size > 0
     and groups.strictly_sorted((a, b) => pass_of(a) < pass_of(b))
     and (every copies in groups { are_all_copies(copies, passes, wafer) })
-    and every held in passes {
-      any copies in groups { pass_of(copies) == held.id.pass }
+    and every pass_copy in passes {
+      any copies in groups { pass_of(copies) == pass_copy.id.pass }
     }
 }
 
 // Each run of a wafer's passes is all the copies of one pass.
-proof fn runs_are_passes(passes: [HeldPass]) {
+proof fn runs_are_passes(passes: [PassCopy]) {
   require is_one_wafer_in_order(passes)
 
-  spec groups = passes.chunks_by(held => Int(held.id.pass))
+  spec groups = passes.chunks_by(pass_copy => Int(pass_copy.id.pass))
   claim are_passes_of(groups, passes, passes[0].id.wafer)
 
-  runs_are_groups(passes, held => Int(held.id.pass))
+  runs_are_groups(passes, pass_copy => Int(pass_copy.id.pass))
 
   prove every copies in groups { are_all_copies(copies, passes, passes[0].id.wafer) } by {
     pass = copies[0].id.pass
@@ -205,8 +207,8 @@ proof fn runs_are_passes(passes: [HeldPass]) {
 proof fn passes_make_wafer(
   wafer: Wafer,
   product: Product,
-  passes: [HeldPass],
-  groups: [[HeldPass]],
+  passes: [PassCopy],
+  groups: [[PassCopy]],
 ) {
   require are_passes_of(groups, passes, wafer.number), describes(wafer.sources, groups)
   require wafer.map.follows_rule(product, groups.flat_map(each => first_readings(each)))
@@ -224,20 +226,22 @@ proof fn passes_make_wafer(
     each => first_readings(each),
   )
   prove sources.strictly_sorted((a, b) => a.pass < b.pass)
-  prove every held in passes {
-    (any source in sources { source.pass == held.id.pass and source.hosts.has(held.host) })
-      and first_copy(passes, number, held.id.pass) is some(merged)
-      and merged.has_same_results(held)
+  prove every pass_copy in passes {
+    (any source in sources {
+      source.pass == pass_copy.id.pass and source.hosts.has(pass_copy.host)
+    })
+      and first_copy(passes, number, pass_copy.id.pass) is some(merged)
+      and merged.has_same_results(pass_copy)
   } by {
-    if groups.find_where(copies => pass_of(copies) == held.id.pass) is some(i) {
-      prove groups[i].has(held)
+    if groups.find_where(copies => pass_of(copies) == pass_copy.id.pass) is some(i) {
+      prove groups[i].has(pass_copy)
     }
   }
 }
 
 // A conflict in one wafer's passes is a conflict in the lot's.
-proof fn conflicts_carry_over(few: [HeldPass], whole: [HeldPass]) {
-  require every held in few { whole.has(held) }
+proof fn conflicts_carry_over(few: [PassCopy], whole: [PassCopy]) {
+  require every pass_copy in few { whole.has(pass_copy) }
   claim every conflict: Conflict {
     if conflict.is_among(few) { conflict.is_among(whole) }
   }
