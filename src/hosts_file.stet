@@ -5,9 +5,12 @@ import settings
 import system { Setting, unquoted_line }
 import web
 import ./ledger { Limit }
+import ./printing { is_safe_to_print }
 import ./testers { Tester }
 
-pub type HostName = Text where is_printable(it), "must be one line, and can't be blank"
+pub type HostName = Text
+  where not it.is_blank() and is_safe_to_print(it), "must be one line, and can't be blank"
+
 pub data HostEntry is Json { name: HostName, url: Setting, limit: Limit }
 pub data HostsFile is Json { hosts: List<HostEntry> }
 
@@ -22,12 +25,6 @@ pub InvalidHosts is Shown {
       :same_address(one, other) => "hosts {one} and {other} have the same address and port"
     })
   }
-}
-
-fn is_printable(name: Str) -> Bool { not name.is_blank() and is_safe_to_print(name) }
-
-pub fn is_safe_to_print(text: Str) -> Bool {
-  not text.char_list().any(char => char.is_unsafe_to_print())
 }
 
 pub fn HostsFile.testers(self) -> List<Tester> {

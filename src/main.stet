@@ -10,9 +10,10 @@ import json
 import settings
 import system { unquoted_line }
 import web
-import ./hosts_file { HostsFile, is_safe_to_print }
+import ./hosts_file { HostsFile }
 import ./lot { Wafer }
 import ./pacer
+import ./printing { is_safe_to_print }
 import ./product { Product }
 import ./report { Report }
 import ./state
