@@ -219,8 +219,8 @@ A host's ledger is its file in the state folder, which holds its recent requests
 - A run prints at most one result, and only once the fetch has succeeded. It's made from all the passes that were fetched. The rest of this list is about the report, which is the result without `--summary`.
 - The report has one row for each die on a map, each refusal and each rejected die, with none lost, doubled or changed.
 - A wafer's missing passes in the report are exactly the numbers below its highest pass that no host holds.
-- The JSON reads back as that report. For the tables, each row's numbers go to the table formatter unchanged, under the right section's title.
-- Only tested: the order of the rows, the JSON's field names, the tables' layout, each wafer's heading and its `Missing:` line, that missing passes are grouped into whole runs, the columns' names and the wording of the reasons.
+- The JSON reads back as that report. For the tables, each row's numbers, and the right words for a refusal's reason, go to the table formatter unchanged, under the right section's title.
+- Only tested: the order of the rows, the JSON's field names, the tables' layout, each wafer's heading and its `Missing:` line, that missing passes are grouped into whole runs, and the columns' names.
 
 Reading the command line and the two files, the messages and which failure gets which exit code are only tested.
 

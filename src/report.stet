@@ -191,7 +191,15 @@ spec fn are_refusal_cells(cells: [List<Text>], rows: [RefusalRow]) -> Bool {
         row.kept_bin,
         row.kept_pass,
       ])
-      and cells[i][6] == explain(row.reason)
+      and cells[i][6] == words_for(row.reason)
+  }
+}
+
+spec fn words_for(reason: Reason) -> Text {
+  match reason {
+    :final_bin => "the kept bin is final"
+    :unlisted_bin => "the kept bin isn't in the bin table"
+    :same_pass => "the pass had already tested this die"
   }
 }
 
