@@ -23,11 +23,22 @@ data Run { passes: List<PassCopy>, problem: Text, arrivals: List<List<Int>> }
 
 const first_port = 8000
 
+const host_date = "date: Sun, 06 Nov 1994 08:00:00 GMT\r\n"
+
+fn status_line(status: Int) -> Text { "HTTP/1.1 {status} X\r\n" }
+fn content_length(size: Int) -> Text { "content-length: {size}\r\n" }
+fn retry_after(value: Str) -> Text { "retry-after: {value}\r\n" }
+fn head_text(status: Int, headers: Str) -> Text { "{status_line(status)}{headers}\r\n" }
+
 // Unlike `test_peers.response_steps`, this leaves the connection open, so that a client could reuse
 // it.
-fn reply(status: Int, body: Str = "", headers: Str = "") -> List<Step> {
-  head = "HTTP/1.1 {status} X\r\ncontent-length: {body.size}\r\n{headers}"
-  [test_peers.send(5, "{head}\r\n{body}")]
+fn reply(status: Int, body: Str = "", headers: Str = "", after_ms: Int = 5) -> List<Step> {
+  [test_peers.send(after_ms, head_text(status, content_length(body.size) + headers) + body)]
+}
+
+// The head of a reply, whose body only comes if a later step sends it.
+fn head_alone(status: Int, headers: Str = "", body_size: Int = 50, after_ms: Int = 5) -> Step {
+  test_peers.send(after_ms, head_text(status, content_length(body_size) + headers))
 }
 
 fn pass_json(lot_id: Str, wafer: Int, pass: Int) -> Text {
@@ -93,12 +104,16 @@ fn expect_under_limit(limit: Limit, arrivals: [Int]) {
 
 fn in_seconds(times_ms: [Int]) -> List<Int> { times_ms.map(ms => ms / 1000) }
 
-// A host whose first replies are these, after which it answers as usual.
-fn answering(replies: [List<Step>]) -> Script {
-  var script = Script {}
-  for i, steps in replies { script.replies[i] = steps }
+// A host that gives these replies in a row, from its request number `at`, and otherwise answers as
+// usual. Request 0 is for its list, and if that comes, request n is for pass n.
+fn answering(replies: [List<Step>], at: Int = 0, passes: Int = 1) -> Script {
+  var script = Script { passes }
+  for i, steps in replies { script.replies[at + i] = steps }
   script
 }
+
+// A host that fails the fetch after this long.
+fn failing_after(ms: Int) -> Script { answering([reply(404, after_ms: ms)]) }
 
 test "every pass is fetched from every host" {
   outcome = run([Script { passes: 2 }, Script { passes: 0 }, Script {}])
@@ -138,14 +153,14 @@ test "a host that doesn't know the address fails the fetch, and the others stop"
 
 test "one pass that can't be fetched fails the fetch, though all the others came" {
   (at, status) = (each(1..=3), each(403, 404))
-  spoiled = Script { passes: 3, replies: Map.of_pairs([(at, reply(status))]) }
+  spoiled = answering([reply(status)], at, passes: 3)
   expect run([Script {}, spoiled]).problem
     == "host t1: can't get pass {at} of wafer 1: it answered {status}"
 }
 
 test "a reply for another lot, wafer or pass is refused" {
   body = each(pass_json("L2", 0, 1), pass_json("L1", 1, 1), pass_json("L1", 0, 2))
-  outcome = run([Script { replies: Map.of_pairs([(1, reply(200, body))]) }])
+  outcome = run([answering([reply(200, body)], at: 1)])
   expect outcome.problem.starts_with("host t0: can't get pass 1 of wafer 0: it sent pass ")
 }
 
@@ -161,13 +176,11 @@ test "a list that isn't ready isn't taken to mean that the host holds no passes"
 
 test "a part of a pass isn't taken for all of it" {
   partial = reply(206, `{"lot": "L1", "wafer": 0, "pass": 1, "dies": []}`)
-  expect run([Script { replies: Map.of_pairs([(1, partial)]) }]).problem
+  expect run([answering([partial], at: 1)]).problem
     == "host t0: can't get pass 1 of wafer 0: it answered 206"
 }
 
 // ## Backing off, and trying again
-
-fn retry_after(value: Str) -> Text { "retry-after: {value}\r\n" }
 
 test "a host that asks us to back off is left alone, and the others aren't held up" {
   busy = reply(each(429, 503, 500), headers: retry_after("30"))
@@ -180,11 +193,6 @@ test "a host that asks us to back off is left alone, and the others aren't held 
 test "a back-off is honored when it comes with a good reply" {
   listed = reply(200, `{"passes": [{"wafer": 0, "pass": 1}]}`, retry_after("30"))
   expect in_seconds(run([answering([listed])]).arrivals[0]) == [0, 30]
-}
-
-// The head of a reply, whose body never comes.
-fn head_alone(status: Int, headers: Str) -> Step {
-  test_peers.send(5, "HTTP/1.1 {status} X\r\ncontent-length: 50\r\n{headers}\r\n")
 }
 
 test "a back-off is honored when its reply breaks off" {
@@ -207,13 +215,13 @@ test "a redirect isn't tried again, even if it breaks off" {
 }
 
 test "a host isn't asked during a back-off that came with two different lengths" {
-  busy = reply(429, headers: retry_after("30") + "content-length: 5\r\n")
+  busy = reply(429, headers: retry_after("30") + content_length(5))
   expect run([answering([busy])]).arrivals[0].count(at => at < 30_000) == 1
 }
 
 // `rest` is all that comes after a reply's first two headers, until the connection closes.
 fn back_off_and_then(status: Int, rest: [u8]) -> List<Step> {
-  start = "HTTP/1.1 {status} X\r\n{retry_after("30")}server: t0\r\n"
+  start = "{status_line(status)}{retry_after("30")}server: t0\r\n"
   [Step { action: :send(concat([start, rest])) }, Step { action: :close }]
 }
 
@@ -268,13 +276,13 @@ test "a back-off until a date with a numeric zone is honored" {
 }
 
 test "a reply that trickles in is given up after two minutes" {
-  trickle = [head_alone(200, "")] + List.filled(40, test_peers.send(7000, " "))
+  trickle = [head_alone(200)] + List.filled(40, test_peers.send(7000, " "))
   expect in_seconds(run([answering([trickle])]).arrivals[0]) == [0, 121, 121]
 }
 
 test "a back-off until a date goes by the host's clock" {
-  headers = "date: Sun, 06 Nov 1994 08:00:00 GMT\r\n" + retry_after("Sun, 06 Nov 1994 08:02:00 GMT")
-  expect in_seconds(run([answering([reply(429, headers: headers)])]).arrivals[0]) == [0, 120, 120]
+  busy = reply(429, headers: two_minutes(:date))
+  expect in_seconds(run([answering([busy])]).arrivals[0]) == [0, 120, 120]
 }
 
 test "a back-off of days isn't cut short" {
@@ -354,11 +362,8 @@ test "a 403 with a Retry-After is a back-off" {
 }
 
 test "a back-off until a date isn't counted as a failure if the host's clock is behind" {
-  headers = "date: Sun, 06 Nov 1994 08:00:00 GMT\r\n" + retry_after("Sun, 06 Nov 1994 08:02:00 GMT")
-  expect run([answering(List.filled(4, reply(503, headers: headers)))]).problem == ""
+  expect run([answering(List.filled(4, reply(503, headers: two_minutes(:date))))]).problem == ""
 }
-
-const host_date = "date: Sun, 06 Nov 1994 08:00:00 GMT\r\n"
 
 // Ways to ask for a wait of two minutes, which is longer than any that we'd choose ourselves.
 type Wording = seconds | date | two_headers
@@ -436,7 +441,7 @@ test "a host that keeps failing is tried four times" {
 test "a request whose connection is dropped counts against the limit" {
   dropped: List<Step> = [Step { action: each(test_peers.Action.close, test_peers.Action.reset) }]
   limit = Limit { requests: 1, period: 10s }
-  outcome = run([Script { limit, replies: Map.of_pairs([(1, dropped)]) }])
+  outcome = run([Script { ..answering([dropped], at: 1), limit }])
   expect in_seconds(outcome.arrivals[0]) == [0, 10, 20] and outcome.passes.size == 1
 }
 
@@ -448,7 +453,7 @@ test "a reply that has no length is asked for again if it breaks off" {
 
 test "a wrong pass that has no length isn't taken to have broken off" {
   wrong = Framing.closing.cut_reply(pass_json("L1", 0, 2), 1000)
-  outcome = run([Script { replies: Map.of_pairs([(1, wrong)]) }])
+  outcome = run([answering([wrong], at: 1)])
   expect outcome.problem
     == "host t0: can't get pass 1 of wafer 0: it sent pass 2 of wafer 0 in lot L1"
   expect outcome.arrivals[0].size == 2
@@ -460,18 +465,18 @@ type Framing = length | chunks | closing
 // A reply whose connection closes after `sent` bytes of its body.
 fn Framing.cut_reply(self, body: Str, sent: Int) -> List<Step> {
   start = match self {
-    :length => "content-length: {body.size}\r\n\r\n"
-    :chunks => "transfer-encoding: chunked\r\n\r\n{body.size.hex(1)}\r\n"
-    :closing => "\r\n"
+    :length => head_text(200, content_length(body.size))
+    :chunks => head_text(200, "transfer-encoding: chunked\r\n") + "{body.size.hex(1)}\r\n"
+    :closing => head_text(200, "")
   }
 
-  [test_peers.send(5, "HTTP/1.1 200 X\r\n{start}{body.first_bytes(sent)}"), Step { action: :close }]
+  [test_peers.send(5, start + body.first_bytes(sent)), Step { action: :close }]
 }
 
 test "wherever a body breaks off, and however it's framed, the same passes come" {
   (at, body) = each((0, `{"passes": [{"wafer": 0, "pass": 1}]}`), (1, pass_json("L1", 0, 1)))
   broken = each(Framing.all).cut_reply(body, each(0..body.size))
-  outcome = run([Script { replies: Map.of_pairs([(at, broken)]) }])
+  outcome = run([answering([broken], at)])
   expect outcome.problem == "" and outcome.arrivals[0].size == 3
   expect outcome.passes.map(pass_copy => pass_copy.dies) == [[DieBin { x: 0, y: 0, bin: 1 }]]
 }
@@ -488,7 +493,7 @@ fn Trouble.steps(self) -> List<Step> {
     :broken => reply(500)
     :dropped => [Step { action: :reset }]
     :silent => []
-    :cut_off => [head_alone(200, ""), Step { action: :close }]
+    :cut_off => [head_alone(200), Step { action: :close }]
     :busy_and_cut_off => [head_alone(200, retry_after("9")), Step { action: :close }]
   }
 }
@@ -517,8 +522,6 @@ test "through any few troubles, every pass comes and every host is respected" (p
 
 // ## A second run
 
-fn failing_after(ms: Int) -> Script { answering([[test_peers.send(ms, "")] + reply(404)]) }
-
 test "another run doesn't wait for a slow body, but does heed a back-off in its headers" {
   (headers, turn) = each(("", 1), (retry_after("30"), 30))
   stalled: List<Step> = [head_alone(200, headers)]
@@ -526,8 +529,7 @@ test "another run doesn't wait for a slow body, but does heed a back-off in its 
 }
 
 test "a back-off that's on its way when another host ends the fetch still holds for the next run" {
-  head = "HTTP/1.1 429 X\r\ncontent-length: 0\r\n{retry_after("30")}\r\n"
-  late: List<Step> = [test_peers.send(1500, head)]
+  late = reply(429, headers: retry_after("30"), after_ms: 1500)
   outcome = run([answering([late]), answering([reply(404)])], second_run: 10s)
   expect outcome.problem.contains("404") and in_seconds(outcome.arrivals[0]) == [0, 31, 31]
 }
@@ -540,16 +542,13 @@ test "a host that stalls only holds up a fetch that has failed until its request
 
 test "a back-off whose reply stalls as the fetch fails still holds for the next run" {
   stalled: List<Step> = [head_alone(each(200, 429), retry_after("30"))]
-  outcome = run(
-    [answering([stalled]), answering([[test_peers.send(1000, "")] + reply(404)])],
-    second_run: 10s,
-  )
+  outcome = run([answering([stalled]), failing_after(1000)], second_run: 10s)
   expect outcome.problem.contains("404") and outcome.arrivals[0][1] >= 30_000
 }
 
 test "a back-off that's slow to come as the fetch fails holds in full for the next run" {
   (seconds, is_body_slow) = (each(7, 100), each(false, true))
-  head = test_peers.send(5, "HTTP/1.1 429 X\r\ncontent-length: 2\r\n{retry_after("600")}\r\n")
+  head = head_alone(429, retry_after("600"), body_size: 2)
   slow: List<Step> = if is_body_slow {
     [head, test_peers.send(1000 * seconds, "no")]
   } else {
@@ -567,7 +566,7 @@ test "a back-off that's slow to come as the fetch fails holds in full for the ne
 
 test "a fetch that has failed waits for a late 200's headers, but not for its body" {
   start = Clock.monotonic()
-  late: List<Step> = [test_peers.send(7000, ""), head_alone(200, "")]
+  late: List<Step> = [head_alone(200, after_ms: 7000)]
   expect run([answering([late]), failing_after(1000)]).problem.contains("404")
   expect (Clock.monotonic() - start).seconds() == 7
 }
@@ -579,9 +578,9 @@ type Lag = Int where 0 <= it <= 59_000
 data SlowReply { status: AnyStatus, seconds: u16, head_ms: Lag, body_ms: Lag? }
 
 fn SlowReply.steps(self) -> List<Step> {
-  head = "HTTP/1.1 {@status} X\r\ncontent-length: 2\r\n{retry_after("{@seconds}")}\r\n"
+  head = head_alone(@status, retry_after("{@seconds}"), body_size: 2, after_ms: @head_ms)
   body = if @body_ms is some(ms) { [test_peers.send(ms, "no")] } else { List<Step>() }
-  [test_peers.send(@head_ms, head)] + body
+  [head] + body
 }
 
 test "whenever another host fails, a back-off is kept in full and no request is begun" (
@@ -594,7 +593,7 @@ test "whenever another host fails, a back-off is kept in full and no request is 
   if slow.status / 100 == 3 and slow.body_ms is none { return }
 
   at = if is_for_pass { 1 } else { 0 }
-  host = Script { passes: 2, replies: Map.of_pairs([(at, slow.steps())]) }
+  host = answering([slow.steps()], at, passes: 2)
   outcome = run([host, failing_after(1000 + failure_ms)], second_run: 3m, may_skip: may_skip)
   times = outcome.arrivals[0]
   expect outcome.problem != ""
@@ -606,11 +605,7 @@ test "whenever another host fails, a back-off is kept in full and no request is 
 // ## Skipping a pass
 
 // A host with three passes of wafer 0. After its list and pass 1, its next replies are these.
-fn spoiling_pass_2(replies: [List<Step>]) -> Script {
-  var script = Script { passes: 3 }
-  for i, steps in replies { script.replies[2 + i] = steps }
-  script
-}
+fn spoiling_pass_2(replies: [List<Step>]) -> Script { answering(replies, at: 2, passes: 3) }
 
 fn archive() -> Script { Script { wafer: 0, passes: 3 } }
 
@@ -674,12 +669,11 @@ test "a request that's cut short when another host fails the fetch isn't a skip"
   // The last of these would be the request's fourth failure.
   stalled = each(
     [List<Step>()],
-    [[head_alone(200, "")]],
-    [[head_alone(500, "")]],
+    [[head_alone(200)]],
+    [[head_alone(500)]],
     List.filled(3, reply(500)) + [List<Step>()],
   )
-  failing = answering([[test_peers.send(10_000, "")] + reply(404)])
-  outcome = run([spoiling_pass_2(stalled), failing], may_skip: true)
+  outcome = run([spoiling_pass_2(stalled), failing_after(10_000)], may_skip: true)
   expect outcome.problem == "host t1: can't get the list of passes: it answered 404"
   expect outcome.arrivals[0].size == 2 + stalled.size and warnings().is_empty()
 }
@@ -713,7 +707,7 @@ test "a host whose reply may hide a back-off has its other passes skipped, unask
     (200, "content-len"),
     (429, "content-length: x\r\n\r\n"),
     (503, "a: b\r\n".repeat(2000) + "\r\n"),
-    (302, "content-length: 50\r\n\r\n"),
+    (302, "{content_length(50)}\r\n"),
   )
   host = spoiling_pass_2([back_off_and_then(status, rest)])
   outcome = run([host, archive()], may_skip: true)
@@ -733,7 +727,7 @@ test "whatever follows a Retry-After, skipping its pass doesn't get the host ask
   rest: List<u8>,
   ends_headers: Bool,
 ) {
-  start = if ends_headers { "content-length: 5\r\n\r\n" } else { "" }
+  start = if ends_headers { "{content_length(5)}\r\n" } else { "" }
   host = spoiling_pass_2([back_off_and_then(status, concat([start, rest]))])
   outcome = run([host, archive()], may_skip: true)
   expect outcome.problem == "" and outcome.arrivals[0].count(at => at < 30_000) == 3
