@@ -2,118 +2,16 @@
 import client
 import fake_net
 import system { FakeDisk, FakeLog }
-import test_peers { Step, with_peers }
+import test_peers { Step }
 import unix { FakeProcess }
+import ./scripted_hosts {
+  AnyStatus, Run, Script, Wording, answering, back_off_and_then, content_length, failing_after,
+  head_alone, head_text, host_date, in_seconds, list_json, pass_json, reply, retry_after, run,
+  two_minutes,
+}
 
 with fake_net, Log = FakeLog.new(), Http = client.new_pool(quiet: true)
 with Process = FakeProcess.new(), Fs, Disk, FileInfo, FileControl = FakeDisk.new()
-
-// A host that holds passes 1 to `passes` of one wafer, whose number is the host's position unless
-// `wafer` gives it. `replies` replaces its replies to some requests, which it counts from 0.
-data Script {
-  limit: Limit = Limit { requests: 100, period: 1s },
-  wafer: Int? = none,
-  passes: Int = 1,
-  replies: Map<Int, List<Step>> = Map(),
-  dials: List<fake_net.ConnectOutcome> = [],
-}
-
-// `arrivals` has the times in ms at which each host got its requests.
-data Run { passes: List<PassCopy>, problem: Text, arrivals: List<List<Int>> }
-
-const first_port = 8000
-
-const host_date = "date: Sun, 06 Nov 1994 08:00:00 GMT\r\n"
-
-fn status_line(status: Int) -> Text { "HTTP/1.1 {status} X\r\n" }
-fn content_length(size: Int) -> Text { "content-length: {size}\r\n" }
-fn retry_after(value: Str) -> Text { "retry-after: {value}\r\n" }
-fn head_text(status: Int, headers: Str) -> Text { "{status_line(status)}{headers}\r\n" }
-
-// Unlike `test_peers.response_steps`, this leaves the connection open, so that a client could reuse
-// it.
-fn reply(status: Int, body: Str = "", headers: Str = "", after_ms: Int = 5) -> List<Step> {
-  [test_peers.send(after_ms, head_text(status, content_length(body.size) + headers) + body)]
-}
-
-// The head of a reply, whose body only comes if a later step sends it.
-fn head_alone(status: Int, headers: Str = "", body_size: Int = 50, after_ms: Int = 5) -> Step {
-  test_peers.send(after_ms, head_text(status, content_length(body_size) + headers))
-}
-
-fn pass_json(lot_id: Str, wafer: Int, pass: Int) -> Text {
-  json.encode(PassReply { lot: lot_id, wafer, pass, dies: [DieBin { x: 0, y: 0, bin: pass }] })
-}
-
-fn usual_reply(position: Int, script: Script, request: Str) -> List<Step> {
-  wafer = script.wafer else position
-  path = request.words().get(1) else panic("a request has a path")
-  if path == "/lots/L1/passes" {
-    passes = List.filled_by(script.passes, i => PassId { wafer, pass: i + 1 })
-    return reply(200, json.encode(PassList { passes }))
-  }
-
-  pass = path.strip_prefix("/lots/L1/wafers/{wafer}/passes/")?.to_int() else return reply(404)
-  reply(200, pass_json("L1", wafer, pass))
-}
-
-// With `second_run`, another fetch starts after that long.
-fn run(scripts: [Script], second_run: Duration? = none, may_skip: Bool = false) -> Run {
-  urls: List<Url> = ["http://t0:8000", "http://t1:8001", "http://t2:8002"]
-  var testers = List<Tester>(), servers = List<test_peers.Server>()
-  for i, script in scripts {
-    site = web.site(urls[i])
-    testers.push(Tester { name: "t{i}", address: "t{i}:800{i}", site, limit: script.limit })
-    servers.push(test_peers.Server { port: first_port + i, dials: script.dials })
-  }
-
-  var arrivals = List.filled(scripts.size, List<Int>())
-  outcome = with_peers(
-    100h,
-    servers,
-    [],
-    (event, received) => {
-      request = test_peers.read_http_message(edit received) else return []
-      host = event.port - first_port
-      count = arrivals[host].size
-      arrivals[host].push(event.at_ms)
-      scripts[host].replies.get(count) else usual_reply(host, scripts[host], request)
-    },
-    () => tasks.all(
-      () => try_fetch(testers, may_skip),
-      () => if second_run is some(delay) and tasks.sleep(delay) is :woke {
-        _ = try_fetch(testers, may_skip)
-      },
-    ).0,
-  )
-
-  (passes, problem) = outcome.result else panic("the fetch didn't end")
-  for i, script in scripts { expect_under_limit(script.limit, arrivals[i]) }
-  Run { passes, problem, arrivals }
-}
-
-fn try_fetch(testers: [Tester], may_skip: Bool) -> (List<PassCopy>, Text) {
-  (fetch_lot(testers, "L1", ".", may_skip), Text()) catch e { (List<PassCopy>(), "{e}") }
-}
-
-fn expect_under_limit(limit: Limit, arrivals: [Int]) {
-  for start in arrivals {
-    expect arrivals.count(at => start <= at <= start + limit.period.ms()) <= limit.requests
-  }
-}
-
-fn in_seconds(times_ms: [Int]) -> List<Int> { times_ms.map(ms => ms / 1000) }
-
-// A host that gives these replies in a row, from its request number `at`, and otherwise answers as
-// usual. Request 0 is for its list, and if that comes, request n is for pass n.
-fn answering(replies: [List<Step>], at: Int = 0, passes: Int = 1) -> Script {
-  var script = Script { passes }
-  for i, steps in replies { script.replies[at + i] = steps }
-  script
-}
-
-// A host that fails the fetch after this long.
-fn failing_after(ms: Int) -> Script { answering([reply(404, after_ms: ms)]) }
 
 test "every pass is fetched from every host" {
   outcome = run([Script { passes: 2 }, Script { passes: 0 }, Script {}])
@@ -219,12 +117,6 @@ test "a host isn't asked during a back-off that came with two different lengths"
   expect run([answering([busy])]).arrivals[0].count(at => at < 30_000) == 1
 }
 
-// `rest` is all that comes after a reply's first two headers, until the connection closes.
-fn back_off_and_then(status: Int, rest: [u8]) -> List<Step> {
-  start = "{status_line(status)}{retry_after("30")}server: t0\r\n"
-  [Step { action: :send(concat([start, rest])) }, Step { action: :close }]
-}
-
 fn expect_back_off_is_kept(status: Int, rest: [u8]) {
   steps = back_off_and_then(status, rest)
   expect run([answering([steps])]).arrivals[0].count(at => at < 30_000) == 1
@@ -241,8 +133,6 @@ test "no fault in the headers gets a host asked during its back-off" {
   )
   expect_back_off_is_kept(each(200, 302, 403, 429, 500, 503), rest)
 }
-
-type AnyStatus = Int where 200 <= it <= 599
 
 test "whatever follows a Retry-After, the host is left alone" (status: AnyStatus, rest: List<u8>) {
   expect_back_off_is_kept(status, rest)
@@ -365,15 +255,6 @@ test "a back-off until a date isn't counted as a failure if the host's clock is 
   expect run([answering(List.filled(4, reply(503, headers: two_minutes(:date))))]).problem == ""
 }
 
-// Ways to ask for a wait of two minutes, which is longer than any that we'd choose ourselves.
-type Wording = seconds | date | two_headers
-
-table two_minutes(wording: Wording) -> Text {
-  :seconds     => retry_after("120")
-  :date        => host_date + retry_after("Sun, 06 Nov 1994 08:02:00 GMT")
-  :two_headers => retry_after("0") + retry_after("120")
-}
-
 // A redirect or a 404 means that the hosts file has the wrong URL.
 type Status = AnyStatus where it / 100 != 3 and it != 404
 type Repeats = Int where 1 <= it <= 19
@@ -395,7 +276,7 @@ type BusyReplies = List<BusyReply> where it.size <= 19
 
 fn BusyReply.steps(self) -> List<Step> {
   body = match @filler {
-    :no_passes => json.encode(PassList { passes: [] })
+    :no_passes => list_json([])
     :pass(is_same_lot, wafer, pass) => {
       is_right = is_same_lot and (wafer, pass) == (1, 2)
       pass_json(if is_same_lot and not is_right { "L1" } else { "L2" }, wafer - 1, pass)
