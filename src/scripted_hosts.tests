@@ -15,7 +15,7 @@ pub const host_date = "date: Sun, 06 Nov 1994 08:00:00 GMT\r\n"
 
 pub fn status_line(status: Int) -> Text { "HTTP/1.1 {status} X\r\n" }
 pub fn content_length(size: Int) -> Text { "content-length: {size}\r\n" }
-pub fn retry_after(value: Str) -> Text { "retry-after: {value}\r\n" }
+pub fn wait_header(value: Str) -> Text { "retry-after: {value}\r\n" }
 pub fn head_text(status: Int, headers: Str) -> Text { "{status_line(status)}{headers}\r\n" }
 
 // Unlike `test_peers.response_steps`, this leaves the connection open, so that a client could reuse
@@ -31,7 +31,7 @@ pub fn head_alone(status: Int, headers: Str = "", body_size: Int = 50, after_ms:
 
 // `rest` is all that comes after a reply's first two headers, until the connection closes.
 pub fn back_off_and_then(status: Int, rest: [u8]) -> List<Step> {
-  start = "{status_line(status)}{retry_after("30")}server: t0\r\n"
+  start = "{status_line(status)}{wait_header("30")}server: t0\r\n"
   [Step { action: :send(concat([start, rest])) }, Step { action: :close }]
 }
 
@@ -48,9 +48,9 @@ pub type AnyStatus = Int where 200 <= it <= 599
 pub type Wording = seconds | date | two_headers
 
 pub table two_minutes(wording: Wording) -> Text {
-  :seconds     => retry_after("120")
-  :date        => host_date + retry_after("Sun, 06 Nov 1994 08:02:00 GMT")
-  :two_headers => retry_after("0") + retry_after("120")
+  :seconds     => wait_header("120")
+  :date        => host_date + wait_header("Sun, 06 Nov 1994 08:02:00 GMT")
+  :two_headers => wait_header("0") + wait_header("120")
 }
 
 // ## Hosts

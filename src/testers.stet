@@ -3,20 +3,16 @@ import backoff
 import json { Json }
 import system { unquoted_line }
 import tasks
-import time
 import web
-import zone
 import ./ledger { Limit }
 import ./lot { DieBin, PassCopy, PassId }
 import ./pacer { Pacer }
+import ./retry_after { requested_wait }
 import ./state { HostFiles, LedgerFile }
 
 const request_timeout = 2m
 const first_retry_delay = 1s
 const max_retry_delay = 1m
-
-// A Retry-After that can't be read is taken to ask for this.
-const default_pause = 1m
 
 // These are counted for each request. A host that asks us to back off is working, so it gets more
 // tries than one that fails.
@@ -412,12 +408,12 @@ fn Session.ask(edit self, path: Url, retry_delay: Duration) -> (web.SendResult, 
 
   // It counts from a time after the reply came, and so does any back-off, unless that save fails.
   claim if succeeds { LedgerFile.save never failed }
-  claim before requested_pause(seen, _) {
+  claim before requested_wait(seen, _) {
     any exchange returned start { seen == start.headers() }
   }
 
   claim after exchange(_, _) returned _ {
-    LedgerFile.save failed _ or any requested_pause(_, _) returned wanted {
+    LedgerFile.save failed _ or any requested_wait(_, _) returned wanted {
       any LedgerFile.save(_, saved) returned _ {
         any pacer.read_clock returned end {
           saved.now == end and if wanted is some(pause) { saved.back_off_end >= end + pause }
@@ -430,7 +426,7 @@ fn Session.ask(edit self, path: Url, retry_delay: Duration) -> (web.SendResult, 
   // meanwhile can't lose a back-off.
   (opened, wanted) = @pacer.in_turn(request_timeout, () => {
     start = exchange(@api, path)
-    pause = requested_pause(start.headers(), Clock.now())
+    pause = requested_wait(start.headers(), Clock.now())
     length = back_off(start, pause, retry_delay)
     ((start, pause), length)
   })
@@ -476,31 +472,6 @@ fn read_body(take opened: Opened) -> web.SendResult {
   var body = List<u8>(), piece = List<u8>()
   while call.next(edit piece) catch sent { return sent } { body.extend(piece) }
   :response(web.Response { ..call.response, body })
-}
-
-// Returns the longest wait that a Retry-After asks for. One that's a date is measured by the host's
-// own clock, in case ours differs.
-fn requested_pause(headers: web.Headers, now: Moment) -> Duration? {
-  claim (result is not none) == headers.has("retry-after")
-
-  if not headers.has("retry-after") { return none }
-  host_now = parse_date(headers.get("date") else "", now) else now
-
-  // A line is read whole, and then in parts, since a proxy may join several with commas. A date
-  // that's parted from its weekday is still an e-mail date.
-  lines = headers.all("retry-after")
-  values = lines + lines.flat_map(line => line.split(',').list())
-  values.filter_map(value => parse_pause(value.trim(), host_now)).max() else default_pause
-}
-
-fn parse_pause(value: Str, host_now: Moment) -> Duration? {
-  time.parse_retry_after(value, host_now, limit: forever)
-    else max((try parse_date(value, host_now)) - host_now, 0s)
-}
-
-// RFC 9110 encourages a client to accept the dates that e-mail uses too.
-fn parse_date(text: Str, now: Moment) -> Moment? {
-  time.parse_http(text, now) else zone.parse_email_date(text)?.moment()
 }
 
 fn describe(sent: web.SendResult) -> Text {

@@ -6,7 +6,7 @@ import test_peers { Step }
 import unix { FakeProcess }
 import ./scripted_hosts {
   AnyStatus, Run, Script, Wording, answering, back_off_and_then, content_length, failing_after,
-  head_alone, head_text, host_date, in_seconds, list_json, pass_json, reply, retry_after, run,
+  head_alone, head_text, host_date, in_seconds, list_json, pass_json, reply, wait_header, run,
   two_minutes,
 }
 
@@ -81,7 +81,7 @@ test "a part of a pass isn't taken for all of it" {
 // ## Backing off, and trying again
 
 test "a host that asks us to back off is left alone, and the others aren't held up" {
-  busy = reply(each(429, 503, 500), headers: retry_after("30"))
+  busy = reply(each(429, 503, 500), headers: wait_header("30"))
   steady = Script { limit: Limit { requests: 1, period: 2s }, passes: 2 }
   outcome = run([answering([busy]), steady])
   expect outcome.arrivals.map(times => in_seconds(times)) == [[0, 30, 30], [0, 2, 4]]
@@ -89,31 +89,31 @@ test "a host that asks us to back off is left alone, and the others aren't held 
 }
 
 test "a back-off is honored when it comes with a good reply" {
-  listed = reply(200, `{"passes": [{"wafer": 0, "pass": 1}]}`, retry_after("30"))
+  listed = reply(200, `{"passes": [{"wafer": 0, "pass": 1}]}`, wait_header("30"))
   expect in_seconds(run([answering([listed])]).arrivals[0]) == [0, 30]
 }
 
 test "a back-off is honored when its reply breaks off" {
-  head = head_alone(each(200, 429, 500, 503), retry_after("30"))
+  head = head_alone(each(200, 429, 500, 503), wait_header("30"))
   broken: List<Step> = [head, Step { action: :close }]
   expect in_seconds(run([answering([broken])]).arrivals[0]) == [0, 30, 30]
 }
 
 test "a back-off is honored when its reply stalls until the request times out" {
-  stalled: List<Step> = [head_alone(each(200, 429), retry_after("300"))]
+  stalled: List<Step> = [head_alone(each(200, 429), wait_header("300"))]
   expect in_seconds(run([answering([stalled])]).arrivals[0]) == [0, 420, 420]
 }
 
 // The client doesn't show us such a reply's headers, so a retry could ignore its Retry-After.
 test "a redirect isn't tried again, even if it breaks off" {
-  broken: List<Step> = [head_alone(302, retry_after("30")), Step { action: :close }]
+  broken: List<Step> = [head_alone(302, wait_header("30")), Step { action: :close }]
   outcome = run([answering([broken])])
   expect outcome.problem == "host t0: can't get the list of passes: it answered 302"
   expect outcome.arrivals[0].size == 1
 }
 
 test "a host isn't asked during a back-off that came with two different lengths" {
-  busy = reply(429, headers: retry_after("30") + content_length(5))
+  busy = reply(429, headers: wait_header("30") + content_length(5))
   expect run([answering([busy])]).arrivals[0].count(at => at < 30_000) == 1
 }
 
@@ -140,28 +140,28 @@ test "whatever follows a Retry-After, the host is left alone" (status: AnyStatus
 
 test "of two Retry-After headers, the longer is honored" {
   (first, second) = each(("3", "30"), ("30", "3"), ("soon", "30"))
-  busy = reply(429, headers: retry_after(first) + retry_after(second))
+  busy = reply(429, headers: wait_header(first) + wait_header(second))
   expect in_seconds(run([answering([busy])]).arrivals[0]) == [0, 30, 30]
 }
 
 test "a Retry-After that can't be read is a wait of a minute" {
-  busy = reply(429, headers: retry_after(each("30s", "soon", "")))
+  busy = reply(429, headers: wait_header(each("30s", "soon", "")))
   expect in_seconds(run([answering([busy])]).arrivals[0]) == [0, 60, 60]
 }
 
 test "a Retry-After that can be read is preferred to one that can't" {
-  busy = reply(429, headers: retry_after("soon") + retry_after("3"))
+  busy = reply(429, headers: wait_header("soon") + wait_header("3"))
   expect in_seconds(run([answering([busy])]).arrivals[0]) == [0, 3, 3]
 }
 
 test "two Retry-After headers that a proxy has joined are still honored" {
-  busy = reply(429, headers: retry_after("3, 30"))
+  busy = reply(429, headers: wait_header("3, 30"))
   expect in_seconds(run([answering([busy])]).arrivals[0]) == [0, 30, 30]
 }
 
 // Python's email.utils.formatdate writes this, unless it's told to write GMT.
 test "a back-off until a date with a numeric zone is honored" {
-  busy = reply(429, headers: host_date + retry_after("Sun, 06 Nov 1994 08:02:00 -0000"))
+  busy = reply(429, headers: host_date + wait_header("Sun, 06 Nov 1994 08:02:00 -0000"))
   expect in_seconds(run([answering([busy])]).arrivals[0]) == [0, 120, 120]
 }
 
@@ -176,66 +176,12 @@ test "a back-off until a date goes by the host's clock" {
 }
 
 test "a back-off of days isn't cut short" {
-  busy = reply(429, headers: retry_after("200000"))
+  busy = reply(429, headers: wait_header("200000"))
   expect in_seconds(run([answering([busy])]).arrivals[0]) == [0, 200_000, 200_000]
 }
 
-// The HTTP client reads anything above a billion seconds, which is over 31 years, as a billion.
-test "a Retry-After of any number of seconds is read in full" (seconds: u32) {
-  headers = web.Headers.of([("Retry-After", "{seconds}")])
-  expect requested_pause(headers, Clock.now()) == 1s * min(seconds, 1_000_000_000)
-}
-
-// HTTP's three formats, and those that a host gets from a library for e-mail dates.
-table DateStyle | pattern: Str            | offset: Duration {
-  standard      | "%a, %d %b %Y %T GMT"   | 0s
-  rfc850        | "%A, %d-%b-%y %T GMT"   | 0s
-  asctime       | "%a %b %e %T %Y"        | 0s
-  utc           | "%a, %d %b %Y %T UTC"   | 0s
-  no_offset     | "%a, %d %b %Y %T -0000" | 0s
-  taiwan        | "%a, %d %b %Y %T +0800" | 8h
-}
-
-fn DateStyle.write(self, moment: Moment) -> Text { zone.format(@pattern, moment + @offset) }
-
-// Without a style, it's written as a number.
-data Wait { seconds: u16, style: DateStyle? }
-
-test "the longest wait is read, however each is written and whatever our clock says" (
-  waits: List<Wait>,
-  host_style: DateStyle,
-  is_joined: Bool,
-  skew_seconds: i16,
-) {
-  host_now = Moment.from_seconds(1_800_000_000)
-  values = waits.map(wait => {
-    wait.style.map(style => style.write(host_now + 1s * wait.seconds)) else "{wait.seconds}"
-  })
-
-  lines = values.join(if is_joined { ", " } else { "\r\nretry-after: " })
-  head = concat(["date: {host_style.write(host_now)}\r\n", retry_after(lines)])
-  expect requested_pause(web.Headers { head }, host_now + 1s * skew_seconds)
-    == (waits.map(wait => 1s * wait.seconds).max() else 60s)
-}
-
-test "no other header, however broken, hides a Retry-After" (date: List<u8>, other: List<u8>) {
-  head = concat(["date: ", date, "\r\nretry-after: ", other, "\r\n", retry_after("30")])
-  expect requested_pause(web.Headers { head }, Clock.now()) is some(pause) and pause >= 30s
-}
-
-test "a reply asks for a wait exactly if it has a Retry-After, whatever that holds" (
-  values: List<List<u8>>,
-) {
-  var head = copy host_date.bytes
-  for value in values {
-    head.append(concat(["Retry-After:", value.filter(byte => byte is not '\r' | '\n'), "\r\n"]))
-  }
-
-  expect (requested_pause(web.Headers { head }, Clock.now()) is none) == values.is_empty()
-}
-
 test "without a Retry-After that asks for longer, each wait is twice the last" {
-  busy = reply(429, headers: each("", retry_after("0")))
+  busy = reply(429, headers: each("", wait_header("0")))
   expect in_seconds(run([answering([busy, busy, busy])]).arrivals[0]) == [0, 1, 3, 7, 7]
 }
 
@@ -247,7 +193,7 @@ test "a host that never stops asking us to back off fails the fetch" {
 }
 
 test "a 403 with a Retry-After is a back-off" {
-  outcome = run([answering([reply(403, headers: retry_after("30"))])])
+  outcome = run([answering([reply(403, headers: wait_header("30"))])])
   expect outcome.problem == "" and in_seconds(outcome.arrivals[0]) == [0, 30, 30]
 }
 
@@ -305,7 +251,7 @@ test "whatever a busy host sends in place of its answers, the same passes come" 
 
 test "a redirect or a 404 ends the fetch, even with a Retry-After" {
   status = each(301, 307, 404)
-  expect run([answering([reply(status, headers: retry_after("30"))])]).problem
+  expect run([answering([reply(status, headers: wait_header("30"))])]).problem
     == "host t0: can't get the list of passes: it answered {status}"
 }
 
@@ -370,12 +316,12 @@ data Plan { requests: Small, seconds: Small, passes: Small, troubles: Troubles }
 
 fn Trouble.steps(self) -> List<Step> {
   match self {
-    :busy => reply(429, headers: retry_after("9"))
+    :busy => reply(429, headers: wait_header("9"))
     :broken => reply(500)
     :dropped => [Step { action: :reset }]
     :silent => []
     :cut_off => [head_alone(200), Step { action: :close }]
-    :busy_and_cut_off => [head_alone(200, retry_after("9")), Step { action: :close }]
+    :busy_and_cut_off => [head_alone(200, wait_header("9")), Step { action: :close }]
   }
 }
 
@@ -404,13 +350,13 @@ test "through any few troubles, every pass comes and every host is respected" (p
 // ## A second run
 
 test "another run doesn't wait for a slow body, but does heed a back-off in its headers" {
-  (headers, turn) = each(("", 1), (retry_after("30"), 30))
+  (headers, turn) = each(("", 1), (wait_header("30"), 30))
   stalled: List<Step> = [head_alone(200, headers)]
   expect in_seconds(run([answering([stalled])], second_run: 1s).arrivals[0])[..3] == [0, turn, turn]
 }
 
 test "a back-off that's on its way when another host ends the fetch still holds for the next run" {
-  late = reply(429, headers: retry_after("30"), after_ms: 1500)
+  late = reply(429, headers: wait_header("30"), after_ms: 1500)
   outcome = run([answering([late]), answering([reply(404)])], second_run: 10s)
   expect outcome.problem.contains("404") and in_seconds(outcome.arrivals[0]) == [0, 31, 31]
 }
@@ -422,14 +368,14 @@ test "a host that stalls only holds up a fetch that has failed until its request
 }
 
 test "a back-off whose reply stalls as the fetch fails still holds for the next run" {
-  stalled: List<Step> = [head_alone(each(200, 429), retry_after("30"))]
+  stalled: List<Step> = [head_alone(each(200, 429), wait_header("30"))]
   outcome = run([answering([stalled]), failing_after(1000)], second_run: 10s)
   expect outcome.problem.contains("404") and outcome.arrivals[0][1] >= 30_000
 }
 
 test "a back-off that's slow to come as the fetch fails holds in full for the next run" {
   (seconds, is_body_slow) = (each(7, 100), each(false, true))
-  head = head_alone(429, retry_after("600"), body_size: 2)
+  head = head_alone(429, wait_header("600"), body_size: 2)
   slow: List<Step> = if is_body_slow {
     [head, test_peers.send(1000 * seconds, "no")]
   } else {
@@ -459,7 +405,7 @@ type Lag = Int where 0 <= it <= 59_000
 data SlowReply { status: AnyStatus, seconds: u16, head_ms: Lag, body_ms: Lag? }
 
 fn SlowReply.steps(self) -> List<Step> {
-  head = head_alone(@status, retry_after("{@seconds}"), body_size: 2, after_ms: @head_ms)
+  head = head_alone(@status, wait_header("{@seconds}"), body_size: 2, after_ms: @head_ms)
   body = if @body_ms is some(ms) { [test_peers.send(ms, "no")] } else { List<Step>() }
   [head] + body
 }
@@ -560,8 +506,8 @@ test "a request that's cut short when another host fails the fetch isn't a skip"
 }
 
 test "a back-off that comes with a skipped reply holds for the next pass" {
-  bad = each(reply(404, headers: retry_after("30")), reply(302, headers: retry_after("30")), [
-    head_alone(404, retry_after("30")),
+  bad = each(reply(404, headers: wait_header("30")), reply(302, headers: wait_header("30")), [
+    head_alone(404, wait_header("30")),
     Step { action: :close },
   ])
   outcome = run([spoiling_pass_2([bad]), archive()], may_skip: true)
@@ -569,7 +515,7 @@ test "a back-off that comes with a skipped reply holds for the next pass" {
 }
 
 test "a busy host's wrong pass is skipped at its 20th try, and that back-off holds too" {
-  wrong = reply(200, pass_json("L1", 0, 1), retry_after("90"))
+  wrong = reply(200, pass_json("L1", 0, 1), wait_header("90"))
   outcome = run([spoiling_pass_2(List.filled(20, wrong)), archive()], may_skip: true)
   times = outcome.arrivals[0]
   expect outcome.passes_from("t0") == [1, 3] and (times[22] - times[21]) / 1000 == 90
