@@ -10,6 +10,7 @@ import json
 import settings
 import system { unquoted_line }
 import web
+import ./exchange
 import ./hosts_file { HostsFile }
 import ./lot { Wafer }
 import ./pacer
@@ -21,8 +22,8 @@ import ./summary { Summary }
 import ./testers { Tester }
 
 // No request goes around a pacer, and pacers are only made where a host's session begins.
-claim never uses network except [testers.exchange, web.Call.next, web.Http.close]
-claim never uses testers.exchange except [testers.Session.ask]
+claim never uses network except [exchange.open, web.Call.next, web.Http.close]
+claim never uses exchange.open except [testers.Session.ask]
 claim never uses pacer.Pacer.new except [testers.fetch_from]
 claim never uses testers.fetch_from except [testers.fetch_lot]
 

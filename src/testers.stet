@@ -4,13 +4,13 @@ import json { Json }
 import system { unquoted_line }
 import tasks
 import web
+import ./exchange { Opened, describe, hides_headers }
 import ./ledger { Limit }
 import ./lot { DieBin, PassCopy, PassId }
 import ./pacer { Pacer }
 import ./retry_after { requested_wait }
 import ./state { HostFiles, LedgerFile }
 
-const request_timeout = 2m
 const first_retry_delay = 1s
 const max_retry_delay = 1m
 
@@ -18,16 +18,6 @@ const max_retry_delay = 1m
 // tries than one that fails.
 const max_failures = 4
 const max_back_offs = 20
-
-// That's some 8 million dies in a pass. It only stops a broken host from filling our memory.
-const max_reply_bytes = 256 << 20
-
-// With `truncate_body`, we still see the Retry-After of an error whose body broke off.
-const request = web.Request {
-  timeout: request_timeout,
-  max_body: max_reply_bytes,
-  truncate_body: true,
-}
 
 // `address` is the host and port, in the one spelling that all runs use.
 pub data Tester { name: Text, address: Text, site: web.Site, limit: Limit }
@@ -269,9 +259,7 @@ fn warn_of_skip(host: Str, id: PassId, cause: Str) {
 }
 
 fn Session.new(tester: Tester, state_folder: Path) -> Session {
-  // If a reused connection breaks, the client sends a GET again by itself, which the pacer wouldn't
-  // count. So each request gets a new connection.
-  api = web.Client { site: tester.site, network: web.Network { reuse: :never } }
+  api = exchange.new_client(tester.site)
   files = HostFiles(state_folder, tester.address)
   Session { name: tester.name, api, pacer: Pacer(tester.name, tester.limit, files) }
 }
@@ -363,7 +351,7 @@ fn classify(sent: web.SendResult, headers: web.Headers) -> Setback {
   // The verdict only heeds this header with a few statuses.
   if headers.has("retry-after") { return :back_off }
 
-  match web.verdict(request, sent) {
+  match web.verdict(exchange.request, sent) {
     // If a reply has no length, a body that can't be decoded is the only sign that it broke off.
     :done(response) => if response.maybe_truncated { :failure } else { :fatal }
     :give_up(_, _) => :fatal
@@ -372,29 +360,12 @@ fn classify(sent: web.SendResult, headers: web.Headers) -> Setback {
   }
 }
 
-// The client hides these replies' headers from us, so any further request could break a Retry-After
-// that's among them.
-fn hides_headers(sent: web.SendResult) -> Bool {
-  sent is :too_large(_, :headers) | :lost(:bad_headers) | :truncated(300..=399, _)
-}
-
-// The start of a reply. Only a 2xx comes with its body still to be read.
-type Opened = reading(web.Call) | over(web.SendResult)
-
-fn Opened.headers(self) -> web.Headers {
-  match self {
-    :reading(call) => call.response.headers
-    :over(:response(response)) => response.headers
-    :over(_) => web.Headers {}
-  }
-}
-
 // Makes one request, when the host's limit allows it, and notes any back-off that comes with it.
 fn Session.ask(edit self, path: Url, retry_delay: Duration) -> (web.SendResult, web.Headers) {
   // There's one request at most. It's only sent once it has been saved, in a ledger that's up to
   // date and allows it.
-  claim exchange.calls.size <= 1
-  claim before exchange(_, _) {
+  claim exchange.open.calls.size <= 1
+  claim before exchange.open(_, _) {
     last LedgerFile.save(_, saved) returned _
       and saved.allows_request(old @pacer.limit)
       and saved.has_open_request(old @pacer.limit, 3m)
@@ -403,16 +374,16 @@ fn Session.ask(edit self, path: Url, retry_delay: Duration) -> (web.SendResult, 
 
   // The headers that it returns are the reply's own.
   claim if succeeds {
-    any exchange returned start { result.1 == start.headers() }
+    any exchange.open returned start { result.1 == start.headers() }
   }
 
   // It counts from a time after the reply came, and so does any back-off, unless that save fails.
   claim if succeeds { LedgerFile.save never failed }
   claim before requested_wait(seen, _) {
-    any exchange returned start { seen == start.headers() }
+    any exchange.open returned start { seen == start.headers() }
   }
 
-  claim after exchange(_, _) returned _ {
+  claim after exchange.open(_, _) returned _ {
     LedgerFile.save failed _ or any requested_wait(_, _) returned wanted {
       any LedgerFile.save(_, saved) returned _ {
         any pacer.read_clock returned end {
@@ -424,8 +395,8 @@ fn Session.ask(edit self, path: Url, retry_delay: Duration) -> (web.SendResult, 
 
   // The turn ends before a large body is read, so that other runs needn't wait for that, and a kill
   // meanwhile can't lose a back-off.
-  (opened, wanted) = @pacer.in_turn(request_timeout, () => {
-    start = exchange(@api, path)
+  (opened, wanted) = @pacer.in_turn(exchange.request_timeout, () => {
+    start = exchange.open(@api, path)
     pause = requested_wait(start.headers(), Clock.now())
     length = back_off(start, pause, retry_delay)
     ((start, pause), length)
@@ -433,7 +404,7 @@ fn Session.ask(edit self, path: Url, retry_delay: Duration) -> (web.SendResult, 
 
   headers = opened.headers()
   saved_back_off = back_off(opened, wanted, retry_delay)
-  sent = read_body(opened)
+  sent = exchange.read_body(opened)
   if wanted is some(pause) { Log.line("host {@name} asks us to wait {pause}") }
 
   // Even if this request is given up, the next mustn't take the back-off for an earlier run's.
@@ -444,43 +415,6 @@ fn Session.ask(edit self, path: Url, retry_delay: Duration) -> (web.SendResult, 
 // How long every run has to leave a host alone.
 fn back_off(opened: Opened, requested: Duration?, retry_delay: Duration) -> Duration {
   requested else if opened is :over(sent) and sent.status() == 429 { retry_delay } else { 0s }
-}
-
-// It doesn't call `send`, which drops the headers of a 2xx whose body breaks off, and any
-// Retry-After with them.
-fn exchange(api: web.Client, path: Url) -> Opened {
-  claim web.Client.open.calls.size <= 1
-  claim never uses web.Http.send except [web.Client.open]
-
-  :reading(api.open(path, request, time_limit: request_timeout) catch sent { return :over(sent) })
-}
-
-fn read_body(take opened: Opened) -> web.SendResult {
-  var call = match take opened {
-    :reading(reading) => reading
-    :over(sent) => return sent
-  }
-
-  // The cancel may be over 5 s old, and then a plain drop would be logged as a failed cleanup.
-  if tasks.is_canceled() {
-    status = call.response.status
-    var unread: web.Call? = call
-    tasks.uncanceled(request_timeout, () => drop(unread.take()))
-    return :canceled(status)
-  }
-
-  var body = List<u8>(), piece = List<u8>()
-  while call.next(edit piece) catch sent { return sent } { body.extend(piece) }
-  :response(web.Response { ..call.response, body })
-}
-
-fn describe(sent: web.SendResult) -> Text {
-  match sent {
-    :response(response) => "it answered {response.status}"
-    :truncated(status, _) if 300 <= status <= 399 => "it answered {status}"
-    :too_large(_, :body) => "its reply is over {max_reply_bytes >> 20} MiB"
-    else => sent.describe()
-  }
 }
 
 fn Session.failure(self, subject: Str, cause: Str) -> FetchFailed {
