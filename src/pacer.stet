@@ -5,6 +5,10 @@ import unix { Process }
 import ./ledger { Limit, Uptime }
 import ./state { HostFiles }
 
+// A request only begins once it's saved. So a killed run's may have ended this much later than its
+// time limit alone would allow.
+const slow_save_allowance = 1m
+
 pub data Canceled {}
 
 pub type Pacer {
@@ -19,8 +23,9 @@ pub fn Pacer.new(name: Str, limit: Limit, files: HostFiles) -> Pacer {
 }
 
 // Waits until the host may be asked, and then calls `send`. That makes one request, within
-// `time_limit`, and returns its reply and how long the host wants to be left alone.
-pub fn Pacer.in_turn<T>(self, time_limit: Duration, send: fn() -> (T, Duration)) -> T {
+// `time_limit`, and returns its reply and how long the host wants to be left alone. Both are
+// returned from here, once that back-off has been saved.
+pub fn Pacer.in_turn<T>(self, time_limit: Duration, send: fn() -> (T, Duration)) -> (T, Duration) {
   var delay = @paused_until - Clock.monotonic()
   loop {
     if delay > 0s and tasks.sleep(delay) is not :woke { fail Canceled {} }
@@ -41,8 +46,7 @@ pub fn Pacer.in_turn<T>(self, time_limit: Duration, send: fn() -> (T, Duration))
       continue
     }
 
-    // The extra minute allows for a slow save.
-    ledger.begin_request(@limit, time_limit + 1m)
+    ledger.begin_request(@limit, time_limit + slow_save_allowance)
     file.save(ledger)
 
     // A canceled run begins no request. But one that's begun gets all of its own time limit, since
@@ -52,7 +56,7 @@ pub fn Pacer.in_turn<T>(self, time_limit: Duration, send: fn() -> (T, Duration))
       (reply, back_off) = send()
       ledger.end_request(read_clock(), back_off)
       file.save(ledger)
-      reply
+      (reply, back_off)
     })
   }
 }

@@ -13,7 +13,7 @@ fn new_pacer(limit: Limit) -> Pacer { Pacer("t1", limit, HostFiles(".", "t1:80")
 fn tenths_until_turn(pacer: Pacer, back_off: Duration = 0s) -> Int {
   sim.set_max_delay(0ms)  // The time that the disk takes would come off the next wait.
   start = Clock.monotonic()
-  pacer.in_turn(2m, () => (Clock.monotonic() - start, back_off)).ms() / 100
+  pacer.in_turn(2m, () => (Clock.monotonic() - start, back_off)).0.ms() / 100
 }
 
 test "the whole allowance can be used at once, and then the next request waits" {
@@ -70,7 +70,7 @@ test "wherever a cancel falls in a turn, no request begins after it" {
   (pacer, waits) = (new_pacer(Limit { requests: 9, period: 1s }), each(0..30))
   simulate(
     () => tasks.cancel_when(
-      () => pacer.in_turn(2m, () => (Log.line("sent"), 0s)) catch _ {},
+      () => pacer.in_turn(2m, () => (Log.line("sent"), 0s)).0 catch _ {},
       () => {
         for _ in 0..waits { _ = tasks.sleep(0s) }
         Log.line("canceled")
@@ -88,12 +88,14 @@ data Trip { out_ms: Delay, back_ms: Delay }
 fn expect_under_limit(requests: RequestCount, period: Period, trips: [Trip]) {
   var pacer = new_pacer(Limit { requests, period }), arrivals = List<MonotonicTime>()
   for trip in trips {
-    arrivals.push(pacer.in_turn(2m, () => {
-      _ = tasks.sleep(1ms * trip.out_ms)
-      arrival = Clock.monotonic()
-      _ = tasks.sleep(1ms * trip.back_ms)
-      (arrival, 0s)
-    }))
+    arrivals.push(
+      pacer.in_turn(2m, () => {
+        _ = tasks.sleep(1ms * trip.out_ms)
+        arrival = Clock.monotonic()
+        _ = tasks.sleep(1ms * trip.back_ms)
+        (arrival, 0s)
+      }).0
+    )
   }
 
   for start in arrivals {

@@ -55,6 +55,9 @@ data PassReply is Json { lot: Text, wafer: Int, pass: Int, dies: List<DieBin> }
 // The passes that a host listed, and those of them that it sent.
 data Fetched { listed: List<PassId>, passes: List<PassCopy> }
 
+// What came of one request. `wait` is what its Retry-After asks for, if it has one.
+data Reply { sent: web.SendResult, wait: Duration? }
+
 data Unusable { cause: Text }
 
 // A request is tried again after a back-off or a failure, up to the limit for each.
@@ -168,7 +171,7 @@ fn fetch_from(tester: Tester, lot_id: Str, state_folder: Path, may_skip: Bool) -
 
   // No request follows a reply whose headers we couldn't see.
   claim before Session.ask(_, _, _) {
-    every Session.ask returned earlier { not hides_headers(earlier.0) }
+    every Session.ask returned earlier { not hides_headers(earlier.sent) }
   }
 
   // The client makes no further requests of its own, which the pacer wouldn't count.
@@ -194,7 +197,7 @@ fn fetch_from(tester: Tester, lot_id: Str, state_folder: Path, may_skip: Bool) -
 
   // A host is only taken to hold no passes if it wasn't asking us to wait when it said so.
   claim if succeeds and result.listed.is_empty() {
-    last Session.ask returned (_, headers) and not headers.has("retry-after")
+    last Session.ask returned reply and reply.wait is none
   }
 
   // It only skips if it may, and it returns no pass that it said it skipped.
@@ -226,7 +229,7 @@ fn fetch_from(tester: Tester, lot_id: Str, state_folder: Path, may_skip: Bool) -
   ids = Set.of(listed.passes).keys()
   for at, id in ids {
     invariant session.may_be_backing_off
-      or every Session.ask returned earlier { not hides_headers(earlier.0) }
+      or every Session.ask returned earlier { not hides_headers(earlier.sent) }
     invariant passes.all_distinct(pass_copy => pass_copy.id)
     invariant every pass_copy in passes { ids[..at].has(pass_copy.id) }
     invariant every warn_of_skip(_, skipped, _) returned _ { ids[..at].has(skipped) }
@@ -287,13 +290,13 @@ fn Session.get<T: Json + Owned>(
 ) -> T {
   // It only uses a reply whose status says that it's all of what was asked for.
   claim if succeeds {
-    last Session.ask returned (sent, _)
-      and sent is :response(response)
+    last Session.ask returned reply
+      and reply.sent is :response(response)
       and response.status is 200 | 203
   }
 
   claim if succeeds and doubt(result) is not none {
-    last Session.ask returned (_, headers) and not headers.has("retry-after")
+    last Session.ask returned reply and reply.wait is none
   }
 
   if @may_be_backing_off {
@@ -303,23 +306,23 @@ fn Session.get<T: Json + Owned>(
   var failures = 0, back_offs = 0
   loop {
     invariant not @may_be_backing_off
-    invariant every Session.ask returned earlier { not hides_headers(earlier.0) }
+    invariant every Session.ask returned earlier { not hides_headers(earlier.sent) }
 
     tries = failures + back_offs + 1
     retry_delay = backoff.delay_after(tries, first_retry_delay, max_retry_delay)
-    (sent, headers) = @ask(path, retry_delay)
-    if hides_headers(sent) { @may_be_backing_off = true }
-    if sent is :invalid(_) { fail BadAddress { host: @name } }
+    reply = @ask(path, retry_delay)
+    if hides_headers(reply.sent) { @may_be_backing_off = true }
+    if reply.sent is :invalid(_) { fail BadAddress { host: @name } }
 
     cause = {
-      reply = decode_reply<T>(sent)
-      if not headers.has("retry-after") { return reply }
-      doubt(reply) else return reply
+      answer = decode_reply<T>(reply.sent)
+      if reply.wait is none { return answer }
+      doubt(answer) else return answer
     } catch unusable {
       unusable.cause
     }
 
-    match classify(sent, headers) {
+    match reply.classify() {
       :back_off => back_offs += 1
       :failure => failures += 1
       :fatal => fail @failure(subject, cause)
@@ -342,16 +345,16 @@ fn decode_reply<T: Json + Owned>(sent: web.SendResult) -> T {
 }
 
 // Decides what to make of a request that brought nothing we can use.
-fn classify(sent: web.SendResult, headers: web.Headers) -> Setback {
+fn Reply.classify(self) -> Setback {
   // No wait mends a wrong URL or a body that's too large.
-  if sent.status() is some(300..=399 | 404) or sent is :too_large(_, :body) { return :fatal }
+  if @sent.status() is some(300..=399 | 404) or @sent is :too_large(_, :body) { return :fatal }
 
-  if hides_headers(sent) { return :fatal }
+  if hides_headers(@sent) { return :fatal }
 
-  // The verdict only heeds this header with a few statuses.
-  if headers.has("retry-after") { return :back_off }
+  // The verdict only heeds a Retry-After with a few statuses.
+  if @wait is not none { return :back_off }
 
-  match web.verdict(exchange.request, sent) {
+  match web.verdict(exchange.request, @sent) {
     // If a reply has no length, a body that can't be decoded is the only sign that it broke off.
     :done(response) => if response.maybe_truncated { :failure } else { :fatal }
     :give_up(_, _) => :fatal
@@ -361,9 +364,11 @@ fn classify(sent: web.SendResult, headers: web.Headers) -> Setback {
 }
 
 // Makes one request, when the host's limit allows it, and notes any back-off that comes with it.
-fn Session.ask(edit self, path: Url, retry_delay: Duration) -> (web.SendResult, web.Headers) {
+fn Session.ask(edit self, path: Url, retry_delay: Duration) -> Reply {
   // There's one request at most. It's only sent once it has been saved, in a ledger that's up to
-  // date and allows it.
+  // date and allows it. The 3m is `exchange.request_timeout` plus the pacer's
+  // `slow_save_allowance`. It's written out because README.md gives it, so that a cut in either one
+  // fails the proof.
   claim exchange.open.calls.size <= 1
   claim before exchange.open(_, _) {
     last LedgerFile.save(_, saved) returned _
@@ -372,22 +377,24 @@ fn Session.ask(edit self, path: Url, retry_delay: Duration) -> (web.SendResult, 
       and last pacer.read_clock returned saved.now
   }
 
-  // The headers that it returns are the reply's own.
+  // It returns a wait exactly if the reply's own headers have a Retry-After.
   claim if succeeds {
-    any exchange.open returned start { result.1 == start.headers() }
+    any exchange.open returned opened {
+      (result.wait is not none) == opened.headers().has("retry-after")
+    }
   }
 
   // It counts from a time after the reply came, and so does any back-off, unless that save fails.
   claim if succeeds { LedgerFile.save never failed }
-  claim before requested_wait(seen, _) {
-    any exchange.open returned start { seen == start.headers() }
+  claim before requested_wait(headers, _) {
+    any exchange.open returned opened { headers == opened.headers() }
   }
 
   claim after exchange.open(_, _) returned _ {
-    LedgerFile.save failed _ or any requested_wait(_, _) returned wanted {
+    LedgerFile.save failed _ or any requested_wait(_, _) returned wait {
       any LedgerFile.save(_, saved) returned _ {
         any pacer.read_clock returned end {
-          saved.now == end and if wanted is some(pause) { saved.back_off_end >= end + pause }
+          saved.now == end and if wait is some(length) { saved.back_off_end >= end + length }
         }
       }
     }
@@ -395,26 +402,24 @@ fn Session.ask(edit self, path: Url, retry_delay: Duration) -> (web.SendResult, 
 
   // The turn ends before a large body is read, so that other runs needn't wait for that, and a kill
   // meanwhile can't lose a back-off.
-  (opened, wanted) = @pacer.in_turn(exchange.request_timeout, () => {
-    start = exchange.open(@api, path)
-    pause = requested_wait(start.headers(), Clock.now())
-    length = back_off(start, pause, retry_delay)
-    ((start, pause), length)
+  ((opened, wait), back_off) = @pacer.in_turn(exchange.request_timeout, () => {
+    opened = exchange.open(@api, path)
+    wait = requested_wait(opened.headers(), Clock.now())
+    back_off = back_off_after(opened, wait, retry_delay)
+    ((opened, wait), back_off)
   })
 
-  headers = opened.headers()
-  saved_back_off = back_off(opened, wanted, retry_delay)
   sent = exchange.read_body(opened)
-  if wanted is some(pause) { Log.line("host {@name} asks us to wait {pause}") }
+  if wait is some(length) { Log.line("host {@name} asks us to wait {length}") }
 
   // Even if this request is given up, the next mustn't take the back-off for an earlier run's.
-  @pacer.pause(saved_back_off)
-  (sent, headers)
+  @pacer.pause(back_off)
+  Reply { sent, wait }
 }
 
 // How long every run has to leave a host alone.
-fn back_off(opened: Opened, requested: Duration?, retry_delay: Duration) -> Duration {
-  requested else if opened is :over(sent) and sent.status() == 429 { retry_delay } else { 0s }
+fn back_off_after(opened: Opened, wait: Duration?, retry_delay: Duration) -> Duration {
+  wait else if opened is :over(sent) and sent.status() == 429 { retry_delay } else { 0s }
 }
 
 fn Session.failure(self, subject: Str, cause: Str) -> FetchFailed {

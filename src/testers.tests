@@ -206,7 +206,7 @@ test "a redirect or a 404 ends the fetch, even with a Retry-After" {
 }
 
 test "a reply that's too large isn't fetched again, even with a Retry-After" {
-  expect classify(:too_large(200, :body), web.Headers.of([("retry-after", "1")])) == :fatal
+  expect Reply { sent: :too_large(200, :body), wait: 1s }.classify() == :fatal
 }
 
 test "a host that keeps failing is tried four times" {
