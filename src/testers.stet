@@ -58,10 +58,10 @@ data Fetched { listed: List<PassId>, passes: List<PassCopy> }
 // What came of one request. `wait` is what its Retry-After asks for, if it has one.
 data Reply { sent: web.SendResult, wait: Duration? }
 
-data Unusable { cause: Text }
-
 // A request is tried again after a back-off or a failure, up to the limit for each.
 type Setback = back_off | failure | fatal
+
+data Unusable { cause: Text, setback: Setback }
 
 // The state of our dealings with one host. Hosts share nothing, so none can hold up another.
 type Session {
@@ -222,10 +222,7 @@ fn fetch_from(tester: Tester, lot_id: Str, state_folder: Path, may_skip: Bool) -
   }
 
   var session = Session(tester, state_folder), passes = List<PassCopy>()
-  listed = session.get<PassList>("/lots/{lot_id}/passes", "the list of passes", list => {
-    if list.passes.is_empty() { "it asked us to wait, and listed none" } else { none }
-  })
-
+  listed = fetch_list(edit session, lot_id)
   ids = Set.of(listed.passes).keys()
   for at, id in ids {
     invariant session.may_be_backing_off
@@ -241,7 +238,7 @@ fn fetch_from(tester: Tester, lot_id: Str, state_folder: Path, may_skip: Bool) -
       warn_of_skip(tester.name, done, _) called or any pass_copy in passes { pass_copy.id == done }
     }
 
-    pass_copy = session.fetch_pass(lot_id, id) catch FetchFailed(given_up) {
+    pass_copy = fetch_pass(edit session, lot_id, id) catch FetchFailed(given_up) {
       // A request that ends because another host has failed the run says nothing about this one.
       if not may_skip or tasks.is_canceled() { fail given_up }
       warn_of_skip(tester.name, id, given_up.cause)
@@ -267,12 +264,18 @@ fn Session.new(tester: Tester, state_folder: Path) -> Session {
   Session { name: tester.name, api, pacer: Pacer(tester.name, tester.limit, files) }
 }
 
-fn Session.fetch_pass(edit self, lot_id: Str, id: PassId) -> PassCopy {
+// A busy host may send an empty list in place of its real one.
+fn fetch_list(edit session: Session, lot_id: Str) -> PassList {
+  session.get<PassList>("/lots/{lot_id}/passes", "the list of passes", (list, is_busy) => {
+    if is_busy and list.passes.is_empty() { "it asked us to wait, and listed none" } else { none }
+  })
+}
+
+fn fetch_pass(edit session: Session, lot_id: Str, id: PassId) -> PassCopy {
   subject = "pass {id.pass} of wafer {id.wafer}"
   path: Url = "/lots/{lot_id}/wafers/{id.wafer}/passes/{id.pass}"
-  reply = @get<PassReply>(path, subject, sent => sent.mismatch(lot_id, id))
-  if reply.mismatch(lot_id, id) is some(cause) { fail @failure(subject, cause) }
-  PassCopy { id, host: @name, dies: reply.dies }
+  reply = session.get<PassReply>(path, subject, (sent, _) => sent.mismatch(lot_id, id))
+  PassCopy { id, host: session.name, dies: reply.dies }
 }
 
 fn PassReply.mismatch(self, lot_id: Str, id: PassId) -> Text? {
@@ -280,13 +283,14 @@ fn PassReply.mismatch(self, lot_id: Str, id: PassId) -> Text? {
   "it sent pass {@pass} of wafer {@wafer} in lot {@lot}"
 }
 
-// A busy host may send a stand-in for its answer. So a reply that has a Retry-After is a back-off
-// if `doubt` gives a cause not to believe it.
+// Asks for `path` until a usable answer comes, or the request is given up. `objection` gives any
+// cause to refuse an answer. It's also told whether the host was busy, which means that the reply
+// had a Retry-After.
 fn Session.get<T: Json + Owned>(
   edit self,
   path: Url,
   subject: Str,
-  doubt: pure fn(T) -> Text?,
+  objection: pure fn(T, Bool) -> Text?,
 ) -> T {
   // It only uses a reply whose status says that it's all of what was asked for.
   claim if succeeds {
@@ -295,8 +299,9 @@ fn Session.get<T: Json + Owned>(
       and response.status is 200 | 203
   }
 
-  claim if succeeds and doubt(result) is not none {
-    last Session.ask returned reply and reply.wait is none
+  // It never returns an answer that there's an objection to.
+  claim if succeeds {
+    last Session.ask returned reply and objection(result, reply.wait is not none) is none
   }
 
   if @may_be_backing_off {
@@ -314,15 +319,8 @@ fn Session.get<T: Json + Owned>(
     if hides_headers(reply.sent) { @may_be_backing_off = true }
     if reply.sent is :invalid(_) { fail BadAddress { host: @name } }
 
-    cause = {
-      answer = decode_reply<T>(reply.sent)
-      if reply.wait is none { return answer }
-      doubt(answer) else return answer
-    } catch unusable {
-      unusable.cause
-    }
-
-    match reply.classify() {
+    Unusable { cause, setback } = { return reply.answer<T>(objection) } catch unusable { unusable }
+    match setback {
       :back_off => back_offs += 1
       :failure => failures += 1
       :fatal => fail @failure(subject, cause)
@@ -336,15 +334,22 @@ fn Session.get<T: Json + Owned>(
   }
 }
 
-fn decode_reply<T: Json + Owned>(sent: web.SendResult) -> T {
-  :response(response) = sent else fail Unusable { cause: describe(sent) }
+fn Reply.answer<T: Json + Owned>(self, objection: pure fn(T, Bool) -> Text?) -> T {
+  :response(response) = @sent else fail @unusable(describe(@sent))
 
   // A 203 is a 200 that a proxy has passed on. Any other 2xx holds a part of the answer at most.
-  if response.status is not 200 | 203 { fail Unusable { cause: describe(sent) } }
-  json.decode<T>(response.body) catch e { fail Unusable { cause: "its reply is invalid: {e}" } }
+  if response.status is not 200 | 203 { fail @unusable(describe(@sent)) }
+  answer = json.decode<T>(response.body) catch e { fail @unusable("its reply is invalid: {e}") }
+
+  // This came whole, so only a host that's busy might answer differently next time.
+  is_busy = @wait is not none
+  cause = objection(answer, is_busy) else return answer
+  fail Unusable { cause, setback: if is_busy { :back_off } else { :fatal } }
 }
 
-// Decides what to make of a request that brought nothing we can use.
+fn Reply.unusable(self, cause: Str) -> Unusable { Unusable { cause, setback: @classify() } }
+
+// Decides what to make of a reply that has no answer in it.
 fn Reply.classify(self) -> Setback {
   // No wait mends a wrong URL or a body that's too large.
   if @sent.status() is some(300..=399 | 404) or @sent is :too_large(_, :body) { return :fatal }
