@@ -6,13 +6,16 @@ import system { Setting, unquoted_line }
 import web
 import ./ledger { Limit }
 import ./printing { is_safe_to_print }
-import ./testers { Tester }
 
 pub type HostName = Text
   where not it.is_blank() and is_safe_to_print(it), "must be one line, and can't be blank"
 
 pub data HostEntry is Json { name: HostName, url: Setting, limit: Limit }
 pub data HostsFile is Json { hosts: List<HostEntry> }
+
+// A host whose entry has been checked. `address` is its host and port, in the one spelling that all
+// runs use.
+pub data Tester { name: Text, address: Text, site: web.Site, limit: Limit }
 
 pub type InvalidHosts = no_hosts | bad_url(Text) | same_name(Text) | same_address(Text, Text)
 

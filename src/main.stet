@@ -11,19 +11,20 @@ import settings
 import system { unquoted_line }
 import web
 import ./exchange
-import ./hosts_file { HostsFile }
+import ./hosts_file { HostsFile, Tester }
 import ./lot { Wafer }
 import ./pacer
 import ./printing { is_safe_to_print }
 import ./product { Product }
 import ./report { Report }
+import ./session
 import ./state
 import ./summary { Summary }
-import ./testers { Tester }
+import ./testers
 
 // No request goes around a pacer, and pacers are only made where a host's session begins.
 claim never uses network except [exchange.open, web.Call.next, web.Http.close]
-claim never uses exchange.open except [testers.Session.ask]
+claim never uses exchange.open except [session.Session.ask]
 claim never uses pacer.Pacer.new except [testers.fetch_from]
 claim never uses testers.fetch_from except [testers.fetch_lot]
 
@@ -189,9 +190,9 @@ fn run(options: Options) -> u8 {
 
   passes = testers.fetch_lot(hosts, options.lot, folder, options.skip_unreadable) catch e {
     fail match e {
-      testers.BadAddress(_) => Failure.bad_input("{e}")
+      session.BadAddress(_) => Failure.bad_input("{e}")
       io.Error(_) | state.Damaged(_) => state_failure(folder, "{e}")
-      testers.FetchFailed(_) | testers.NoCopy(_) | pacer.Canceled(_) => Failure.no_map("{e}")
+      session.FetchFailed(_) | testers.NoCopy(_) | pacer.Canceled(_) => Failure.no_map("{e}")
     }
   }
 

@@ -1,4 +1,4 @@
-// src/testers.tests checks that these waits are then kept.
+// src/session.tests checks that these waits are then kept.
 import ./scripted_hosts { host_date, wait_header }
 
 // The HTTP client reads anything above a billion seconds, which is over 31 years, as a billion.

@@ -5,9 +5,10 @@ import json
 import tasks
 import test_peers { Step, with_peers }
 import web
+import ./hosts_file { Tester }
 import ./ledger { Limit }
 import ./lot { DieBin, PassCopy, PassId }
-import ./testers { Tester, fetch_lot }
+import ./testers { fetch_lot }
 
 // ## Replies
 
