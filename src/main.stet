@@ -19,6 +19,7 @@ import ./product { Product }
 import ./report { Report }
 import ./session
 import ./state
+import ./state_folders
 import ./summary { Summary }
 import ./testers
 
@@ -67,51 +68,6 @@ const held_exit_code: u8 = 4
 
 fn load_testers() -> List<Tester> {
   settings.load(() => settings.read_json<HostsFile>(cli.given<Options>().hosts.path())).testers()
-}
-
-fn state_folder(options: Options) -> Path {
-  if options.state is some(folder) { return folder.path() }
-  xdg_state_folder()
-    else home_state_folder()
-    else fail settings.invalid("HOME", "it isn't set, so give a state folder with --state")
-}
-
-fn xdg_state_folder() -> Path? { settings.path("XDG_STATE_HOME/collect-passes") }
-fn home_state_folder() -> Path? { settings.path("HOME/.local/state/collect-passes") }
-
-// The limits in package.stet let the program edit all three state folders, whichever a run uses. So
-// they refuse a hosts file in any of them, but its failure only says that access is denied.
-fn hosts_failure(options: Options, cause: LogLine) -> Failure {
-  if not "{cause}".ends_with("access is denied") { return :bad_input(cause) }
-
-  file = options.hosts.path()
-  folders = [
-    options.state?.path(),
-    xdg_state_folder() catch _ { none },
-    home_state_folder() catch _ { none },
-  ]
-
-  for each_folder in folders {
-    if each_folder is some(folder) and is_kept_in(file, folder) {
-      advice: LogLine = "so move {file.display()} out of {folder.display()}"
-      return :bad_input("the hosts file can't be kept in a state folder, {advice}")
-    }
-  }
-
-  :bad_input(cause)
-}
-
-fn is_kept_in(file: Path, folder: Path) -> Bool {
-  // The limits won't follow a link that leads out of the folder, so then it goes by the names.
-  io.is_within(file, folder) catch _ {
-    spelled(file).starts_with("{spelled(folder).trim_suffix("/")}/")
-  }
-}
-
-// Starts a relative path with a dot, so that it can be compared with ".".
-fn spelled(path: Path) -> Text {
-  name = path.display()
-  if name.cut('/').0 is "" | "." | ".." { name } else { "./{name}" }
 }
 
 fn state_failure(folder: Path, cause: LogLine) -> Failure {
@@ -176,7 +132,12 @@ fn run(options: Options) -> u8 {
       }
   }
 
-  hosts = load_testers() catch e { fail hosts_failure(options, "{e}") }
+  given_folder = options.state?.path()
+  hosts = load_testers() catch e {
+    advice = state_folders.explain_denial(options.hosts.path(), given_folder, "{e}")
+    fail Failure.bad_input(advice else "{e}")
+  }
+
   product = settings.json_file<Product>(options.product.path()) catch e {
     fail Failure.bad_input("{e}")
   }
@@ -185,7 +146,7 @@ fn run(options: Options) -> u8 {
     fail Failure.bad_input("the product file has no good bin, so there's no yield to summarize")
   }
 
-  folder = state_folder(options) catch e { fail Failure.bad_state("{e}") }
+  folder = state_folders.choose(given_folder) catch e { fail Failure.bad_state("{e}") }
   io.make_folders(folder) catch e { fail state_failure(folder, "{e}") }
 
   passes = testers.fetch_lot(hosts, options.lot, folder, options.skip_unreadable) catch e {
