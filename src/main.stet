@@ -54,15 +54,16 @@ fn fits_in_url(lot_id: Str) -> Bool {
   path.is_valid()
 }
 
-// The ways that a run can fail. Each one holds the message for the user.
-type Failure = no_map(LogLine) | bad_input(LogLine) | bad_state(LogLine) | output_lost(LogLine)
-
-table exit_code(failure: Failure) -> u8 {
-  :no_map(_)      => 1
-  :bad_input(_)   => 2
-  :bad_state(_)   => 2
-  :output_lost(_) => 3
+// The ways that a run can fail. A state folder that can't be used counts as bad input.
+table FailureKind | exit_code: u8 {
+  no_result       | 1
+  bad_input       | 2
+  output_lost     | 3
 }
+
+data Failure { kind: FailureKind, message: LogLine }
+
+fn Failure.new(kind: FailureKind, message: LogLine) -> Failure { Failure { kind, message } }
 
 const held_exit_code: u8 = 4
 
@@ -71,7 +72,7 @@ fn load_testers() -> List<Tester> {
 }
 
 fn state_failure(folder: Path, cause: LogLine) -> Failure {
-  :bad_state("can't use the state folder {folder.display()}: {cause}")
+  Failure(:bad_input, "can't use the state folder {folder.display()}: {cause}")
 }
 
 // A gap may mean that the hosts file leaves a host out, or only that a pass was abandoned.
@@ -84,7 +85,7 @@ fn warn_of_gaps(wafers: [Wafer]) {
 }
 
 fn print(text: Str) {
-  io.write_stdout(text) catch e { fail Failure.output_lost("the output is incomplete: {e}") }
+  io.write_stdout(text) catch e { fail Failure(:output_lost, "the output is incomplete: {e}") }
 }
 
 // Returns the exit code of a run that printed its result.
@@ -135,33 +136,33 @@ fn run(options: Options) -> u8 {
   given_folder = options.state?.path()
   hosts = load_testers() catch e {
     advice = state_folders.explain_denial(options.hosts.path(), given_folder, "{e}")
-    fail Failure.bad_input(advice else "{e}")
+    fail Failure(:bad_input, advice else "{e}")
   }
 
   product = settings.json_file<Product>(options.product.path()) catch e {
-    fail Failure.bad_input("{e}")
+    fail Failure(:bad_input, "{e}")
   }
 
   if options.summary and not product.bins.any(row => row.good) {
-    fail Failure.bad_input("the product file has no good bin, so there's no yield to summarize")
+    fail Failure(:bad_input, "the product file has no good bin, so there's no yield to summarize")
   }
 
-  folder = state_folders.choose(given_folder) catch e { fail Failure.bad_state("{e}") }
+  folder = state_folders.choose(given_folder) catch e { fail Failure(:bad_input, "{e}") }
   io.make_folders(folder) catch e { fail state_failure(folder, "{e}") }
 
   passes = testers.fetch_lot(hosts, options.lot, folder, options.skip_unreadable) catch e {
     fail match e {
-      session.BadAddress(_) => Failure.bad_input("{e}")
+      session.BadAddress(_) => Failure(:bad_input, "{e}")
       io.Error(_) | state.Damaged(_) => state_failure(folder, "{e}")
-      session.FetchFailed(_) | testers.NoCopy(_) | pacer.Canceled(_) => Failure.no_map("{e}")
+      session.FetchFailed(_) | testers.NoCopy(_) | pacer.Canceled(_) => Failure(:no_result, "{e}")
     }
   }
 
   if passes.is_empty() {
-    fail Failure.no_map("no host holds a pass for lot {options.lot}")
+    fail Failure(:no_result, "no host holds a pass for lot {options.lot}")
   }
 
-  wafers = lot.assemble(product, passes) catch e { fail Failure.no_map("{e}") }
+  wafers = lot.assemble(product, passes) catch e { fail Failure(:no_result, "{e}") }
   warn_of_gaps(wafers)
 
   if options.summary {
@@ -190,11 +191,7 @@ fn main() -> u8 {
   // The pool is quiet because we report a request's failure ourselves, once its retries are over.
   with Http = client.new_pool(quiet: true) {
     run(options) catch failure {
-      message = match failure {
-        :no_map(line) | :bad_input(line) | :bad_state(line) | :output_lost(line) => line
-      }
-
-      io.report(exit_code(failure), "collect-passes: {message}")
+      io.report(failure.kind.exit_code, "collect-passes: {failure.message}")
     }
   }
 }
