@@ -20,6 +20,8 @@ table Host | requests: Int {
   fast     | 50
 }
 
+const two_hosts: List<Host> = [:fast, :medium]
+
 // It starts when the host answers.
 data BackOff { start: MonotonicTime, length: Duration }
 
@@ -75,16 +77,15 @@ fn wait_asked_by(reply: FakeResponse) -> Duration? {
   if reply.status == 429 { 1s } else { none }
 }
 
-// Each die is given as its x, y and bin.
-fn add_pass(host: Host, wafer: Int, pass: Int, dies: [(Int, Int, Int)]) {
-  tested = dies.map(((x, y, bin)) => DieBin { x, y, bin })
-  Peers.passes.push(PassCopy { id: PassId { wafer, pass }, host: host.name, dies: tested })
+// `bins` is written as for `sample_pass`.
+fn add_pass(host: Host, wafer: Int, pass: Int, bins: Str = "") {
+  Peers.passes.push(sample_pass(wafer, pass, bins, host.name))
 }
 
 fn add_sample_lot() {
-  add_pass(:fast, 1, 3, [(0, 0, 7), (0, 1, 1)])
-  add_pass(:slow, 1, 1, [(0, 0, 1), (1, 0, 7), (0, 1, 7), (2, 0, 1)])
-  add_pass(:medium, 1, 2, [(1, 0, 2), (0, 1, 7)])
+  add_pass(:fast, 1, 3, "7 / 1")
+  add_pass(:slow, 1, 1, "1 7 1 / 7")
+  add_pass(:medium, 1, 2, ". 2 / 7")
 }
 
 fn busy(retry_after: Str) -> FakeResponse {
@@ -122,13 +123,18 @@ fn hosts_json(hosts: [(Host, Text)]) -> Text {
   json.object().raw_list("hosts", entries).finish()
 }
 
-fn with_tool(hosts: [Host] = Host.all, settings: [Str] = ["HOME=/home/ann"], scene: fn()) {
+fn with_tool(
+  hosts: [Host] = Host.all,
+  product: Str = product_json,
+  settings: [Str] = ["HOME=/home/ann"],
+  scene: fn(),
+) {
   listed = hosts_json(hosts.map(host => (host, "{host.name}")))
   scenarios.run(
     main,
     autostart: false,
     settings: settings,
-    files: [("hosts.json", listed), ("product.json", product_json)],
+    files: [("hosts.json", listed), ("product.json", product)],
     scene,
   )
 }
@@ -178,7 +184,7 @@ test "there's no map if a host is down" {
 
 test "there's no map if two hosts disagree about a pass" {
   add_sample_lot()
-  add_pass(:fast, 1, 2, [(1, 0, 1), (0, 1, 7)])
+  add_pass(:fast, 1, 2, ". 1 / 7")
   with_tool(() => {
     expect run_command("L1 {files}")
       == failed(1, "medium and fast hold different results for pass 2 of wafer 1")
@@ -193,7 +199,7 @@ test "there's no map of a lot that no host knows" {
 }
 
 test "a back-off that can't be read is announced as a wait of a minute" {
-  add_pass(:fast, 1, 1, [])
+  add_pass(:fast, 1, 1)
   Peers.replies[("fast", 0)] = busy("30s")
   with_tool(() => {
     outcome = run_command("L1 {files}")
@@ -203,7 +209,7 @@ test "a back-off that can't be read is announced as a wait of a minute" {
 }
 
 test "a gap in the passes gets a warning" {
-  add_pass(:fast, 1, 2, [(0, 0, 1)])
+  add_pass(:fast, 1, 2, "1")
   with_tool(() => {
     outcome = run_command("L1 {files}")
     expect outcome.exit_code == 0 and outcome.stdout.contains("Final bins: 1")
@@ -212,7 +218,7 @@ test "a gap in the passes gets a warning" {
 }
 
 test "a result with gaps says so in both forms" {
-  for pass in [2, 5] { add_pass(:fast, 1, pass, [(0, 0, 7)]) }
+  for pass in [2, 5] { add_pass(:fast, 1, pass, "7") }
   with_tool(() => {
     tables = run_command("L1 {files}")
     expect tables.exit_code == 0
@@ -228,7 +234,7 @@ test "a result with gaps says so in both forms" {
 }
 
 test "the warning about a wide gap names all of it" {
-  for pass in [1, 5] { add_pass(:fast, 1, pass, [(0, 0, 7)]) }
+  for pass in [1, 5] { add_pass(:fast, 1, pass, "7") }
   with_tool(() => {
     expect run_command("L1 {files}").stderr
       == "warning: wafer 1 has a pass 5, but no host holds passes 2 to 4\n"
@@ -240,10 +246,10 @@ test "the warnings name each pass that's missing below the last, and no other" (
 ) {
   var missing = List<Int>(), named = List<Int>()
   for i, has_pass in is_present {
-    if has_pass { add_pass(:fast, 1, i + 1, []) } else { missing.push(i + 1) }
+    if has_pass { add_pass(:fast, 1, i + 1) } else { missing.push(i + 1) }
   }
 
-  add_pass(:fast, 1, 7, [])
+  add_pass(:fast, 1, 7)
   with_tool(() => {
     for line in run_command("L1 {files}").stderr.lines() {
       (_, some(gap)) = line.cut_text("no host holds") else panic("each line is about a gap")
@@ -263,7 +269,7 @@ test "each wafer's result names every run of passes that it lacks, and no other"
     var runs = List<List<Int>>()
     for pass in 1..=5 {
       if is_present[pass - 1] {
-        add_pass(:fast, at + 1, pass, [])
+        add_pass(:fast, at + 1, pass)
       } else if pass == 1 or is_present[pass - 2] {
         runs.push([pass])
       } else {
@@ -271,7 +277,7 @@ test "each wafer's result names every run of passes that it lacks, and no other"
       }
     }
 
-    add_pass(:fast, at + 1, 6, [])
+    add_pass(:fast, at + 1, 6)
     ends = runs.map(passes => (passes[0], passes[passes.size - 1]))
     objects = ends.map(((first, last)) => "\{\"first\":{first},\"last\":{last}\}")
     words = ends.map(((a, b)) => if a == b { "pass {a}" } else { "passes {a} to {b}" })
@@ -336,8 +342,8 @@ test "an option that's given two values is a mistake, even if they're the same" 
     ("--state", "--state state --state=state"),
   )
   add_sample_lot()
-  with_product(() => {
-    write_file("other.json", hosts_json([(:fast, "t2")]))
+  with_tool(product: sample_product_json, () => {
+    write_file("other.json", hosts_json([(:fast, "other")]))
     outcome = run_command("L1 {more} {files} {each("", "--summary")}")
     expect outcome.exit_code == 2 and outcome.stdout == "" and outcome.stderr.contains(option)
     expect Peers.arrivals.is_empty()
@@ -346,7 +352,7 @@ test "an option that's given two values is a mistake, even if they're the same" 
 
 test "a second lot is a mistake, but a flag may be repeated" {
   add_sample_lot()
-  with_product(() => {
+  with_tool(product: sample_product_json, () => {
     expect run_command("L2 L1 {files}").exit_code == 2 and Peers.arrivals.is_empty()
 
     flag = each("--summary", "--json", "--skip-unreadable")
@@ -365,8 +371,8 @@ test "a lot id that would name another address is a mistake on the command line"
 test "a lot id that could forge a line or clear the screen is a mistake on the command line" {
   lot_id = each("L1\n\nWafer 9: pass 1 from t1", "L1\u{1b}[2J", "L1\u{2028}", "\u{202e}1L")
   Peers.lots = [lot_id]
-  add_pass(:fast, 1, 1, [])
-  with_product(() => {
+  add_pass(:fast, 1, 1)
+  with_tool(product: sample_product_json, () => {
     outcome =
       run_command("'{lot_id}' {files} {each("", "--json", "--summary", "--summary --json")}")
     expect outcome.exit_code == 2 and outcome.stdout == "" and outcome.stderr.contains("LOT")
@@ -382,8 +388,8 @@ test "a lot id may have just the characters that a host's name may" (char: Char)
 test "a lot id with spaces, or in any alphabet, is printed as it is" {
   lot_id = each(" ", "Los 7/ü", "批次1")
   Peers.lots = [lot_id]
-  add_pass(:fast, 1, 1, [])
-  with_product(() => {
+  add_pass(:fast, 1, 1)
+  with_tool(product: sample_product_json, () => {
     outcome = run_command("'{lot_id}' {files} {each("", "--summary")}")
     expect outcome.stdout.starts_with("Lot {lot_id}\n\n")
   })
@@ -409,21 +415,14 @@ test "output that's lost is a failure" {
 
 // ## The summary
 
-fn with_product(text: Str = sample_product_json, scene: fn()) {
-  with_tool(() => {
-    write_file("product.json", text)
-    scene()
-  })
-}
-
 fn add_passing_wafer() {
-  Peers.passes.push(sample_pass(1, 1, "1 7 7 2", "fast"))
-  for host in ["fast", "medium"] { Peers.passes.push(sample_pass(1, 2, ". 1 1 1", host)) }
+  add_pass(:fast, 1, 1, "1 7 7 2")
+  for host in [Host.fast, :medium] { add_pass(host, 1, 2, ". 1 1 1") }
 }
 
 fn add_mixed_lot() {
-  Peers.passes.push(sample_pass(2, 1, "1 3 1 .", "fast"))
-  Peers.passes.push(sample_pass(2, 2, "2 7 . .", "fast"))
+  add_pass(:fast, 2, 1, "1 3 1 .")
+  add_pass(:fast, 2, 2, "2 7 . .")
   add_passing_wafer()
 }
 
@@ -458,7 +457,7 @@ const mixed_summary_json = `
 
 test "a summary with a held wafer is printed whole in either form, and exits with 4" {
   add_mixed_lot()
-  with_product(() => {
+  with_tool(product: sample_product_json, () => {
     expect run_command("L1 {files} --summary")
       == CommandResult { exit_code: 4, stdout: mixed_summary }
     expect run_command("L1 {files} --summary --json")
@@ -469,7 +468,7 @@ test "a summary with a held wafer is printed whole in either form, and exits wit
 test "a summary exits with 0 if no wafer is held" {
   (min_yield, code, holds, held) = each(("75", 0, "-", 0), ("75.01", 4, "low_yield", 1))
   add_passing_wafer()
-  with_product(sample_product_json.replace("75", min_yield), () => {
+  with_tool(product: sample_product_json.replace("75", min_yield), () => {
     outcome = run_command("L1 {files} --summary")
     expect outcome.exit_code == code and outcome.stderr == ""
     expect outcome.stdout.contains("75.00  {holds}\n")
@@ -478,8 +477,9 @@ test "a summary exits with 0 if no wafer is held" {
 }
 
 test "a summary still warns of a gap" {
-  Peers.passes = [sample_pass(3, 2, "9 1 1 3 1", "fast"), sample_pass(4, 1, "", "slow")]
-  with_product(() => {
+  add_pass(:fast, 3, 2, "9 1 1 3 1")
+  add_pass(:slow, 4, 1)
+  with_tool(product: sample_product_json, () => {
     outcome = run_command("L1 {files} --summary")
     expect outcome.exit_code == 4 and outcome.stdout.contains("2 of 2 held")
     expect outcome.stderr == "warning: wafer 3 has a pass 2, but no host holds pass 1\n"
@@ -488,7 +488,7 @@ test "a summary still warns of a gap" {
 
 test "there's no summary if a host fails" {
   add_mixed_lot()
-  with_product(() => {
+  with_tool(product: sample_product_json, () => {
     set_peer("medium", :status(404))
     outcome = run_command("L1 {files} --summary")
     expect outcome.exit_code == 1 and outcome.stdout == ""
@@ -497,7 +497,7 @@ test "there's no summary if a host fails" {
 
 test "a summary that's lost exits with 3, even if a wafer is held" {
   add_mixed_lot()
-  with_product(() => {
+  with_tool(product: sample_product_json, () => {
     process = start_command("L1 {files} --summary")
     process.close_output()
     expect process.wait_for_exit(1m) == 3
@@ -512,7 +512,7 @@ test "the summary's keys change no map" {
               {"bin": 3, "retestable": true}, {"bin": 7, "retestable": true}]}
     `
   add_mixed_lot()
-  with_product(() => {
+  with_tool(product: sample_product_json, () => {
     outcome = run_command("L1 {files} {form}")
     write_file("product.json", plain)
     expect outcome.exit_code == 0 and outcome == run_command("L1 {files} {form}")
@@ -520,7 +520,7 @@ test "the summary's keys change no map" {
 }
 
 test "a summary with no good bin asks no host" {
-  with_product(each(product_json, sample_product_json.replace("true", "false")), () => {
+  with_tool(product: each(product_json, sample_product_json.replace("true", "false")), () => {
     expect run_command("L1 {files} --summary")
       == failed(2, "the product file has no good bin, so there's no yield to summarize")
     expect Peers.arrivals.is_empty()
@@ -538,7 +538,7 @@ test "a bad value names its key, with or without a summary" {
     ("name", `"slow"`, `""`),
     ("name", `"slow"`, `"a\nb"`),
   )
-  with_product(sample_product_json.replace("{key}\": {valid}", "{key}\": {bad}"), () => {
+  with_tool(product: sample_product_json.replace("{key}\": {valid}", "{key}\": {bad}"), () => {
     outcome = run_command("L1 {files} {each("", "--summary", "--summary --json")}")
     expect outcome.exit_code == 2 and outcome.stdout == "" and outcome.stderr.contains(key)
     expect Peers.arrivals.is_empty()
@@ -546,8 +546,8 @@ test "a bad value names its key, with or without a summary" {
 }
 
 test "a summary needs a state folder too" {
-  with_product(sample_product_json.replace("75", "70.07"), () => {
-    write_file("taken", "This is a file, not a folder.\n")
+  with_tool(product: sample_product_json.replace("75", "70.07"), () => {
+    block_folder("taken")
     outcome = run_command("L1 {files} --summary --state taken")
     expect outcome.exit_code == 2 and outcome.stdout == "" and outcome.stderr.contains("taken")
   })
@@ -556,40 +556,32 @@ test "a summary needs a state folder too" {
 // ## Skipping a pass
 
 const skipping = "L1 {files} --skip-unreadable"
-const t1 = Host.fast
-const t2 = Host.medium
 
 const two_die_product = `
   {"grid": {"min_x": 0, "max_x": 1, "min_y": 0, "max_y": 0},
    "bins": [{"bin": 1, "retestable": false, "good": true}, {"bin": 7, "retestable": true}]}
   `
 
-// Both hosts hold wafer 1, and only t1 holds wafer 2. `t2_retest` is t2's copy of wafer 1's pass 2.
-fn with_copied_lot(t2_retest: Str = ". 1", scene: fn()) {
-  Peers.passes = [
-    sample_pass(1, 1, "1 7", t1.name),
-    sample_pass(1, 2, ". 1", t1.name),
-    sample_pass(2, 1, "1 7", t1.name),
-    sample_pass(1, 1, "1 7", t2.name),
-    sample_pass(1, 2, t2_retest, t2.name),
-  ]
-
-  with_product(two_die_product, () => {
-    write_file("hosts.json", hosts_json([(t1, "t1"), (t2, "t2")]))
-    scene()
-  })
+// Two hosts have wafer 1, and only the fast one has wafer 2. `retest` is the medium host's copy of
+// wafer 1's pass 2.
+fn add_copied_lot(retest: Str = ". 1") {
+  add_pass(:fast, 1, 1, "1 7")
+  add_pass(:fast, 1, 2, ". 1")
+  add_pass(:fast, 2, 1, "1 7")
+  add_pass(:medium, 1, 1, "1 7")
+  add_pass(:medium, 1, 2, retest)
 }
 
 fn damage(host: Host, wafer: Int, pass: Int, reply: FakeResponse = FakeResponse { status: 404 }) {
   Peers.damaged[(host, PassId { wafer, pass })] = reply
 }
 
-const skip_warning = "warning: skipped pass 2 of wafer 1 on host t1: it answered 404\n"
+const skip_warning = "warning: skipped pass 2 of wafer 1 on host fast: it answered 404\n"
 
 const tables_after_skip = """
   Lot L1
 
-  Wafer 1: pass 1 from t1 and t2, pass 2 from t2
+  Wafer 1: pass 1 from fast and medium, pass 2 from medium
 
   Final bins: 2
   x  y  bin  pass
@@ -600,7 +592,7 @@ const tables_after_skip = """
 
   Outside the grid: 0
 
-  Wafer 2: pass 1 from t1
+  Wafer 2: pass 1 from fast
 
   Final bins: 2
   x  y  bin  pass
@@ -614,8 +606,9 @@ const tables_after_skip = """
   """
 
 test "a pass that one host can't send is taken from another, but only with the option" {
-  damage(t1, 1, 2)
-  with_copied_lot(() => {
+  damage(:fast, 1, 2)
+  add_copied_lot()
+  with_tool(two_hosts, two_die_product, () => {
     expect run_command(skipping)
       == CommandResult { stdout: tables_after_skip, stderr: skip_warning }
 
@@ -624,16 +617,16 @@ test "a pass that one host can't send is taken from another, but only with the o
     expect summed.stdout.contains("75.00  0 of 2 held\n")
 
     expect run_command("L1 {files}")
-      == failed(1, "host t1: can't get pass 2 of wafer 1: it answered 404")
+      == failed(1, "host fast: can't get pass 2 of wafer 1: it answered 404")
   })
 }
 
 const json_after_skips = `
   {"lot":"L1","wafers":[
-  {"wafer":1,"passes":[{"pass":1,"hosts":["t2"]},{"pass":2,"hosts":["t1"]}],"missing_passes":[],
+  {"wafer":1,"passes":[{"pass":1,"hosts":["medium"]},{"pass":2,"hosts":["fast"]}],"missing_passes":[],
   "dies":[{"x":0,"y":0,"bin":1,"pass":1},{"x":1,"y":0,"bin":1,"pass":2}],
   "refused":[],"outside_grid":[]},
-  {"wafer":2,"passes":[{"pass":1,"hosts":["t1"]}],"missing_passes":[],
+  {"wafer":2,"passes":[{"pass":1,"hosts":["fast"]}],"missing_passes":[],
   "dies":[{"x":0,"y":0,"bin":1,"pass":1},{"x":1,"y":0,"bin":7,"pass":1}],
   "refused":[],"outside_grid":[]}]}
   `
@@ -643,48 +636,55 @@ test "two hosts make up for each other's skips, and a wrong pass isn't merged" {
     {"lot": "L1", "wafer": 1, "pass": 1,
      "dies": [{"x": 0, "y": 0, "bin": 1}, {"x": 1, "y": 0, "bin": 7}]}
     `
-  damage(t1, 1, 1, FakeResponse { status: 500 })
-  damage(t2, 1, 2, FakeResponse { body: first_pass })
-  with_copied_lot(() => {
+  damage(:fast, 1, 1, FakeResponse { status: 500 })
+  damage(:medium, 1, 2, FakeResponse { body: first_pass })
+  add_copied_lot()
+  with_tool(two_hosts, two_die_product, () => {
     outcome = run_command("{skipping} --json")
     expect outcome.exit_code == 0 and outcome.stdout == "{json_after_skips.replace("\n", "")}\n"
     expect outcome.stderr.lines().sorted() == [
-      "warning: skipped pass 1 of wafer 1 on host t1: it answered 500 (tried 4 times)",
-      "warning: skipped pass 2 of wafer 1 on host t2: it sent pass 1 of wafer 1 in lot L1",
+      "warning: skipped pass 1 of wafer 1 on host fast: it answered 500 (tried 4 times)",
+      "warning: skipped pass 2 of wafer 1 on host medium: it sent pass 1 of wafer 1 in lot L1",
     ]
   })
 }
 
 test "a pass that comes on a later try isn't skipped" {
-  Peers.replies[(t1.name, 2)] = FakeResponse { status: 500 }
-  with_copied_lot(() => {
+  Peers.replies[("fast", 2)] = FakeResponse { status: 500 }
+  add_copied_lot()
+  with_tool(two_hosts, two_die_product, () => {
     outcome = run_command(skipping)
-    expect outcome.exit_code == 0 and outcome.stderr == "" and seconds_asked(t1).size == 5
-    expect outcome.stdout.contains("\nWafer 1: pass 1 from t1 and t2, pass 2 from t1 and t2\n")
+    expect outcome.exit_code == 0 and outcome.stderr == "" and seconds_asked(:fast).size == 5
+    expect outcome.stdout.contains(
+      "\nWafer 1: pass 1 from fast and medium, pass 2 from fast and medium\n"
+    )
     expect outcome == run_command("L1 {files}")
   })
 }
 
 test "with the option, there's still no map without a host's list of passes" {
-  Peers.replies[(t2.name, 0)] = FakeResponse { status: 404 }
-  with_copied_lot(() => {
+  Peers.replies[("medium", 0)] = FakeResponse { status: 404 }
+  add_copied_lot()
+  with_tool(two_hosts, two_die_product, () => {
     expect run_command(skipping)
-      == failed(1, "host t2: can't get the list of passes: it answered 404")
+      == failed(1, "host medium: can't get the list of passes: it answered 404")
   })
 }
 
 test "with the option, there's still no map if two copies disagree" {
-  with_copied_lot(". 7", () => {
+  add_copied_lot(retest: ". 7")
+  with_tool(two_hosts, two_die_product, () => {
     expect run_command(skipping)
-      == failed(1, "t1 and t2 hold different results for pass 2 of wafer 1")
+      == failed(1, "fast and medium hold different results for pass 2 of wafer 1")
   })
 }
 
 test "there's no result without a wafer's first, last or only pass, and skips are still warned of" {
   (wafer, pass) = each((1, 1), (1, 2), (2, 1))
-  holders = if wafer == 1 { ["t1", "t2"] } else { ["t1"] }
-  for host in [t1, t2] { damage(host, wafer, pass) }
-  with_copied_lot(() => {
+  holders = if wafer == 1 { ["fast", "medium"] } else { ["fast"] }
+  for host in two_hosts { damage(host, wafer, pass) }
+  add_copied_lot()
+  with_tool(two_hosts, two_die_product, () => {
     named = "pass {pass} of wafer {wafer}"
     warnings = holders.map(host => "warning: skipped {named} on host {host}: it answered 404\n")
     stopped = failed(1, "no host could send {named}, and a result can't leave it out")
@@ -694,13 +694,14 @@ test "there's no result without a wafer's first, last or only pass, and skips ar
 }
 
 test "a state folder that fails between two passes isn't a skip" {
-  with_copied_lot(() => {
+  add_copied_lot()
+  with_tool(two_hosts, two_die_product, () => {
     process = start_command("{skipping} --state shared")
-    wait(2s)  // Host t2's limit holds its last pass back until after this.
-    write_file(ledger_of(t2), "garbage")
+    wait(2s)  // The medium host's limit holds its last pass back until after this.
+    write_file(ledger_of(:medium), "garbage")
     expect process.wait_for_exit(1m) == 2 and process.stdout() == ""
     expect process.stderr()
-      == "collect-passes: can't use the state folder shared: {ledger_of(t2)} is damaged\n"
+      == "collect-passes: can't use the state folder shared: {ledger_of(:medium)} is damaged\n"
   })
 }
 
@@ -716,8 +717,8 @@ test "with the option, a mistake in the product or the state folder still asks n
     ),
     ("{skipping} --summary", "]", `], "wafers_per_lot": 25`, "isn't allowed here"),
   )
-  with_product(two_die_product.replace(valid, bad), () => {
-    write_file("taken", "This is a file, not a folder.\n")
+  with_tool(product: two_die_product.replace(valid, bad), () => {
+    block_folder("taken")
     outcome = run_command(arguments)
     expect outcome.exit_code == 2 and outcome.stdout == "" and outcome.stderr.contains(message)
     expect Peers.arrivals.is_empty()
@@ -740,82 +741,85 @@ const retest_product = `
 const summing = "L1 {files} --summary"
 const empty_list = `{"passes": []}`
 
-const t1s_pass = `
+const first_pass_json = `
   {"lot": "L1", "wafer": 1, "pass": 1,
    "dies": [{"x": 0, "y": 0, "bin": 1}, {"x": 1, "y": 0, "bin": 1}]}
   `
 
-fn with_failed_retest(scene: fn()) {
-  Peers.passes = [sample_pass(1, 1, "1 1", t1.name), sample_pass(1, 2, "9 9", t2.name)]
-  with_product(retest_product, () => {
-    write_file("hosts.json", hosts_json([(t1, "t1"), (t2, "t2")]))
-    scene()
-  })
+fn add_failed_retest() {
+  add_pass(:fast, 1, 1, "1 1")
+  add_pass(:medium, 1, 2, "9 9")
 }
 
 fn busy_200(body: Str) -> FakeResponse { FakeResponse { ..busy("2"), status: 200, body } }
 
 fn expect_true_yield_after_a_wait(outcome: CommandResult) {
   expect outcome.exit_code == 4 and outcome.stdout.contains(" 0.00  low_yield\n")
-  expect outcome.stderr == "host t2 asks us to wait 2s\n"
+  expect outcome.stderr == "host medium asks us to wait 2s\n"
 }
 
 test "a busy host's empty list is asked for again" {
-  Peers.replies[(t2.name, 0)] = busy_200(empty_list)
-  with_failed_retest(() => {
+  Peers.replies[("medium", 0)] = busy_200(empty_list)
+  add_failed_retest()
+  with_tool(two_hosts, retest_product, () => {
     expect_true_yield_after_a_wait(run_command(summing))
-    expect seconds_asked(t2) == [0, 2, 5]  // The pass waits for the host's limit.
+    expect seconds_asked(:medium) == [0, 2, 5]  // The pass waits for the host's limit.
   })
 }
 
 test "there's no result if a host only ever sends a busy empty list" {
-  for i in 0..25 { Peers.replies[(t2.name, i)] = busy_200(empty_list) }
-  with_failed_retest(() => {
+  for i in 0..25 { Peers.replies[("medium", i)] = busy_200(empty_list) }
+  add_failed_retest()
+  with_tool(two_hosts, retest_product, () => {
     process = start_command("{summing} {each("", "--skip-unreadable")}")
     expect process.wait_for_exit(1h) == 1 and process.stdout() == ""
     expect process.stderr().ends_with(
-      "host t2: can't get the list of passes: it asked us to wait, and listed none (tried 20 times)\n"
+      "host medium: can't get the list of passes: it asked us to wait, and listed none (tried 20 times)\n"
     )
-    expect seconds_asked(t2).size == 20
+    expect seconds_asked(:medium).size == 20
   })
 }
 
 test "a busy host's list is used if it has a pass" {
-  Peers.replies[(t2.name, 0)] = busy_200(`{"passes": [{"wafer": 1, "pass": 2}]}`)
-  with_failed_retest(() => {
+  Peers.replies[("medium", 0)] = busy_200(`{"passes": [{"wafer": 1, "pass": 2}]}`)
+  add_failed_retest()
+  with_tool(two_hosts, retest_product, () => {
     expect_true_yield_after_a_wait(run_command(summing))
-    expect seconds_asked(t2) == [0, 2]
+    expect seconds_asked(:medium) == [0, 2]
   })
 }
 
 test "an empty list with no Retry-After is believed" {
-  Peers.replies[(t2.name, 0)] = FakeResponse { body: empty_list }
-  with_failed_retest(() => {
+  Peers.replies[("medium", 0)] = FakeResponse { body: empty_list }
+  add_failed_retest()
+  with_tool(two_hosts, retest_product, () => {
     outcome = run_command(summing)
     expect outcome.exit_code == 0 and outcome.stdout.contains(" 100.00  -\n")
-    expect seconds_asked(t2) == [0]
+    expect seconds_asked(:medium) == [0]
   })
 }
 
 test "a busy host's wrong pass is asked for again, and isn't skipped" {
-  Peers.replies[(t2.name, 1)] = busy_200(t1s_pass)
-  with_failed_retest(() => {
+  Peers.replies[("medium", 1)] = busy_200(first_pass_json)
+  add_failed_retest()
+  with_tool(two_hosts, retest_product, () => {
     expect_true_yield_after_a_wait(run_command("{summing} {each("", "--skip-unreadable")}"))
-    expect seconds_asked(t2) == [0, 0, 5]
+    expect seconds_asked(:medium) == [0, 0, 5]
   })
 }
 
 test "a wrong pass with no Retry-After is given up at once" {
-  Peers.replies[(t2.name, 1)] = FakeResponse { body: t1s_pass }
-  with_failed_retest(() => {
+  Peers.replies[("medium", 1)] = FakeResponse { body: first_pass_json }
+  add_failed_retest()
+  with_tool(two_hosts, retest_product, () => {
     expect run_command(summing)
-      == failed(1, "host t2: can't get pass 2 of wafer 1: it sent pass 1 of wafer 1 in lot L1")
-    expect seconds_asked(t2) == [0, 0]
+      == failed(1, "host medium: can't get pass 2 of wafer 1: it sent pass 1 of wafer 1 in lot L1")
+    expect seconds_asked(:medium) == [0, 0]
   })
 }
 
 test "the wait between tries doubles over back-offs and failures together" {
-  for pass in [1, 2] { add_pass(:fast, 1, pass, [(0, 0, 7)]) }
+  for pass in [1, 2] { add_pass(:fast, 1, pass, "7") }
   for i, reply in [busy_200(empty_list), FakeResponse { status: 500 }, busy_200(empty_list)] {
     Peers.replies[("fast", i)] = reply
   }
@@ -829,9 +833,9 @@ test "the wait between tries doubles over back-offs and failures together" {
 }
 
 test "a wrong pass is given up as soon as it comes with no Retry-After, with no count of tries" {
-  for pass in [1, 2] { add_pass(:fast, 1, pass, [(0, 0, 1), (1, 0, 1)]) }
-  Peers.replies[("fast", 2)] = busy_200(t1s_pass)
-  Peers.replies[("fast", 3)] = FakeResponse { body: t1s_pass }
+  for pass in [1, 2] { add_pass(:fast, 1, pass, "1 1") }
+  Peers.replies[("fast", 2)] = busy_200(first_pass_json)
+  Peers.replies[("fast", 3)] = FakeResponse { body: first_pass_json }
   with_tool([:fast], () => {
     stopped =
       failed(1, "host fast: can't get pass 2 of wafer 1: it sent pass 1 of wafer 1 in lot L1")
@@ -845,6 +849,8 @@ test "a wrong pass is given up as soon as it comes with no Retry-After, with no 
 
 fn has_folder(path: Str) -> Bool { main_host().edit_disk(disk => disk.is_folder(path)) }
 
+fn block_folder(path: Str) { write_file(path, "This is a file, not a folder.\n") }
+
 fn ledger_of(host: Host) -> Text {
   "shared/{peer_address(host.name).trim_prefix("http://")}.ledger"
 }
@@ -856,7 +862,7 @@ test "the state folder is the one that's given, or else XDG's, or else under HOM
     ("", "XDG_STATE_HOME=", "/home/ann/.local/state/collect-passes"),
     ("", "LANG=C", "/home/ann/.local/state/collect-passes"),
   )
-  add_pass(:fast, 1, 1, [])
+  add_pass(:fast, 1, 1)
   with_tool(settings: ["HOME=/home/ann", xdg], () => {
     expect run_command("L1 {files} {option}").exit_code == 0 and has_folder(folder)
     expect ["a", "/xdg", "/home/ann/.local"].count(path => has_folder(path)) == 1
@@ -871,7 +877,7 @@ test "without a state folder, no host is asked" {
     ("", "give a state folder"),
   )
   with_tool(settings: [], () => {
-    write_file("taken", "This is a file, not a folder.\n")
+    block_folder("taken")
     outcome = run_command("L1 {files} {options}")
     expect outcome.exit_code == 2 and outcome.stdout == "" and outcome.stderr.contains(message)
     expect Peers.arrivals.is_empty()
@@ -884,7 +890,7 @@ test "a mistake in either file is reported before one in the state folder" {
     ("product.json", `{"bins": []}`, "grid"),
   )
   with_tool(() => {
-    write_file("taken", "This is a file, not a folder.\n")
+    block_folder("taken")
     write_file(file, text)
     outcome = run_command("L1 {files} --state taken")
     expect outcome.exit_code == 2 and outcome.stdout == "" and outcome.stderr.contains(message)
@@ -900,7 +906,7 @@ test "a hosts file in a state folder is refused, with the reason" {
     ("/home/ann/.local/state/collect-passes/hosts.json", "--state shared"),
   )
   with_tool(settings: ["HOME=/home/ann", "XDG_STATE_HOME=/xdg"], () => {
-    write_file(file, hosts_json([(:fast, "t1")]))
+    write_file(file, hosts_json([(:fast, "fast")]))
     outcome = run_command("L1 --hosts {file} --product product.json {option}")
     expect outcome.exit_code == 2 and outcome.stdout == "" and Peers.arrivals.is_empty()
     expect outcome.stderr.contains("the hosts file can't be kept in a state folder")
@@ -913,7 +919,7 @@ type Place = inside | deeper | linked_from_outside | link_to_outside | in_linked
 // Returns the name to give for a hosts file that's been put there.
 fn Place.put_hosts(self, folder: Path) -> Text {
   for file in ["{folder}/h.json", "{folder}/a/b/h.json", "{folder}2/h.json", "/etc/cfg/h.json"] {
-    write_file(file, hosts_json([(:fast, "t1")]))
+    write_file(file, hosts_json([(:fast, "fast")]))
   }
 
   main_host().edit_disk(disk => with Fs, Disk, FileInfo, FileControl = edit disk {
@@ -935,7 +941,7 @@ fn Place.put_hosts(self, folder: Path) -> Text {
 test "a hosts file is either used, or said to be in a state folder, however it's reached" {
   folders: List<Path> = ["/given", "/xdg/collect-passes", "/home/ann/.local/state/collect-passes"]
   (folder, place) = (folders[each(0..3)], each(Place.all))
-  add_pass(:fast, 1, 1, [])
+  add_pass(:fast, 1, 1)
   with_tool(settings: ["HOME=/home/ann", "XDG_STATE_HOME=/xdg"], () => {
     file = place.put_hosts(folder)
     outcome = run_command("L1 --hosts {file} --product product.json --state /given")
@@ -956,7 +962,7 @@ test "a hosts file that's unreadable for another reason isn't put down to a stat
 }
 
 test "a host isn't asked if its ledger is damaged, until that's removed" {
-  add_pass(:fast, 1, 1, [])
+  add_pass(:fast, 1, 1)
   with_tool([:fast], () => {
     expect run_command("L1 {files} --state shared").exit_code == 0
     write_file(ledger_of(:fast), each("", "garbage"))
@@ -984,7 +990,7 @@ test "no request is sent that can't be saved" {
 // ## Several runs
 
 test "a run doesn't wait while the limit has room, or after its last request" {
-  add_pass(:medium, 1, 1, [])
+  add_pass(:medium, 1, 1)
   Peers.replies[("medium", 1)] = FakeResponse {
     headers: [("retry-after", "600")],
     body: `{"lot": "L1", "wafer": 1, "pass": 1, "dies": []}`,
@@ -994,7 +1000,7 @@ test "a run doesn't wait while the limit has room, or after its last request" {
 }
 
 test "a request counts though its run is killed during it" {
-  add_pass(:slow, 1, 1, [])
+  add_pass(:slow, 1, 1)
   Peers.replies[("slow", 0)] = FakeResponse { delay_ms: 30_000 }
   with_tool([:slow], () => {
     first = start_command("L1 {files}")
@@ -1005,7 +1011,7 @@ test "a request counts though its run is killed during it" {
 }
 
 test "a run that waits for one host holds up no other run's host" {
-  add_pass(:fast, 1, 1, [])
+  add_pass(:fast, 1, 1)
   Peers.replies[("slow", 0)] = each(busy("600"), FakeResponse { delay_ms: 60_000 })
   with_tool([:slow], () => {
     first = start_command("L1 {files}")
@@ -1019,7 +1025,7 @@ test "a run that waits for one host holds up no other run's host" {
 }
 
 test "a back-off is cleared by removing the host's ledger" {
-  add_pass(:fast, 1, 1, [])
+  add_pass(:fast, 1, 1)
   Peers.replies[("fast", 0)] = busy("999999")
   with_tool([:fast], () => {
     first = start_command("L1 {files} --state shared")
@@ -1034,7 +1040,7 @@ test "a back-off is cleared by removing the host's ledger" {
 test "four lots in a row, or at once, stay under a host's limit" {
   max_tasks = each(1, 4)
   Peers.lots = ["L1", "L2", "L3", "L4"]
-  add_pass(:medium, 1, 1, [(0, 0, 1)])
+  add_pass(:medium, 1, 1, "1")
   with_tool([:medium], () => {
     outcomes = tasks.map_index(4, max_tasks, i => run_command("L{i + 1} {files}"))
     for i, outcome in outcomes {
@@ -1047,14 +1053,14 @@ test "four lots in a row, or at once, stay under a host's limit" {
 }
 
 test "a back-off outlasts a killed run, under any name, and holds up no other host" {
-  add_pass(:fast, 1, 1, [])
+  add_pass(:fast, 1, 1)
   Peers.replies[("fast", 0)] = busy("5")
   with_tool([:fast], () => {
     first = start_command("L1 {files}")
     wait(1200ms)
     first.signal(:kill)
 
-    write_file("hosts.json", hosts_json([(:fast, "east"), (:medium, "t2")]))
+    write_file("hosts.json", hosts_json([(:fast, "east"), (:medium, "medium")]))
     second = run_command("L1 {files}")
     expect seconds_asked(:fast) == [0, 5, 5] and seconds_asked(:medium) == [1]
     expect second.exit_code == 0
@@ -1134,7 +1140,7 @@ test "whatever fails, the map is the right one or there's none" {
 
 test "whatever fails, a lot with a held wafer never exits with 0" {
   add_mixed_lot()
-  with_product(() => {
+  with_tool(product: sample_product_json, () => {
     outcome = simulate(() => run_command("L1 {files} --summary"))
     expect outcome.exit_code != 0
     expect outcome.stdout == if outcome.exit_code == 4 { mixed_summary } else { "" }
@@ -1156,8 +1162,9 @@ test "whatever fails, runs that overlap or follow keep each host's limit" {
 
 // The fake hosts check their limits and back-offs at each request.
 test "runs that skip at the same time each warn, and keep a skipped reply's back-off" {
-  damage(t1, 1, 2, reply_for(:missing_and_busy))
-  with_copied_lot(() => {
+  damage(:fast, 1, 2, reply_for(:missing_and_busy))
+  add_copied_lot()
+  with_tool(two_hosts, two_die_product, () => {
     for outcome in tasks.map_index(3, _ => run_command(skipping)) {
       expect outcome.exit_code == 0 and outcome.stdout == tables_after_skip
       expect outcome.stderr.count("warning") == 1 and outcome.stderr.contains(skip_warning)
@@ -1166,15 +1173,16 @@ test "runs that skip at the same time each warn, and keep a skipped reply's back
 }
 
 test "whatever fails, a run that may skip prints every die's right bin, or nothing" {
-  damage(t1, 1, 2)
-  with_copied_lot(() => {
+  damage(:fast, 1, 2)
+  add_copied_lot()
+  with_tool(two_hosts, two_die_product, () => {
     outcome = simulate(() => run_command(skipping))
 
     // A fault may cost either host its copy of the one pass that both can send.
     var expected = copy tables_after_skip
-    for (skipped, other) in [("t1", "t2"), ("t2", "t1")] {
+    for (skipped, other) in [("fast", "medium"), ("medium", "fast")] {
       if outcome.stderr.contains("skipped pass 1 of wafer 1 on host {skipped}") {
-        expected = expected.replace("t1 and t2", other)
+        expected = expected.replace("fast and medium", other)
       }
     }
 
@@ -1237,10 +1245,13 @@ fn model_lists(touches: [Touch]) -> Text {
 
 test "the result matches a simple model" (touches: Touches, holders: [Host; 6], is_copied: Bool) {
   for (wafer, pass), of_pass in touches.group_by(touch => (touch.wafer, touch.pass)) {
-    dies = of_pass.map(touch => (Int(touch.x), Int(touch.y), touch.bin.number))
-    holder = holders[(wafer - 1) * 3 + pass - 1]
-    add_pass(holder, wafer, pass, dies)
-    if is_copied and holder is not :fast { add_pass(:fast, wafer, pass, dies) }
+    // `add_pass` can't list a die twice, or list the dies out of order.
+    dies = of_pass.map(touch => DieBin { x: touch.x, y: touch.y, bin: touch.bin.number })
+    for host in Host.all {
+      if host == holders[(wafer - 1) * 3 + pass - 1] or (is_copied and host is :fast) {
+        Peers.passes.push(PassCopy { id: PassId { wafer, pass }, host: host.name, dies })
+      }
+    }
   }
 
   var expected = List<Text>()
@@ -1293,16 +1304,15 @@ test "skipping is like the hosts never having had their bad copies, unless a pas
   archived: [Bool; 3],
   is_summary: Bool,
 ) {
-  var warnings = List<Text>(), whole_copies = List<PassCopy>(), is_pass_lost = false
+  var warnings = List<Text>(), whole_copies = List<(Host, Int, Int, Text)>(), is_pass_lost = false
   for i, (wafer, pass, bins) in copied_passes {
     var of_pass = copy holdings[i]
     if archived[i] { of_pass[i] = :whole }
     if not of_pass.has(:whole) and of_pass.any(one => one is not :unlisted) { is_pass_lost = true }
 
     for at, host in Host.all {
-      pass_copy = sample_pass(wafer, pass, bins, host.name)
-      if of_pass[at] is not :unlisted { Peers.passes.push(pass_copy) }
-      if of_pass[at] is :whole { whole_copies.push(pass_copy) }
+      if of_pass[at] is not :unlisted { add_pass(host, wafer, pass, bins) }
+      if of_pass[at] is :whole { whole_copies.push((host, wafer, pass, bins)) }
       if of_pass[at].fault(wafer, pass) is some((reply, cause)) {
         damage(host, wafer, pass, reply)
         warnings.push("warning: skipped pass {pass} of wafer {wafer} on host {host.name}: {cause}")
@@ -1311,13 +1321,14 @@ test "skipping is like the hosts never having had their bad copies, unless a pas
   }
 
   form = if is_summary { "--summary" } else { "--json" }
-  with_product(() => {
+  with_tool(product: sample_product_json, () => {
     outcome = run_command("{skipping} {form}")
     skips = outcome.stderr.lines().filter(line => line.starts_with("warning: skipped"))
     expect skips.size == warnings.size
     expect warnings.all(warning => skips.any(line => line.starts_with(warning)))
 
-    Peers.passes = whole_copies
+    Peers.passes.clear()
+    for (host, wafer, pass, bins) in whole_copies { add_pass(host, wafer, pass, bins) }
     plain = if is_pass_lost {
       CommandResult { exit_code: 1 }
     } else {

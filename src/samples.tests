@@ -16,11 +16,14 @@ pub fn sample_product() -> Product {
   json.try_decode<Product>(sample_product_json) else panic("the sample is a valid product")
 }
 
-// `bins` has a word for each x from 0, which is a dot if the pass didn't test that die.
+// `bins` has a word for each x from 0, which is a dot if the pass didn't test that die. A slash
+// starts the next row, and the first row has y = 0.
 pub fn sample_pass(wafer: Int, pass: PassNumber, bins: Str, host: Str = "t1") -> PassCopy {
   var dies = List<DieBin>()
-  for x, word in bins.words().list() {
-    if word.to_int() is some(bin) { dies.push(DieBin { x, y: 0, bin }) }
+  for y, row in bins.split('/').list() {
+    for x, word in row.words().list() {
+      if word.to_int() is some(bin) { dies.push(DieBin { x, y, bin }) }
+    }
   }
 
   PassCopy { id: PassId { wafer, pass }, host, dies }
