@@ -3,104 +3,22 @@ import file_details
 import json
 import tasks
 import server/scenarios {
-  CommandResult, FakeResponse, HostProcess, PeerRequest, Peers, main_host, move_clock, peer_address,
-  power_loss, remove_file, run_command, set_disk_fault, set_peer, start_command, wait, write_file,
+  CommandResult, FakeResponse, HostProcess, Peers, main_host, move_clock, power_loss, remove_file,
+  run_command, set_disk_fault, set_peer, start_command, wait, write_file,
 }
 import ./lot { DieBin, PassCopy, PassId }
-import ./samples { sample_pass, sample_product_json }
+import ./samples { sample_product_json }
+import ./end_to_end/fake_hosts {
+  Floor, Host, add_pass, add_sample_lot, busy, damage, hosts_json, ledger_of, sample_tables,
+  seconds_asked, two_hosts,
+}
 
 with scenarios
-
-// ## The fake hosts
-
-// Each host allows this many requests in any five seconds.
-table Host | requests: Int {
-  slow     | 1
-  medium   | 2
-  fast     | 50
-}
-
-const two_hosts: List<Host> = [:fast, :medium]
-
-// It starts when the host answers.
-data BackOff { start: MonotonicTime, length: Duration }
-
-shared type Floor {
-  lots: List<Text> = ["L1"],
-  passes: List<PassCopy> = [],                         // Each of those lots has these.
-  replies: Map<(Text, Int), FakeResponse> = Map(),     // for a host's nth request, counted from 0
-  damaged: Map<(Host, PassId), FakeResponse> = Map(),  // for every request for that pass
-  arrivals: List<(Text, MonotonicTime)> = [],
-  back_offs: Map<Host, BackOff> = Map(),  // each host's latest
-}
-
-Floor is Peers {
-  fn respond(edit self, request: PeerRequest) -> FakeResponse {
-    host = Host.from_name(request.peer) else panic("only these hosts have addresses")
-    now = Clock.monotonic()  // A simulation may set the date back.
-    earlier = @arrivals.count(((name, _)) => name == host.name)
-    @arrivals.push((request.peer, now))
-    expect @arrivals.count(((name, at)) => name == host.name and now - at <= 5s) <= host.requests
-    if @back_offs.get(host) is some(asked) { expect now >= asked.start + asked.length }
-
-    if @replies.get((host.name, earlier)) is some(reply) {
-      if wait_asked_by(reply) is some(length) {
-        @back_offs[host] = BackOff { start: now + 1ms * reply.delay_ms, length }
-      }
-
-      return reply
-    }
-
-    copies = @passes.filter(pass => pass.host == host.name)
-    match request.route {
-      ["GET", "lots", lot_id, "passes"] => {
-        ids = copies.filter(_ => @lots.has(lot_id)).map(pass => pass.id)
-        FakeResponse { body: json.object().put("passes", ids).finish() }
-      }
-      ["GET", "lots", lot_id, "wafers", wafer, "passes", number] if @lots.has(lot_id) => {
-        pass = copies.first_where(each => "{each.id.wafer}/{each.id.pass}" == "{wafer}/{number}")
-          else return FakeResponse { status: 404 }
-        if @damaged.get((host, pass.id)) is some(reply) { return reply }
-        head =
-          json.object().put("lot", lot_id).put("wafer", pass.id.wafer).put("pass", pass.id.pass)
-        FakeResponse { body: head.put("dies", pass.dies).finish() }
-      }
-      else => FakeResponse { status: 404 }
-    }
-  }
-}
-
 with Peers = Floor {}
-
-fn wait_asked_by(reply: FakeResponse) -> Duration? {
-  if reply.headers is [("retry-after", value)] { return 1s * (value.to_int() else 60) }
-  if reply.status == 429 { 1s } else { none }
-}
-
-// `bins` is written as for `sample_pass`.
-fn add_pass(host: Host, wafer: Int, pass: Int, bins: Str = "") {
-  Peers.passes.push(sample_pass(wafer, pass, bins, host.name))
-}
-
-fn add_sample_lot() {
-  add_pass(:fast, 1, 3, "7 / 1")
-  add_pass(:slow, 1, 1, "1 7 1 / 7")
-  add_pass(:medium, 1, 2, ". 2 / 7")
-}
-
-fn busy(retry_after: Str) -> FakeResponse {
-  FakeResponse { status: 429, headers: [("retry-after", retry_after)] }
-}
-
-// When a host got each of its requests, in whole seconds from the first that any host got.
-fn seconds_asked(host: Host) -> List<Int> {
-  arrivals = Peers.arrivals
-  arrivals.filter(((name, _)) => name == host.name).map(((_, at)) => (at - arrivals[0].1).seconds())
-}
 
 // ## Running the tool
 
-const product_json = `
+pub const product_json = `
   {
     "grid": {"min_x": 0, "max_x": 1, "min_y": 0, "max_y": 1},
     "bins": [
@@ -111,19 +29,9 @@ const product_json = `
   }
   `
 
-const files = "--hosts hosts.json --product product.json"
+pub const files = "--hosts hosts.json --product product.json"
 
-// Each host is given with the name that the file has for it.
-fn hosts_json(hosts: [(Host, Text)]) -> Text {
-  entries = hosts.map(((host, name)) => {
-    limit = json.object().put("requests", host.requests).put("per_seconds", 5).finish()
-    json.object().put("name", name).put("url", peer_address(host.name)).raw("limit", limit).finish()
-  })
-
-  json.object().raw_list("hosts", entries).finish()
-}
-
-fn with_tool(
+pub fn with_tool(
   hosts: [Host] = Host.all,
   product: Str = product_json,
   settings: [Str] = ["HOME=/home/ann"],
@@ -139,32 +47,14 @@ fn with_tool(
   )
 }
 
-fn failed(code: Int, message: Str) -> CommandResult {
+// Puts a file where a state folder would have to be.
+pub fn block_folder(path: Str) { write_file(path, "This is a file, not a folder.\n") }
+
+pub fn failed(code: Int, message: Str) -> CommandResult {
   CommandResult { exit_code: code, stderr: "collect-passes: {message}\n" }
 }
 
 // ## Tests
-
-const sample_tables = """
-  Lot L1
-
-  Wafer 1: pass 1 from slow, pass 2 from medium, pass 3 from fast
-
-  Final bins: 3
-  x  y  bin  pass
-  0  0    1     1
-  1  0    2     2
-  0  1    1     3
-
-  Refused retests: 1
-  x  y  bin  pass  kept bin  kept pass  reason
-  0  0    7     3         1          1  the kept bin is final
-
-  Outside the grid: 1
-  x  y  bin  pass
-  2  0    1     1
-
-  """
 
 test "a wafer's passes on three hosts become one map" {
   add_sample_lot()
@@ -572,10 +462,6 @@ fn add_copied_lot(retest: Str = ". 1") {
   add_pass(:medium, 1, 2, retest)
 }
 
-fn damage(host: Host, wafer: Int, pass: Int, reply: FakeResponse = FakeResponse { status: 404 }) {
-  Peers.damaged[(host, PassId { wafer, pass })] = reply
-}
-
 const skip_warning = "warning: skipped pass 2 of wafer 1 on host fast: it answered 404\n"
 
 const tables_after_skip = """
@@ -848,12 +734,6 @@ test "a wrong pass is given up as soon as it comes with no Retry-After, with no 
 // ## The state folder
 
 fn has_folder(path: Str) -> Bool { main_host().edit_disk(disk => disk.is_folder(path)) }
-
-fn block_folder(path: Str) { write_file(path, "This is a file, not a folder.\n") }
-
-fn ledger_of(host: Host) -> Text {
-  "shared/{peer_address(host.name).trim_prefix("http://")}.ledger"
-}
 
 test "the state folder is the one that's given, or else XDG's, or else under HOME" {
   (option, xdg, folder) = each(
