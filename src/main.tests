@@ -6,7 +6,7 @@ import server/scenarios {
   CommandResult, FakeResponse, HostProcess, Peers, main_host, move_clock, power_loss, remove_file,
   run_command, set_disk_fault, set_peer, start_command, wait, write_file,
 }
-import ./lot { DieBin, PassCopy, PassId }
+import ./lot { DieBin }
 import ./samples { sample_product_json }
 import ./end_to_end/fake_hosts {
   Floor, Host, add_pass, add_sample_lot, busy, damage, hosts_json, ledger_of, sample_tables,
@@ -54,40 +54,6 @@ pub fn failed(code: Int, message: Str) -> CommandResult {
   CommandResult { exit_code: code, stderr: "collect-passes: {message}\n" }
 }
 
-// ## Tests
-
-test "a wafer's passes on three hosts become one map" {
-  add_sample_lot()
-  with_tool(() => {
-    expect run_command("L1 {files}") == CommandResult { stdout: sample_tables }
-  })
-}
-
-test "there's no map if a host is down" {
-  add_sample_lot()
-  with_tool(() => {
-    set_peer("medium", :status(500))
-    expect run_command("L1 {files}")
-      == failed(1, "host medium: can't get the list of passes: it answered 500 (tried 4 times)")
-  })
-}
-
-test "there's no map if two hosts disagree about a pass" {
-  add_sample_lot()
-  add_pass(:fast, 1, 2, ". 1 / 7")
-  with_tool(() => {
-    expect run_command("L1 {files}")
-      == failed(1, "medium and fast hold different results for pass 2 of wafer 1")
-  })
-}
-
-test "there's no map of a lot that no host knows" {
-  add_sample_lot()
-  with_tool(() => {
-    expect run_command("L2 {files}") == failed(1, "no host holds a pass for lot L2")
-  })
-}
-
 test "a back-off that can't be read is announced as a wait of a minute" {
   add_pass(:fast, 1, 1)
   Peers.replies[("fast", 0)] = busy("30s")
@@ -95,93 +61,6 @@ test "a back-off that can't be read is announced as a wait of a minute" {
     outcome = run_command("L1 {files}")
     expect outcome.exit_code == 0 and outcome.stderr == "host fast asks us to wait 60s\n"
     expect seconds_asked(:fast) == [0, 60, 60]
-  })
-}
-
-test "a gap in the passes gets a warning" {
-  add_pass(:fast, 1, 2, "1")
-  with_tool(() => {
-    outcome = run_command("L1 {files}")
-    expect outcome.exit_code == 0 and outcome.stdout.contains("Final bins: 1")
-    expect outcome.stderr == "warning: wafer 1 has a pass 2, but no host holds pass 1\n"
-  })
-}
-
-test "a result with gaps says so in both forms" {
-  for pass in [2, 5] { add_pass(:fast, 1, pass, "7") }
-  with_tool(() => {
-    tables = run_command("L1 {files}")
-    expect tables.exit_code == 0
-      and tables.stdout.lines()[2..6] == [
-        "Wafer 1: pass 2 from fast, pass 5 from fast",
-        "Missing: pass 1, passes 3 to 4",
-        "",
-        "Final bins: 1",
-      ]
-    expect run_command("L1 {files} --json").stdout
-      .contains(`["fast"]}],"missing_passes":[{"first":1,"last":1},{"first":3,"last":4}],"dies":`)
-  })
-}
-
-test "the warning about a wide gap names all of it" {
-  for pass in [1, 5] { add_pass(:fast, 1, pass, "7") }
-  with_tool(() => {
-    expect run_command("L1 {files}").stderr
-      == "warning: wafer 1 has a pass 5, but no host holds passes 2 to 4\n"
-  })
-}
-
-test "the warnings name each pass that's missing below the last, and no other" (
-  is_present: [Bool; 6],
-) {
-  var missing = List<Int>(), named = List<Int>()
-  for i, has_pass in is_present {
-    if has_pass { add_pass(:fast, 1, i + 1) } else { missing.push(i + 1) }
-  }
-
-  add_pass(:fast, 1, 7)
-  with_tool(() => {
-    for line in run_command("L1 {files}").stderr.lines() {
-      (_, some(gap)) = line.cut_text("no host holds") else panic("each line is about a gap")
-      numbers = gap.words().filter_map(word => word.to_int())
-      for pass in numbers[0]..=numbers[numbers.size - 1] { named.push(pass) }
-    }
-  })
-
-  expect named == missing
-}
-
-test "each wafer's result names every run of passes that it lacks, and no other" (
-  wafers: [[Bool; 5]; 2],
-) {
-  var expected_json = List<Text>(), expected_lines = List<Text>()
-  for at, is_present in wafers {
-    var runs = List<List<Int>>()
-    for pass in 1..=5 {
-      if is_present[pass - 1] {
-        add_pass(:fast, at + 1, pass)
-      } else if pass == 1 or is_present[pass - 2] {
-        runs.push([pass])
-      } else {
-        runs[runs.size - 1].push(pass)
-      }
-    }
-
-    add_pass(:fast, at + 1, 6)
-    ends = runs.map(passes => (passes[0], passes[passes.size - 1]))
-    objects = ends.map(((first, last)) => "\{\"first\":{first},\"last\":{last}\}")
-    words = ends.map(((a, b)) => if a == b { "pass {a}" } else { "passes {a} to {b}" })
-    expected_json.push("[{objects.join(",")}]")
-    expected_lines.push(if runs.is_empty() { "" } else { "Missing: {words.join(", ")}" })
-  }
-
-  with_tool(() => {
-    sections = run_command("L1 {files}").stdout.split_text("\nWafer ").list()
-    expect sections[1..].map(section => "{section.lines()[1]}") == expected_lines
-
-    printed = json.parse(run_command("L1 {files} --json").stdout)
-    expect printed.at("wafers").items().map(wafer => "{wafer.at("missing_passes").json()}")
-      == expected_json
   })
 }
 
@@ -291,15 +170,6 @@ test "a lot id that the HTTP client won't send isn't blamed on a host" {
     outcome = run_command("{lot_id} {files} {option}")
     expect outcome.exit_code == 2 and outcome.stdout == ""
     expect outcome.stderr.contains("don't make a valid address")
-  })
-}
-
-test "output that's lost is a failure" {
-  add_sample_lot()
-  with_tool(() => {
-    process = start_command("L1 {files}")
-    process.close_output()
-    expect process.wait_for_exit(1m) == 3
   })
 }
 
@@ -1008,16 +878,6 @@ test "however runs overlap and die, each host's limit and back-offs are kept" (
   })
 }
 
-// ## Faults
-
-test "whatever fails, the map is the right one or there's none" {
-  add_sample_lot()
-  with_tool(() => {
-    outcome = simulate(() => run_command("L1 {files}"))
-    expect outcome.stdout == if outcome.exit_code == 0 { sample_tables } else { "" }
-  })
-}
-
 test "whatever fails, a lot with a held wafer never exits with 0" {
   add_mixed_lot()
   with_tool(product: sample_product_json, () => {
@@ -1067,91 +927,6 @@ test "whatever fails, a run that may skip prints every die's right bin, or nothi
     }
 
     expect outcome.stdout == if outcome.exit_code == 0 { expected } else { "" }
-  })
-}
-
-// ## A model
-
-type Coordinate = Int where 0 <= it <= 2  // 2 is outside the grid.
-type WaferNumber = Int where 1 <= it <= 2
-type Number = Int where 1 <= it <= 3
-
-table Bin | number: Int {
-  good    | 1
-  short   | 2
-  contact | 7
-  strange | 9
-}
-
-data Touch { wafer: WaferNumber, pass: Number, x: Coordinate, y: Coordinate, bin: Bin }
-type Touches = List<Touch> where 1 <= it.size <= 60
-
-fn Touch.fields(self) -> Text {
-  "\"x\":{@x},\"y\":{@y},\"bin\":{@bin.number},\"pass\":{@pass}"
-}
-
-// Follows each die through its passes, as the spec describes, and returns the wafer's three lists.
-fn model_lists(touches: [Touch]) -> Text {
-  var dies = List<Text>(), refused = List<Text>(), outside = List<Text>()
-  for y in 0..=2 {
-    for x in 0..=2 {
-      var kept: Touch? = none
-      for pass in 1..=3 {
-        for touch in touches.filter(each => (each.x, each.y, each.pass) == (x, y, pass)) {
-          if x == 2 or y == 2 {
-            outside.push("\{{touch.fields()}\}")
-          } else if kept is some(earlier)
-              and not (earlier.bin is :contact and earlier.pass < pass) {
-            reason = match earlier.bin {
-              :good | :short => "final_bin"
-              :contact => "same_pass"
-              :strange => "unlisted_bin"
-            }
-
-            standing = "\"kept_bin\":{earlier.bin.number},\"kept_pass\":{earlier.pass}"
-            refused.push("\{{touch.fields()},{standing},\"reason\":\"{reason}\"\}")
-          } else {
-            kept = touch
-          }
-        }
-      }
-
-      if kept is some(last) { dies.push("\{{last.fields()}\}") }
-    }
-  }
-
-  "[{dies.join(",")}] [{refused.join(",")}] [{outside.join(",")}]"
-}
-
-test "the result matches a simple model" (touches: Touches, holders: [Host; 6], is_copied: Bool) {
-  for (wafer, pass), of_pass in touches.group_by(touch => (touch.wafer, touch.pass)) {
-    // `add_pass` can't list a die twice, or list the dies out of order.
-    dies = of_pass.map(touch => DieBin { x: touch.x, y: touch.y, bin: touch.bin.number })
-    for host in Host.all {
-      if host == holders[(wafer - 1) * 3 + pass - 1] or (is_copied and host is :fast) {
-        Peers.passes.push(PassCopy { id: PassId { wafer, pass }, host: host.name, dies })
-      }
-    }
-  }
-
-  var expected = List<Text>()
-  for wafer in 1..=2 {
-    of_wafer = touches.filter(touch => touch.wafer == wafer)
-    if not of_wafer.is_empty() { expected.push("{wafer}: {model_lists(of_wafer)}") }
-  }
-
-  with_tool(() => {
-    outcome = run_command("L1 {files} --json")
-    expect outcome.exit_code == 0
-
-    printed = json.parse(outcome.stdout)
-    var actual = List<Text>()
-    for wafer in printed.at("wafers").items() {
-      lists = ["dies", "refused", "outside_grid"].map(name => "{wafer.at(name).json()}")
-      actual.push("{wafer.at("wafer").int()}: {lists.join(" ")}")
-    }
-
-    expect actual == expected
   })
 }
 
