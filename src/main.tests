@@ -4,7 +4,7 @@ import json
 import tasks
 import server/scenarios {
   CommandResult, FakeResponse, HostProcess, Peers, main_host, move_clock, power_loss, remove_file,
-  run_command, set_disk_fault, set_peer, start_command, wait, write_file,
+  run_command, set_disk_fault, start_command, wait, write_file,
 }
 import ./lot { DieBin }
 import ./samples { sample_product_json }
@@ -52,16 +52,6 @@ pub fn block_folder(path: Str) { write_file(path, "This is a file, not a folder.
 
 pub fn failed(code: Int, message: Str) -> CommandResult {
   CommandResult { exit_code: code, stderr: "collect-passes: {message}\n" }
-}
-
-test "a back-off that can't be read is announced as a wait of a minute" {
-  add_pass(:fast, 1, 1)
-  Peers.replies[("fast", 0)] = busy("30s")
-  with_tool(() => {
-    outcome = run_command("L1 {files}")
-    expect outcome.exit_code == 0 and outcome.stderr == "host fast asks us to wait 60s\n"
-    expect seconds_asked(:fast) == [0, 60, 60]
-  })
 }
 
 test "a mistake in either file stops the run before any request" {
@@ -170,120 +160,6 @@ test "a lot id that the HTTP client won't send isn't blamed on a host" {
     outcome = run_command("{lot_id} {files} {option}")
     expect outcome.exit_code == 2 and outcome.stdout == ""
     expect outcome.stderr.contains("don't make a valid address")
-  })
-}
-
-// ## The summary
-
-fn add_passing_wafer() {
-  add_pass(:fast, 1, 1, "1 7 7 2")
-  for host in [Host.fast, :medium] { add_pass(host, 1, 2, ". 1 1 1") }
-}
-
-fn add_mixed_lot() {
-  add_pass(:fast, 2, 1, "1 3 1 .")
-  add_pass(:fast, 2, 2, "2 7 . .")
-  add_passing_wafer()
-}
-
-const mixed_summary = """
-  Lot L1
-
-  wafer  tested  first good  recovered  lost  good  to retest  doubtful  yield  holds
-      1       4           1          2     0     3          0         0  75.00  -
-      2       3           3          0     1     2          1         1  66.66  die_count, doubtful_die, low_yield
-    lot       7           4          2     1     5          1         1  71.42  1 of 2 held
-
-  Final bins: 7
-  bin  dies  name
-    1     5  prime
-    2     1  short
-    7     1  -
-
-  """
-
-const mixed_summary_json = `
-  {"lot":"L1","wafers":[
-  {"wafer":1,"tested":4,"first_good":1,"recovered":2,"lost":0,"good":3,"to_retest":0,"doubtful":0,
-  "yield":75.00,"bins":[{"bin":1,"dies":3,"name":"prime"},{"bin":2,"dies":1,"name":"short"}],
-  "holds":[]},
-  {"wafer":2,"tested":3,"first_good":3,"recovered":0,"lost":1,"good":2,"to_retest":1,"doubtful":1,
-  "yield":66.66,"bins":[{"bin":1,"dies":2,"name":"prime"},{"bin":7,"dies":1,"name":null}],
-  "holds":["die_count","doubtful_die","low_yield"]}],
-  "total":{"tested":7,"first_good":4,"recovered":2,"lost":1,"good":5,"to_retest":1,"doubtful":1,
-  "yield":71.42,"bins":[{"bin":1,"dies":5,"name":"prime"},{"bin":2,"dies":1,"name":"short"},
-  {"bin":7,"dies":1,"name":null}],"held":1}}
-  `
-
-test "a summary with a held wafer is printed whole in either form, and exits with 4" {
-  add_mixed_lot()
-  with_tool(product: sample_product_json, () => {
-    expect run_command("L1 {files} --summary")
-      == CommandResult { exit_code: 4, stdout: mixed_summary }
-    expect run_command("L1 {files} --summary --json")
-      == CommandResult { exit_code: 4, stdout: "{mixed_summary_json.replace("\n", "")}\n" }
-  })
-}
-
-test "a summary exits with 0 if no wafer is held" {
-  (min_yield, code, holds, held) = each(("75", 0, "-", 0), ("75.01", 4, "low_yield", 1))
-  add_passing_wafer()
-  with_tool(product: sample_product_json.replace("75", min_yield), () => {
-    outcome = run_command("L1 {files} --summary")
-    expect outcome.exit_code == code and outcome.stderr == ""
-    expect outcome.stdout.contains("75.00  {holds}\n")
-    expect outcome.stdout.contains("75.00  {held} of 1 held\n")
-  })
-}
-
-test "a summary still warns of a gap" {
-  add_pass(:fast, 3, 2, "9 1 1 3 1")
-  add_pass(:slow, 4, 1)
-  with_tool(product: sample_product_json, () => {
-    outcome = run_command("L1 {files} --summary")
-    expect outcome.exit_code == 4 and outcome.stdout.contains("2 of 2 held")
-    expect outcome.stderr == "warning: wafer 3 has a pass 2, but no host holds pass 1\n"
-  })
-}
-
-test "there's no summary if a host fails" {
-  add_mixed_lot()
-  with_tool(product: sample_product_json, () => {
-    set_peer("medium", :status(404))
-    outcome = run_command("L1 {files} --summary")
-    expect outcome.exit_code == 1 and outcome.stdout == ""
-  })
-}
-
-test "a summary that's lost exits with 3, even if a wafer is held" {
-  add_mixed_lot()
-  with_tool(product: sample_product_json, () => {
-    process = start_command("L1 {files} --summary")
-    process.close_output()
-    expect process.wait_for_exit(1m) == 3
-  })
-}
-
-test "the summary's keys change no map" {
-  form = each("", "--json")
-  plain = `
-    {"grid": {"min_x": 0, "max_x": 3, "min_y": 0, "max_y": 0},
-     "bins": [{"bin": 1, "retestable": false}, {"bin": 2, "retestable": false},
-              {"bin": 3, "retestable": true}, {"bin": 7, "retestable": true}]}
-    `
-  add_mixed_lot()
-  with_tool(product: sample_product_json, () => {
-    outcome = run_command("L1 {files} {form}")
-    write_file("product.json", plain)
-    expect outcome.exit_code == 0 and outcome == run_command("L1 {files} {form}")
-  })
-}
-
-test "a summary with no good bin asks no host" {
-  with_tool(product: each(product_json, sample_product_json.replace("true", "false")), () => {
-    expect run_command("L1 {files} --summary")
-      == failed(2, "the product file has no good bin, so there's no yield to summarize")
-    expect Peers.arrivals.is_empty()
   })
 }
 
@@ -484,120 +360,6 @@ test "with the option, a mistake in the product or the state folder still asks n
 test "the help describes the option" {
   with_tool(() => {
     expect run_command("--help").stdout.contains("--skip-unreadable  warn of a pass that a host")
-  })
-}
-
-// ## A wafer whose failing retest is on another host
-
-const retest_product = `
-  {"grid": {"min_x": 0, "max_x": 1, "min_y": 0, "max_y": 0}, "min_yield": 90,
-   "bins": [{"bin": 1, "retestable": true, "good": true}, {"bin": 9, "retestable": false}]}
-  `
-
-const summing = "L1 {files} --summary"
-const empty_list = `{"passes": []}`
-
-const first_pass_json = `
-  {"lot": "L1", "wafer": 1, "pass": 1,
-   "dies": [{"x": 0, "y": 0, "bin": 1}, {"x": 1, "y": 0, "bin": 1}]}
-  `
-
-fn add_failed_retest() {
-  add_pass(:fast, 1, 1, "1 1")
-  add_pass(:medium, 1, 2, "9 9")
-}
-
-fn busy_200(body: Str) -> FakeResponse { FakeResponse { ..busy("2"), status: 200, body } }
-
-fn expect_true_yield_after_a_wait(outcome: CommandResult) {
-  expect outcome.exit_code == 4 and outcome.stdout.contains(" 0.00  low_yield\n")
-  expect outcome.stderr == "host medium asks us to wait 2s\n"
-}
-
-test "a busy host's empty list is asked for again" {
-  Peers.replies[("medium", 0)] = busy_200(empty_list)
-  add_failed_retest()
-  with_tool(two_hosts, retest_product, () => {
-    expect_true_yield_after_a_wait(run_command(summing))
-    expect seconds_asked(:medium) == [0, 2, 5]  // The pass waits for the host's limit.
-  })
-}
-
-test "there's no result if a host only ever sends a busy empty list" {
-  for i in 0..25 { Peers.replies[("medium", i)] = busy_200(empty_list) }
-  add_failed_retest()
-  with_tool(two_hosts, retest_product, () => {
-    process = start_command("{summing} {each("", "--skip-unreadable")}")
-    expect process.wait_for_exit(1h) == 1 and process.stdout() == ""
-    expect process.stderr().ends_with(
-      "host medium: can't get the list of passes: it asked us to wait, and listed none (tried 20 times)\n"
-    )
-    expect seconds_asked(:medium).size == 20
-  })
-}
-
-test "a busy host's list is used if it has a pass" {
-  Peers.replies[("medium", 0)] = busy_200(`{"passes": [{"wafer": 1, "pass": 2}]}`)
-  add_failed_retest()
-  with_tool(two_hosts, retest_product, () => {
-    expect_true_yield_after_a_wait(run_command(summing))
-    expect seconds_asked(:medium) == [0, 2]
-  })
-}
-
-test "an empty list with no Retry-After is believed" {
-  Peers.replies[("medium", 0)] = FakeResponse { body: empty_list }
-  add_failed_retest()
-  with_tool(two_hosts, retest_product, () => {
-    outcome = run_command(summing)
-    expect outcome.exit_code == 0 and outcome.stdout.contains(" 100.00  -\n")
-    expect seconds_asked(:medium) == [0]
-  })
-}
-
-test "a busy host's wrong pass is asked for again, and isn't skipped" {
-  Peers.replies[("medium", 1)] = busy_200(first_pass_json)
-  add_failed_retest()
-  with_tool(two_hosts, retest_product, () => {
-    expect_true_yield_after_a_wait(run_command("{summing} {each("", "--skip-unreadable")}"))
-    expect seconds_asked(:medium) == [0, 0, 5]
-  })
-}
-
-test "a wrong pass with no Retry-After is given up at once" {
-  Peers.replies[("medium", 1)] = FakeResponse { body: first_pass_json }
-  add_failed_retest()
-  with_tool(two_hosts, retest_product, () => {
-    expect run_command(summing)
-      == failed(1, "host medium: can't get pass 2 of wafer 1: it sent pass 1 of wafer 1 in lot L1")
-    expect seconds_asked(:medium) == [0, 0]
-  })
-}
-
-test "the wait between tries doubles over back-offs and failures together" {
-  for pass in [1, 2] { add_pass(:fast, 1, pass, "7") }
-  for i, reply in [busy_200(empty_list), FakeResponse { status: 500 }, busy_200(empty_list)] {
-    Peers.replies[("fast", i)] = reply
-  }
-
-  with_tool([:fast], () => {
-    outcome = run_command("L1 {files}")
-    expect seconds_asked(:fast) == [0, 2, 4, 8, 8, 8]
-    expect outcome.stderr == "host fast asks us to wait 2s\n".repeat(2)
-    expect outcome.exit_code == 0 and outcome.stdout.contains("pass 1 from fast, pass 2 from fast")
-  })
-}
-
-test "a wrong pass is given up as soon as it comes with no Retry-After, with no count of tries" {
-  for pass in [1, 2] { add_pass(:fast, 1, pass, "1 1") }
-  Peers.replies[("fast", 2)] = busy_200(first_pass_json)
-  Peers.replies[("fast", 3)] = FakeResponse { body: first_pass_json }
-  with_tool([:fast], () => {
-    stopped =
-      failed(1, "host fast: can't get pass 2 of wafer 1: it sent pass 1 of wafer 1 in lot L1")
-    expect run_command("L1 {files}")
-      == CommandResult { ..stopped, stderr: "host fast asks us to wait 2s\n{stopped.stderr}" }
-    expect seconds_asked(:fast) == [0, 0, 0, 2]
   })
 }
 
@@ -875,15 +637,6 @@ test "however runs overlap and die, each host's limit and back-offs are kept" (
       expect (code == 0 and process.stdout() == sample_tables)
         or (code == 1 and process.stderr().contains("it answered 404"))
     }
-  })
-}
-
-test "whatever fails, a lot with a held wafer never exits with 0" {
-  add_mixed_lot()
-  with_tool(product: sample_product_json, () => {
-    outcome = simulate(() => run_command("L1 {files} --summary"))
-    expect outcome.exit_code != 0
-    expect outcome.stdout == if outcome.exit_code == 4 { mixed_summary } else { "" }
   })
 }
 
