@@ -1,9 +1,7 @@
 #!/usr/bin/env python3
 # Checks that a large bin table doesn't slow the built program, $PROGRAM, whatever a die's bin is.
 # It compares CPU times, which depend little on what else the machine is doing.
-import json
 import os
-import subprocess
 
 import support
 
@@ -19,7 +17,7 @@ class Handler(support.Handler):
         else:
             dies = [{"x": x, "y": y, "bin": host.bin} for y in range(SIDE) for x in range(SIDE)]
             value = {"lot": "L1", "wafer": 1, "pass": int(self.path[-1]), "dies": dies}
-        self.reply(200, json.dumps(value).encode())
+        self.reply_json(200, value)
 
 
 # Returns the output and the CPU time, when two passes give every die this bin.
@@ -31,22 +29,15 @@ def collect(bin, other_bins):
     for number in [GOOD, CONTACT]:
         bins.insert(other_bins // 2, {"bin": number, "retestable": number == CONTACT})
 
-    support.save("product.json", {
-        "grid": {"min_x": 0, "max_x": SIDE - 1, "min_y": 0, "max_y": SIDE - 1},
-        "bins": bins,
-    })
-    command = [os.environ["PROGRAM"], "L1", "--hosts", "hosts.json", "--product", "product.json"]
+    support.save_product(SIDE, bins)
     start = os.times().children_user
-    run = subprocess.run([*command, "--json"], capture_output=True, timeout=300)
-    assert (run.returncode, run.stderr) == (0, b""), run.stderr
+    run = support.run("--json")
+    assert (run.returncode, run.stderr) == (0, ""), run.stderr
     return run.stdout, os.times().children_user - start
 
 
 host = support.serve(Handler)
-url = f"http://127.0.0.1:{host.server_port}"
-support.save("hosts.json", {
-    "hosts": [{"name": "t1", "url": url, "limit": {"requests": 9, "per_seconds": 1}}],
-})
+support.save_hosts(support.host_entry("t1", host))
 
 for bin in [GOOD, CONTACT, UNLISTED]:
     small_output, small_seconds = collect(bin, 0)

@@ -2,20 +2,17 @@
 # Gives the built program, $PROGRAM, hosts files that it can't use. Only here can a test see the lines
 # that the runtime itself prints when the program's limits deny it a file.
 import os
-import subprocess
 
 import support
 
 
 def refusal(hosts, state):
-    command = [os.environ["PROGRAM"], "L1", "--hosts", hosts, "--product", "p.json", "--state", state]
-    run = subprocess.run(command, capture_output=True, text=True, timeout=60)
+    run = support.run("--state", state, hosts=hosts)
     assert (run.returncode, run.stdout) == (2, ""), run
     return run.stderr.splitlines()
 
 
-limit = {"requests": 1, "per_seconds": 1}
-support.save("hosts.json", {"hosts": [{"name": "t1", "url": "http://127.0.0.1:1", "limit": limit}]})
+support.save_hosts(support.host_entry("t1", support.serve(support.Handler)))
 os.mkdir("work")
 os.chdir("work")
 os.symlink("../hosts.json", "link.json")

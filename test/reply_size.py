@@ -2,8 +2,6 @@
 # Tries the built program, $PROGRAM, on replies at and over the 256 MiB limit. Each is a valid pass
 # and then spaces, so a program that merged the first 256 MiB of a longer one would print a map.
 import json
-import os
-import subprocess
 
 import support
 
@@ -45,20 +43,14 @@ class Handler(support.Handler):
             pass  # The program has stopped reading.
 
 
-def start_host(name, framing, size):
-    host = support.serve(Handler)
-    host.framing, host.size, host.pass_requests, host.bytes_sent = framing, size, 0, 0
-    url = f"http://127.0.0.1:{host.server_port}"
-    host.entry = {"name": name, "url": url, "limit": {"requests": 9, "per_seconds": 1}}
-    return host
+def start_host(framing, size):
+    return support.serve(Handler, framing=framing, size=size, pass_requests=0, bytes_sent=0)
 
 
-def collect(framing, size, other_hosts=[], options=[]):
-    host = start_host("t1", framing, size)
-    support.save("hosts.json", {"hosts": [each.entry for each in [host, *other_hosts]]})
-    command = [os.environ["PROGRAM"], "L1", "--hosts", "hosts.json", "--product", "product.json"]
-    command += ["--json", *options]
-    run = subprocess.run(command, capture_output=True, text=True, timeout=300)
+def collect(framing, size, other_entries=[], options=[]):
+    host = start_host(framing, size)
+    support.save_hosts(support.host_entry("t1", host), *other_entries)
+    run = support.run("--json", *options)
     assert host.pass_requests == 1, (framing, size, host.pass_requests)
 
     # It stops reading at the limit. The rest allows for what the sockets can hold.
@@ -66,7 +58,7 @@ def collect(framing, size, other_hosts=[], options=[]):
     return run
 
 
-support.save("product.json", {"grid": {"min_x": 0, "max_x": 0, "min_y": 0, "max_y": 0}, "bins": []})
+support.save_product()
 refusal = "collect-passes: host t1: can't get pass 1 of wafer 1: its reply is over 256 MiB\n"
 
 # With "close", only the connection's closing marks the end of the reply.
@@ -79,7 +71,8 @@ for framing in ["length", "chunks", "close"]:
         run = collect(framing, size)
         assert (run.returncode, run.stdout, run.stderr) == (1, "", refusal), (framing, size, run)
 
-run = collect("length", LIMIT + 1, [start_host("t2", "length", LIMIT)], ["--skip-unreadable"])
+archive = support.host_entry("t2", start_host("length", LIMIT))
+run = collect("length", LIMIT + 1, [archive], ["--skip-unreadable"])
 warning = "warning: skipped pass 1 of wafer 1 on host t1: its reply is over 256 MiB\n"
 assert (run.returncode, run.stderr) == (0, warning), run
 assert json.loads(run.stdout)["wafers"][0]["passes"] == [{"pass": 1, "hosts": ["t2"]}]

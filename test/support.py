@@ -1,7 +1,8 @@
-# What the scripts share: fake hosts on real sockets, and the program's input files.
+# What the scripts share: fake hosts on real sockets, the program's input files, and running it.
 import http.server
 import json
 import os
+import subprocess
 import threading
 
 # A script starts in an empty folder, so this keeps its runs out of the user's own state.
@@ -16,13 +17,18 @@ class Handler(http.server.BaseHTTPRequestHandler):
         self.end_headers()
         self.wfile.write(body)
 
+    def reply_json(self, status, value, headers={}):
+        self.reply(status, json.dumps(value).encode(), headers)
+
     def log_message(self, *_):
         pass
 
 
-# The host listens on a free port, and stops when the script ends.
-def serve(handler):
+# The host listens on a free port, and stops when the script ends. It has the given fields, which
+# the handler finds on `self.server`.
+def serve(handler, **fields):
     host = http.server.ThreadingHTTPServer(("127.0.0.1", 0), handler)
+    vars(host).update(fields)
     threading.Thread(target=host.serve_forever, daemon=True).start()
     return host
 
@@ -30,3 +36,32 @@ def serve(handler):
 def save(name, value):
     with open(name, "w") as file:
         json.dump(value, file)
+
+
+def host_entry(name, host, requests=9, per_seconds=1):
+    url = f"http://127.0.0.1:{host.server_port}"
+    return {"name": name, "url": url, "limit": {"requests": requests, "per_seconds": per_seconds}}
+
+
+def save_hosts(*entries):
+    save("hosts.json", {"hosts": entries})
+
+
+# The grid is a square, with this many dies on a side.
+def save_product(side=1, bins=[], **keys):
+    grid = {"min_x": 0, "max_x": side - 1, "min_y": 0, "max_y": side - 1}
+    save("product.json", {"grid": grid, "bins": bins, **keys})
+
+
+def command(options, lot="L1", hosts="hosts.json"):
+    return [os.environ["PROGRAM"], lot, "--hosts", hosts, "--product", "product.json", *options]
+
+
+# Runs the built program to its end.
+def run(*options, lot="L1", hosts="hosts.json"):
+    return subprocess.run(command(options, lot, hosts), capture_output=True, text=True, timeout=300)
+
+
+def start(*options, lot="L1", env=None):
+    pipe = subprocess.PIPE
+    return subprocess.Popen(command(options, lot), stdout=pipe, stderr=pipe, text=True, env=env)
