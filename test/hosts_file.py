@@ -7,7 +7,7 @@ import support
 
 
 def refusal(hosts, state):
-    run = support.run("--state", state, hosts=hosts)
+    run = support.run("--state", state, hosts=hosts, timeout=60)
     assert (run.returncode, run.stdout) == (2, ""), run
     return run.stderr.splitlines()
 

@@ -3,10 +3,20 @@ import http.server
 import json
 import os
 import subprocess
+import tempfile
 import threading
 
 # A script starts in an empty folder, so this keeps its runs out of the user's own state.
 os.environ["XDG_STATE_HOME"] = os.path.abspath("state")
+
+
+# Calls a scenario in an empty folder, with a state folder of its own, so it can't depend on another.
+def play(scenario, *arguments):
+    outer = os.getcwd()
+    os.chdir(tempfile.mkdtemp(prefix=scenario.__name__, dir=outer))
+    os.environ["XDG_STATE_HOME"] = os.path.abspath("state")
+    scenario(*arguments)
+    os.chdir(outer)
 
 
 class Handler(http.server.BaseHTTPRequestHandler):
@@ -53,13 +63,19 @@ def save_product(side=1, bins=[], **keys):
     save("product.json", {"grid": grid, "bins": bins, **keys})
 
 
+# Whether no period of this many seconds has more than that many of these times.
+def is_under_limit(times, requests, per_seconds):
+    return all(later - earlier > per_seconds for earlier, later in zip(times, times[requests:]))
+
+
 def command(options, lot="L1", hosts="hosts.json"):
     return [os.environ["PROGRAM"], lot, "--hosts", hosts, "--product", "product.json", *options]
 
 
 # Runs the built program to its end.
-def run(*options, lot="L1", hosts="hosts.json"):
-    return subprocess.run(command(options, lot, hosts), capture_output=True, text=True, timeout=300)
+def run(*options, hosts="hosts.json", timeout=300):
+    words = command(options, hosts=hosts)
+    return subprocess.run(words, capture_output=True, text=True, timeout=timeout)
 
 
 def start(*options, lot="L1", env=None):
