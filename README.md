@@ -1,38 +1,19 @@
 # Probe Pass Collector
 
-Fetches every probe pass for a lot from the tester hosts, within each host's request limit, and merges them die by die in pass order. A later pass replaces a die's bin only if that bin is retestable. The result shows each die's final bin and the pass that set it, every retest that was refused, and every die that was outside the grid. With `--summary`, it shows each wafer's yield instead, and says which wafers to hold.
+This command gives a test engineer one map of each wafer in a lot, when the wafer's probe passes are spread over several tester hosts. A pass is one round of testing, which gives each die that it tests a result called a bin.
 
-## Running it
-Build it with `stet build`, which writes tmp/main. Then:
+The collector fetches every pass over HTTP, within each host's request limit, and merges them die by die in pass order. A later pass replaces a die's bin only if the product marks that bin as retestable. The result shows each die's final bin and the pass that set it, every retest that was refused, and every die that was outside the grid. With `--summary`, it shows each wafer's yield instead, and says which wafers to hold back from shipping.
 
-    tmp/main L1 --hosts hosts.json --product product.json
+## Try it
+You need `stet` and Python 3, but no tester hosts. Run this at the top of a fresh checkout:
 
-Giving `--hosts`, `--product` or `--state` twice is a mistake, even with the same value. So is a lot id with a character that a host's name can't have: a control character, a line or paragraph separator, a mark that changes the direction of text, or a byte that isn't UTF-8.
-
-hosts.json gives each host's limit, as a number of requests in any period of that many seconds:
-
-```json
-{"hosts": [
-  {"name": "t1", "url": "http://localhost:8001", "limit": {"requests": 5, "per_seconds": 1}},
-  {"name": "t2", "url": "http://localhost:8002", "limit": {"requests": 30, "per_seconds": 60}}
-]}
+```sh
+stet build
+python3 example/with_hosts.py \
+  tmp/main L1 --hosts example/hosts.json --product example/product.json
 ```
 
-product.json gives the wafers' grid, whose bounds are inclusive, and the bin table. The keys `good`, `name`, `min_yield` and `dies_per_wafer` are optional, and only the summary uses them:
-
-```json
-{
-  "grid": {"min_x": 0, "max_x": 1, "min_y": 0, "max_y": 1},
-  "bins": [
-    {"bin": 1, "retestable": false, "good": true, "name": "prime"},
-    {"bin": 7, "retestable": true}
-  ],
-  "min_yield": 75,
-  "dies_per_wafer": 4
-}
-```
-
-It prints this for each wafer, or the same as JSON if you add `--json`:
+`stet build` writes the program to tmp/main. The script stands in for two hosts, on ports 8001 and 8002, while the command on the last line collects lot L1 from them. That prints this map:
 
 ```text
 Lot L1
@@ -53,6 +34,36 @@ x  y  bin  pass
 2  0    1     1
 ```
 
+Pass 2 retested two dies. It replaced the retestable bin 7 at x = 1, but it was refused at x = 0, where bin 1 is final. Add `--json` to get the same result as JSON.
+
+## Running it on your own hosts
+Run tmp/main as above, without the script. Give it your lot's id and two files of your own. Your hosts have to answer the two requests in [What a host serves](#what-a-host-serves).
+
+The hosts file gives each host's name, URL and limit. A limit is a number of requests in any period of that many seconds. This is example/hosts.json:
+
+```json
+{"hosts": [
+  {"name": "t1", "url": "http://127.0.0.1:8001", "limit": {"requests": 5, "per_seconds": 1}},
+  {"name": "t2", "url": "http://127.0.0.1:8002", "limit": {"requests": 30, "per_seconds": 60}}
+]}
+```
+
+The product file gives the wafers' grid, whose bounds are inclusive, and the bin table. The keys `good`, `name`, `min_yield` and `dies_per_wafer` are optional, and only the summary uses them. This is example/product.json:
+
+```json
+{
+  "grid": {"min_x": 0, "max_x": 1, "min_y": 0, "max_y": 1},
+  "bins": [
+    {"bin": 1, "retestable": false, "good": true, "name": "prime"},
+    {"bin": 7, "retestable": true}
+  ],
+  "min_yield": 75,
+  "dies_per_wafer": 4
+}
+```
+
+If several hosts have the same pass, it's merged once. Their copies have to agree, though they may list the dies in different orders.
+
 A wafer may lack passes below its highest, as when the hosts file leaves a host out. It still gets a map, and the exit code is 0, but there's a warning on standard error. The result says so too. In the tables, a line such as `Missing: pass 1, passes 3 to 4` follows the wafer's heading. In the JSON, that's `"missing_passes":[{"first":1,"last":1},{"first":3,"last":4}]`, and the list is empty for a wafer with no gap.
 
 | Exit code | Meaning |
@@ -63,10 +74,15 @@ A wafer may lack passes below its highest, as when the hosts file leaves a host 
 | 3 | The output couldn't be written, whether or not a wafer is held |
 | 4 | The whole summary was printed, and it holds at least one wafer |
 
+Giving `--hosts`, `--product` or `--state` twice is a mistake, even with the same value. So is a lot id or a host's name that has a control character, a line or paragraph separator, a mark that changes the direction of text, or a byte that isn't UTF-8.
+
 ## The summary
 `--summary` fetches and merges in the same way, but prints a summary in place of the dies:
 
-    tmp/main L1 --hosts hosts.json --product product.json --summary
+```sh
+python3 example/with_hosts.py \
+  tmp/main L1 --hosts example/hosts.json --product example/product.json --summary
+```
 
 For the lot above, it prints this and exits with 4:
 
@@ -127,9 +143,12 @@ A wafer is held for each of these reasons that applies, in this order:
 | `low_yield` | It has a yield, and that's below a `min_yield` that's given. Equal isn't below |
 
 ## Skipping a pass that a host can't send
-A run ends with no result when a request is given up. If your hosts hold copies of each other's passes, `--skip-unreadable` lets it go on:
+A run ends with no result when a request is given up. If your hosts keep copies of each other's passes, `--skip-unreadable` lets it go on. In the example's lot L2, both hosts list pass 1, but only t1 can send it:
 
-    tmp/main L1 --hosts hosts.json --product product.json --skip-unreadable
+```sh
+python3 example/with_hosts.py \
+  tmp/main L2 --hosts example/hosts.json --product example/product.json --skip-unreadable
+```
 
 When the request for a listed pass is given up, after the usual tries, the run skips that pass on that host and goes on with the host's other passes. Each skip puts one line on standard error:
 
@@ -233,4 +252,4 @@ The tests script hosts that have different limits, delay and break their replies
 | test/hosts_file.py | A hosts file that's in a state folder, or is missing |
 | test/reply_size.py | Replies at and over the size limit, and skipping one that's over |
 | test/bin_table.py | A table of 32,768 bins, which has to be about as fast as a small one |
-| test/readme.py | The examples above, as they're written here |
+| test/readme.py | The commands above, as they're written here but on free ports, with a program that's already built |

@@ -1,57 +1,72 @@
 #!/usr/bin/env python3
-# Runs README.md's examples on the built program, $PROGRAM. The commands, both files, host t2's
-# replies and the outputs are all read from README.md. Only the hosts' ports are changed.
+# Runs README.md's commands as they're written, on a copy of example/, and compares what they print
+# with what it shows. The built program, $PROGRAM, stands for `stet build`, and only the hosts' ports
+# are changed.
 import json
 import os
 import pathlib
 import re
+import shutil
 import subprocess
 
-import support
+import support  # It keeps these runs out of the user's own state.
 
-readme = (pathlib.Path(__file__).parent.parent / "README.md").read_text()
-[map_arguments, summary_arguments, skip_arguments] = re.findall(r"^    tmp/main (.*)$", readme, re.M)
-[hosts_json, product_json, summary_json] = re.findall(r"^```json\n(.*?)^```", readme, re.M | re.S)
-[map_tables, summary_tables, warning] = re.findall(r"^```text\n(.*?)^```", readme, re.M | re.S)
-
-first_pass = [{"x": 0, "y": 0, "bin": 1}, {"x": 1, "y": 0, "bin": 7}, {"x": 2, "y": 0, "bin": 1}]
-replies_by_port = {
-    8001: {
-        "/lots/L1/passes": json.dumps({"passes": [{"wafer": 1, "pass": 1}]}),
-        "/lots/L1/wafers/1/passes/1":
-            json.dumps({"lot": "L1", "wafer": 1, "pass": 1, "dies": first_pass}),
-    },
-    8002: dict(re.findall(r"^\| `GET (\S+)` \| `(.*?)`", readme, re.M)),
-}
+project = pathlib.Path(__file__).parent.parent
+readme = (project / "README.md").read_text()
 
 
-class Handler(support.Handler):
-    def do_GET(self):
-        if self.path not in self.server.replies:
-            return self.reply(404, b"")
-        self.reply(200, self.server.replies[self.path].encode())
+def blocks(language):
+    return re.findall(rf"^```{language}\n(.*?)^```", readme, re.M | re.S)
 
 
-for port, replies in replies_by_port.items():
-    host = support.serve(Handler)
-    host.replies = replies
-    hosts_json = hosts_json.replace(f':{port}"', f':{host.server_port}"')
+def run(command):
+    done = subprocess.run(command, shell=True, capture_output=True, text=True, timeout=60)
+    return done.returncode, done.stderr, done.stdout
 
-pathlib.Path("hosts.json").write_text(hosts_json)
-pathlib.Path("product.json").write_text(product_json)
 
-for arguments, code, output in [
-    (map_arguments, 0, map_tables),
-    (summary_arguments, 4, summary_tables),
-    (summary_arguments + " --json", 4, "".join(summary_json.split()) + "\n"),
+[build_and_map_commands, summary_command, skip_command] = [block.strip() for block in blocks("sh")]
+[hosts_json, product_json, summary_json] = blocks("json")
+[map_tables, summary_tables, warning] = blocks("text")
+
+# The files and the replies that it shows are the example's own.
+assert hosts_json == (project / "example/hosts.json").read_text()
+assert product_json == (project / "example/product.json").read_text()
+replies = json.loads((project / "example/replies.json").read_text())
+shown_replies = re.findall(r"^\| `GET (\S+)` \| `(.*?)`", readme, re.M)
+assert len(shown_replies) == 2
+for path, body in shown_replies:
+    assert json.loads(body) == replies["t2"][path], path
+
+shutil.copytree(project / "example", "example")
+free_ports = {"8001": os.environ["PORT"], "8002": str(int(os.environ["PORT"]) + 1)}
+moved_hosts = re.sub(r'(?<=:)\d+(?=")', lambda port: free_ports[port[0]], hosts_json)
+pathlib.Path("example/hosts.json").write_text(moved_hosts)
+
+build_command, map_command = build_and_map_commands.split("\n", 1)
+assert build_command == "stet build"
+os.mkdir("tmp")
+os.symlink(os.environ["PROGRAM"], "tmp/main")
+
+for command, expected in [
+    (map_command, (0, "", map_tables)),
+    (summary_command, (4, "", summary_tables)),
+    (summary_command + " --json", (4, "", "".join(summary_json.split()) + "\n")),
 ]:
-    command = [os.environ["PROGRAM"], *arguments.split()]
-    run = subprocess.run(command, capture_output=True, text=True, timeout=60)
-    assert (run.returncode, run.stderr, run.stdout) == (code, "", output), run
+    outcome = run(command)
+    assert outcome == expected, (command, outcome)
 
-# Host t2 now lists pass 1 too, but doesn't have it.
-both_passes = [{"wafer": 1, "pass": 1}, {"wafer": 1, "pass": 2}]
-replies_by_port[8002]["/lots/L1/passes"] = json.dumps({"passes": both_passes})
-command = [os.environ["PROGRAM"], *skip_arguments.split()]
-run = subprocess.run(command, capture_output=True, text=True, timeout=60)
-assert (run.returncode, run.stderr, run.stdout) == (0, warning, map_tables), run
+# Host t2's copy is skipped, so the map is t1's.
+map_after_skip = """Lot L2
+
+Wafer 1: pass 1 from t1
+
+Final bins: 1
+x  y  bin  pass
+0  0    1     1
+
+Refused retests: 0
+
+Outside the grid: 0
+"""
+outcome = run(skip_command)
+assert outcome == (0, warning, map_after_skip), outcome
