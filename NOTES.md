@@ -13,7 +13,7 @@
 ## Other rules
 
 ### The two files
-- Two hosts can't have the same name, or the same port at one host name or IP address. A limit's period is at most a day.
+- Two hosts can't have the same name, or the same port at one host name or IP address. A host's name can't be blank, and its limit's period is at most a day.
 - A bin that the bin table doesn't list is final. A table that lists a bin twice is refused.
 - An optional key in the product file may be left out, but can't be `null`, so that a blank in a generated file can't turn a hold off.
 - `min_yield` and `dies_per_wafer` are JSON numbers, never strings. `min_yield` goes by its value, so 85.120 is accepted. `dies_per_wafer` is written without a point, like the file's other whole numbers.

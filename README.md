@@ -175,26 +175,45 @@ Runs that use the same state folder share each host's count and its back-off, wh
 ## What a host serves
 | Request | Reply |
 |-|-|
-| `GET /lots/L1/passes` | `{"passes": [{"wafer": 1, "pass": 2}]}`. The list is empty if it holds none |
+| `GET /lots/L1/passes` | `{"passes": [{"wafer": 1, "pass": 2}]}`. The list is empty if it has none |
 | `GET /lots/L1/wafers/1/passes/2` | `{"lot": "L1", "wafer": 1, "pass": 2, "dies": [{"x": 0, "y": 0, "bin": 7}, {"x": 1, "y": 0, "bin": 1}]}` |
 
 Both replies have the status 200, or 203 from a proxy. Each wafer's passes are numbered from 1, across all hosts. A host asks the collector to back off with a 429, or with a `Retry-After` header. If a reply that has one is an empty list, or is for another lot, wafer or pass, the collector waits and asks again. Any other usable reply is used, and the wait comes before the next request.
 
 ## Limits
-- Names aren't looked up. So a machine that's listed under two names, such as `localhost` and `127.0.0.1`, gets its limit under each.
+**Installing**
+- The built program needs the stet-tls file that `stet build` writes beside it, even for `http://` hosts. Copy both together.
+
+**Passes that can be missed**
 - A wafer's missing last pass leaves no gap in the numbers, so it isn't noticed. Nor is a wafer that no host has a pass for, so a summary can't hold it.
+- A pass that moves from one host to another during a run can be missed, since each host's list is only fetched once.
 - A list of passes that's only short can't be told from a whole one, so it's believed, even with a `Retry-After`. So is an empty list that has none.
+
+**Hosts that can't be used**
+- An HTTPS host that sends no length, and closes without TLS's closing alert, can't be read.
+- A host that has none of a lot's passes, and puts a `Retry-After` on every reply, fails the run.
+
+**Counts and back-offs**
+- Names aren't looked up. So a machine that's listed under two names, such as `localhost` and `127.0.0.1`, gets its limit under each.
+- A relative `XDG_STATE_HOME` gives each working folder its own count.
+- A state folder is for one machine. Machines that shared one would misread each other's times.
 - A `Retry-After` isn't seen if it's on a 1xx reply, or in headers that stall until the request times out. Headers that can't be read, as on a redirect that breaks off, stop their own run from asking that host, but set no back-off for others.
 - A back-off is lost if its run is killed, or the disk fails, before it's saved. That's done as soon as a 2xx's headers have come, but for any other status only once the body has too.
+
+**Waiting, and warnings**
 - A run waits for another run's reply from the same host, even if the limit has room, since that reply may hold a back-off. It doesn't wait for the body of a 2xx. If the host stalls, that can take the 2 minutes until the request times out, and a run that's suspended during a request holds the host until it's resumed or killed.
+- A run that waits long for another's reply prints advice to end that run. Don't follow it, since that can lose a back-off.
+- A run with a lower limit may get no turn while one with a higher limit is busy.
 - When one host fails a run, the run begins no new request, but waits for those that are out to the others, since their replies may hold back-offs. It doesn't wait for the body of a 2xx. So it can take up to 2 minutes more to end and give its message.
 - With `--skip-unreadable`, a host that goes down after sending its list is still tried for each pass. That's 7 seconds of waits a pass, and 8 minutes more if its requests time out.
-- A state folder is for one machine. Machines that shared one would misread each other's times.
+- A run whose standard error is paused, as by Ctrl-S, can keep other runs from a host. If standard error can't be written at all, a skip leaves no trace.
 
 ## What's proved, and what's tested
-The proofs follow a pass from its decoded reply to the result's rows and figures. They rely on the claims of Stet's own libraries. They don't say that a run ends, or that a healthy host's passes do come.
+Stet's compiler proves some rules for every input, and the rest are only tested, on the cases that the tests try. In short, the merge, the summary's figures and holds, and the counting of requests against a limit are proved. Reading the files and the replies, deciding when to try again, and laying out the tables are only tested.
 
-**Limits and back-offs** (src/ledger.stet, src/state.stet, src/pacer.stet, src/testers.stet and src/main.stet)
+In the lists below, each point is proved unless it says otherwise. The proofs follow a pass from its decoded reply to the result's rows and figures. They rely on the claims of Stet's own libraries. They don't say that a run ends, or that a healthy host's passes do come.
+
+**Limits and back-offs** (src/ledger.stet, src/state.stet, src/pacer.stet, src/session.stet, src/exchange.stet, src/retry_after.stet, src/testers.stet and src/main.stet)
 
 A host's ledger is its file in the state folder, which holds its recent requests and its back-off.
 - No request is sent until it's been saved in a ledger that has room under the host's limit and no back-off running.
@@ -203,23 +222,25 @@ A host's ledger is its file in the state folder, which holds its recent requests
 - No save forgets a back-off that's still running, or a request whose period, plus 1%, isn't over. That includes a killed run's request, and a save after a restart.
 - So runs that take turns with a host's ledger, and give it the same limit, never send it more than that while the machine stays up. The proof assumes that a request reaches the host within 3 minutes, and not after it's been given up or its run has died.
 - The HTTP client's own retries, redirects and reuse of connections are off. That it then sends each request once is only tested.
-- Only tested, for the state folder: that all runs open the same ledger for a host, that they take turns with it, that it reads back as it was saved, that damage is noticed, and that it stays small. So are the limit across a restart, and the rule for different limits.
-- Only tested, for waits: reading a `Retry-After`, backing off after a 429 that has none, finding that headers can't be read, the waits between retries, that no run waits without need, and that no host holds up another. So is that a run which has failed begins no request, and waits for the back-offs of those that are out.
+- For the state folder, it's only tested that all runs open the same ledger for a host, that they take turns with it, that it reads back as it was saved, that damage is noticed, and that it stays small. The limit across a restart, and the rule for different limits, are only tested too.
+- Reading a `Retry-After`, backing off after a 429 that has none, finding that headers can't be read and the waits between retries are only tested. It's also only tested that no run waits without need, that no host holds up another, and that a run which has failed begins no request and waits for the back-offs of those that are out.
 
-**Fetching** (src/testers.stet)
+**Fetching** (src/testers.stet and src/session.stet)
 - A fetch only succeeds with a copy of every pass that any host listed, and no other pass. That's checked on every run, and the check only fails if some listed pass has no copy.
 - Each copy has the dies of a reply that names that lot, wafer and pass.
 - In a fetch that succeeds, each pass that a host listed is either fetched from that host or warned of as skipped, and never both. Without `--skip-unreadable`, none is skipped.
 - A reply is only used if its status is 200 or 203, and so never a 202 (not ready) or a 206 (partial). A 200 or 203 is taken to be whole, even if an extra key in its JSON says that it isn't.
-- A host is only taken to hold no passes if its empty list came without a `Retry-After`.
-- Only tested: the addresses that are asked for, which failures are tried again or skipped, the words of a skip's warning, the warnings of a run that fails, reading and decoding the replies, and the limits on their size and time.
+- A host is only taken to have no passes if its empty list came without a `Retry-After`.
+- The addresses that are asked for, the choice of which failures are tried again or skipped, the words of a skip's warning, and the warnings of a run that fails are only tested. So are reading and decoding the replies, and the limits on their size and time.
 
 **Sorting passes into wafers** (src/lot.stet)
 - Each wafer that has a pass appears once. Its map is the merge of one whole copy of each of its passes, in pass order, and of nothing else. The hosts that are named for a pass are those that it was fetched from.
 - There's only a result if all the fetched copies of a pass have the same readings. Two hosts are only said to disagree if they sent different lists of dies for that pass.
-- Only tested: that copies may list their dies in different orders, and the warning about a gap.
+- It's only tested that copies may list their dies in different orders, and that a gap gets its warning.
 
-**Merging a wafer** (src/wafer_map.stet), for every grid, bin table and list of readings
+**Merging a wafer** (src/wafer_map.stet)
+
+A reading is the bin that one pass gave one die.
 - Taken in pass order, a reading replaces a die's bin exactly when it's from a later pass and that bin is retestable. Every other attempt is listed as refused, with the reading that was kept and a reason that's true.
 - The readings outside the grid are all listed as rejected, and none is on the map.
 - Every tested die on the grid has exactly one bin, which comes with the pass that reported it. Its first bin is that of its first reading.
@@ -231,19 +252,24 @@ A host's ledger is its file in the state folder, which holds its recent requests
 - The lot's counts and bins are the sums of its wafers', its yield comes from those sums, and `held` is the number of wafers that have a hold.
 - A wafer has each of the six holds exactly when that reason applies. Rounding never lets one through whose exact yield is below `min_yield`.
 - Once a summary is printed, the exit code is 4 if it holds a wafer, and 0 if not. If it can't be printed, the code is never 0 or 4.
-- Only tested: writing the summary as tables and as JSON, the bins' names, the order of a wafer's holds, and the refusal of a product with no good bin.
+- Writing the summary as tables and as JSON, the bins' names, the order of a wafer's holds, and the refusal of a product with no good bin are only tested.
 
 **Printing** (src/report.stet and src/main.stet)
 - No result is printed for a lot id that has a character that's unsafe to print.
 - A run prints at most one result, and only once the fetch has succeeded. It's made from all the passes that were fetched. The rest of this list is about the report, which is the result without `--summary`.
 - The report has one row for each die on a map, each refusal and each rejected die, with none lost, doubled or changed.
-- A wafer's missing passes in the report are exactly the numbers below its highest pass that no host holds.
+- A wafer's missing passes in the report are exactly the numbers below its highest pass that no host has.
 - The JSON reads back as that report. For the tables, each row's numbers, and the right words for a refusal's reason, go to the table formatter unchanged, under the right section's title.
-- Only tested: the order of the rows, the JSON's field names, the tables' layout, each wafer's heading and its `Missing:` line, that missing passes are grouped into whole runs, and the columns' names.
+- The order of the rows, the JSON's field names, the tables' layout, the columns' names, each wafer's heading and its `Missing:` line, and the grouping of missing passes into whole runs are only tested.
 
-Reading the command line and the two files, the messages and which failure gets which exit code are only tested.
+Reading the command line and the two files, choosing the state folder, the messages, and which failure gets which exit code are only tested.
 
-The tests script hosts that have different limits, delay and break their replies, and compare the whole command with a simple model. The summary and skipping each have a model of their own. Six scripts run the built program, with real sockets and files:
+## Working on it
+`stet prove --thorough` checks the proofs, and `stet test --thorough --scripts` runs all the tests. NOTES.md has the rules that must always hold, and the finer ones that aren't given here.
+
+A module's tests are beside it, in a .tests file. The tests of fetching use scripted hosts, which have different limits, and delay and break their replies. src/main.tests and the files in src/end_to_end/, one for each subject, run the whole command on a simulated machine. The map, the summary and skipping are each compared with a simple model.
+
+Six scripts run the built program, with real sockets and files:
 
 | Script | What it runs |
 |-|-|
